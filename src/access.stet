@@ -1,0 +1,52 @@
+// Who is calling, and which rows they may reach. A statement takes each table from one of these
+// functions, and one that gives rows to write asks for a caller who may write them.
+
+import json { Json }
+import keys
+import sql { Row }
+import server/auth
+import server/http
+import server/tables
+
+// ## Callers
+
+// In order of rank. Each role may do all that the ones before it may.
+pub type Role = teacher | technician | principal
+pub Role is Json
+pub Role is Row
+
+pub type Principal = http.Staff<Text>
+
+// The first migration adds this account, which is a principal's.
+const admin_id: Str = "1"
+
+data TokenOwner is Row { id: Int, role: Role }
+
+// The admin's token is a setting. Every other is stored, as its hash.
+pub fn sign_in(request: http.SignInRequest, admin_token: keys.Key) -> auth.SignIn<Text> {
+  proof = auth.verify_key("ADMIN_TOKEN", request.bearer(), admin_token) catch e {
+    return auth.key_unavailable(e)
+  }
+
+  if proof is not none {
+    return auth.by_proof_lookup(proof, _ => :found(copy admin_id, Int(Role.principal)))
+  }
+
+  auth.by_hash(request.bearer(), hash => {
+    owner = Accounts.whole().find_by_token<TokenOwner>("token_hash", hash) else return :unknown
+    :found("{owner.id}", Int(owner.role))
+  })
+}
+
+// ## Accounts
+
+pub type Accounts {}
+
+Accounts is tables.OfMember {
+  name = "account"
+  member_column = "id"
+}
+
+pub fn accounts(principal: Principal) -> sql.Writable<Accounts, sql.Everyone> {
+  Accounts.whole().for_staff(principal)
+}

@@ -1,0 +1,48 @@
+// The principal adds accounts, and hands out and withdraws their tokens.
+import json { Json }
+import sql { Row }
+import server/auth
+import server/db { Page, Tx }
+import server/http { Created }
+import server/row
+import server/verbs { Verbs }
+import ./access { Principal, Role }
+import ./fields { Name, Paging }
+
+pub fn add_routes(edit router: http.Router<Text>) {
+  router.read("GET /accounts", list_accounts)
+  router.change("POST /accounts", add_account)
+  router.change("DELETE /accounts/:id/token", withdraw_token)
+
+  // A token is never stored, so a retry can't be sent the same one. It gets a new one.
+  router.change("POST /accounts/:id/token", replace_token, key: :ignored)
+}
+
+data Account is Json, Row { id: Int, name: Text, role: Role }
+
+fn list_accounts(principal: Principal, paging: Paging) -> Page<Account> {
+  db.page<Account>(access.accounts(principal), "id", paging.page())
+}
+
+data NewAccount is Json { name: Name, role: Role }
+data Added is Json, Row { id: Int }
+
+fn add_account(principal: Principal, edit tx: Tx, new: NewAccount) -> Created<Added> {
+  Created(row.required(tx.execute_one<Added>("""
+    insert into {access.accounts(principal)} (name, role) values ({new.name}, {new.role})
+    returning *
+    """)))
+}
+
+fn replace_token(principal: Principal, edit tx: Tx, id: Int) -> http.Response {
+  token = auth.new_token()
+  tx.must_change(
+    "update {access.accounts(principal)} set token_hash = {token.hash} where id = {id}"
+  )
+  http.json_with_token(201, "token", token)
+}
+
+// The account stays, so that a teacher's lessons still count after they've left.
+fn withdraw_token(principal: Principal, edit tx: Tx, id: Int) {
+  tx.must_change("update {access.accounts(principal)} set token_hash = null where id = {id}")
+}

@@ -1,0 +1,36 @@
+import keys
+import server/scenarios { anonymous }
+import ./school { hire, principal, with_server, with_token }
+
+with scenarios
+with Keys, keys.KeyChecks = school.test_keys()
+
+test "only a principal manages accounts" {
+  with_server(() => {
+    for client in [hire("ann"), hire("tom", "technician")] {
+      expect client.get("/accounts").status() == 403
+      expect client.post("/accounts", `{"name":"me","role":"principal"}`).status() == 403
+      expect client.post("/accounts/1/token", "").status() == 403
+      expect client.delete("/accounts/2/token").status() == 403
+    }
+
+    expect anonymous().get("/accounts").status() == 401
+    expect principal().get("/accounts").json_at("items.1")
+      == `{"id":2,"name":"ann","role":"teacher"}`
+    expect principal().post("/accounts", `{"name":" ","role":"teacher"}`).status() == 400
+  })
+}
+
+test "a token stops working once it's replaced or withdrawn" {
+  with_server(() => {
+    before = hire("pat", "principal")
+    expect before.get("/accounts").status() == 200
+
+    after = with_token("pat", principal().post("/accounts/2/token", "").text_at("token"))
+    expect before.get("/accounts").status() == 401 and after.get("/accounts").status() == 200
+
+    expect principal().delete("/accounts/2/token").status() == 204
+    expect after.get("/accounts").status() == 401
+    expect principal().post("/accounts/9/token", "").status() == 404
+  })
+}
