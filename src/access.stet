@@ -6,6 +6,7 @@ import keys
 import sql { Row }
 import server/auth
 import server/http
+import server/row_ids
 import server/tables
 
 // ## Callers
@@ -50,3 +51,32 @@ Accounts is tables.OfMember {
 pub fn accounts(principal: Principal) -> sql.Writable<Accounts, sql.Everyone> {
   Accounts.whole().for_staff(principal)
 }
+
+// ## Buildings and floors
+// Everyone may read them. A line for `row_ids.Table` lets a change reply with a row's text.
+
+pub type Buildings {}
+Buildings is tables.Shared { name = "building" }
+
+pub Buildings is row_ids.Table {
+  Key = Int
+  fn column() -> row_ids.Column { Buildings.whole().ids_in("id") }
+}
+
+pub fn buildings() -> sql.Rows<Buildings> { Buildings.rows().read_only() }
+pub fn buildings_to_edit(_: Principal) -> sql.Writable<Buildings, sql.Everyone> { Buildings.rows() }
+
+pub type Floors {}
+
+Floors is tables.Shared {
+  name = "floor"
+  fixed = ["building_id"]
+}
+
+pub Floors is row_ids.Table {
+  Key = Int
+  fn column() -> row_ids.Column { Floors.whole().ids_in("id") }
+}
+
+pub fn floors() -> sql.Rows<Floors> { Floors.rows().read_only() }
+pub fn floors_to_edit(_: Principal) -> sql.Writable<Floors, sql.Everyone> { Floors.rows() }

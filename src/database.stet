@@ -22,5 +22,16 @@ pub Migrations is db.Schema {
         insert into account (name, role) values ('admin', 'principal')
         """,
     ),
+    db.step(
+      "create_building_and_floor",
+      """
+        create table building (id bigserial primary key, name text not null unique);
+        create table floor (
+          id bigserial primary key,
+          building_id bigint not null references building,
+          name text not null,
+          unique (building_id, name))
+        """,
+    ),
   ]
 }

@@ -1,4 +1,5 @@
 // The types of the inputs that several routes read.
+import error
 import server/owned
 
 pub type Name = Text
@@ -6,3 +7,5 @@ pub type Name = Text
 
 // A list's `after` and `limit`, from the query string.
 pub type Paging = owned.Wanted<200>
+
+pub fn name_taken() -> error.Error { error.conflict("that name is taken", code: "name_taken") }

@@ -28,3 +28,11 @@ pub fn hire(name: Str, role: Str = "teacher") -> TestClient {
   id = principal().post("/accounts", body).int_at("id")
   with_token(name, principal().post("/accounts/{id}/token", "").text_at("token"))
 }
+
+fn named(name: Str) -> Text { json.object().put("name", name).finish() }
+
+pub fn add_building(name: Str) -> Int { principal().post("/buildings", named(name)).int_at("id") }
+
+pub fn add_floor(building: Int, name: Str) -> Int {
+  principal().post("/buildings/{building}/floors", named(name)).int_at("id")
+}
