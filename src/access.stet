@@ -8,6 +8,7 @@ import server/auth
 import server/http
 import server/row_ids
 import server/tables
+import server/verbs
 
 // ## Callers
 
@@ -16,6 +17,10 @@ pub type Role = teacher | technician | principal
 pub Role is Json
 pub Role is Row
 
+const technician_rank = 1
+claim technician_rank == Int(Role.technician)
+
+pub type Technician = verbs.HasRole<Text, technician_rank>
 pub type Principal = http.Staff<Text>
 
 // The first migration adds this account, which is a principal's.
@@ -80,3 +85,26 @@ pub Floors is row_ids.Table {
 
 pub fn floors() -> sql.Rows<Floors> { Floors.rows().read_only() }
 pub fn floors_to_edit(_: Principal) -> sql.Writable<Floors, sql.Everyone> { Floors.rows() }
+
+// ## Carts
+// Everyone may read them, so that a teacher can find one.
+
+pub type Carts {}
+Carts is tables.Shared { name = "cart" }
+
+pub Carts is row_ids.Table {
+  Key = Int
+  fn column() -> row_ids.Column { Carts.whole().ids_in("id") }
+}
+
+pub fn carts() -> sql.Rows<Carts> { Carts.rows().read_only() }
+pub fn carts_to_edit(_: Technician) -> sql.Writable<Carts, sql.Everyone> { Carts.rows() }
+
+pub type Locations {}
+Locations is tables.Shared { name = "location" }
+
+pub fn locations() -> sql.Rows<Locations> { Locations.rows().read_only() }
+
+pub fn locations_to_edit(_: Technician) -> sql.Writable<Locations, sql.Everyone> {
+  Locations.rows()
+}

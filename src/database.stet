@@ -33,5 +33,17 @@ pub Migrations is db.Schema {
           unique (building_id, name))
         """,
     ),
+    db.step(
+      "create_cart",
+      """
+        create table cart (id bigserial primary key, name text not null unique);
+        create table location (
+          cart_id bigint not null references cart,
+          since date not null,
+          floor_id bigint references floor,
+          laptops integer not null check (laptops between 0 and 1000),
+          primary key (cart_id, since))
+        """,
+    ),
   ]
 }

@@ -1,11 +1,20 @@
 // The types of the inputs that several routes read.
 import error
+import time { Date }
 import server/owned
 
 pub type Name = Text
   where 1 <= it.char_count() <= 100 and not it.is_blank(), "must have 1 to 100 characters"
 
+// Postgres has no year 0.
+pub type SchoolDate = Date where it.year >= 1, "can't be in the year 0"
+
 // A list's `after` and `limit`, from the query string.
 pub type Paging = owned.Wanted<200>
 
 pub fn name_taken() -> error.Error { error.conflict("that name is taken", code: "name_taken") }
+
+// Refuses a body whose field has the id of a row that doesn't exist.
+pub fn unknown_id(field: Str) -> error.Error {
+  error.with_field(error.bad_request("there's nothing with that id", code: "unknown_id"), field)
+}

@@ -10,12 +10,14 @@ import server/db { Db }
 import server/http
 import ./access { Role }
 import ./accounts
+import ./carts
 import ./database
 import ./places
 
 fn add_routes(edit router: http.Router<Text>) {
   accounts.add_routes(edit router)
   places.add_routes(edit router)
+  carts.add_routes(edit router)
   router.health("/healthz", () => true)
 }
 

@@ -45,3 +45,8 @@ fn add_floor(principal: Principal, edit tx: Tx, id: Int, new: Named) -> Created<
     """)
   Created(added else fail fields.name_taken())
 }
+
+// For a request that has a `floor_id`.
+pub fn check_floor(edit tx: Tx, floor_id: Int) {
+  if tx.find<Floor>(access.floors(), floor_id) is none { fail fields.unknown_id("floor_id") }
+}

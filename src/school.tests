@@ -3,7 +3,7 @@
 import json
 import keys { FakeKeys }
 import server/db { Schema }
-import server/scenarios { TestClient, as_user }
+import server/scenarios { Reply, TestClient, as_user }
 import server/test_db
 import ./database
 import ./main
@@ -35,4 +35,16 @@ pub fn add_building(name: Str) -> Int { principal().post("/buildings", named(nam
 
 pub fn add_floor(building: Int, name: Str) -> Int {
   principal().post("/buildings/{building}/floors", named(name)).int_at("id")
+}
+
+pub fn locate(cart: Int, since: Str, floor: Int, laptops: Int) -> Reply {
+  body = json.object().put("floor_id", floor).put("laptops", laptops).finish()
+  principal().put("/carts/{cart}/locations/{since}", body)
+}
+
+// Adds a cart that has been on the floor since the start of 2027.
+pub fn add_cart(name: Str, floor: Int, laptops: Int) -> Int {
+  cart = principal().post("/carts", named(name)).int_at("id")
+  expect locate(cart, "2027-01-01", floor, laptops).status() == 200
+  cart
 }
