@@ -108,3 +108,20 @@ pub fn locations() -> sql.Rows<Locations> { Locations.rows().read_only() }
 pub fn locations_to_edit(_: Technician) -> sql.Writable<Locations, sql.Everyone> {
   Locations.rows()
 }
+
+// ## Repairs
+
+pub type Repairs {}
+
+Repairs is tables.Shared {
+  name = "repair"
+  fixed = ["cart_id"]
+}
+
+pub Repairs is row_ids.Table {
+  Key = Int
+  fn column() -> row_ids.Column { Repairs.whole().ids_in("id") }
+}
+
+pub fn repairs() -> sql.Rows<Repairs> { Repairs.rows().read_only() }
+pub fn repairs_to_edit(_: Technician) -> sql.Writable<Repairs, sql.Everyone> { Repairs.rows() }

@@ -32,14 +32,33 @@ fn add_cart(technician: Technician, edit tx: Tx, new: NewCart) -> Created<Cart> 
   Created(added else fail fields.name_taken())
 }
 
-// A cart as it was on one date. It's empty, and on no floor, until its first location.
-pub data Stock is Row { id: Int, name: Text, date: Date, floor_id: Int?, laptops: Int }
+// For a request that has a `cart_id`.
+pub fn check_cart(edit tx: Tx, cart_id: Int) {
+  if tx.find<Cart>(access.carts(), cart_id) is none { fail fields.unknown_id("cart_id") }
+}
+
+// A cart as it was on one date. It's empty, and on no floor, until its first location. A rule of
+// the database keeps `working` from going below zero.
+pub data Stock is Row {
+  id: Int,
+  name: Text,
+  date: Date,
+  floor_id: Int?,
+  laptops: Int,
+  working: Int,
+}
+
 Stock is Json { writes_null = true }
 
 // Has a row for each cart on each of the dates.
 pub fn stock(dates: [Date]) -> sql.Rows<Stock> {
   """
-    select cart.id, cart.name, asked.date, latest.floor_id, coalesce(latest.laptops, 0) as laptops
+    select cart.id, cart.name, asked.date, latest.floor_id, coalesce(latest.laptops, 0) as laptops,
+      coalesce(latest.laptops, 0) - (
+        select coalesce(sum(repair.laptops), 0) from {access.repairs()}
+        where repair.cart_id = cart.id and repair.since <= asked.date
+          and (repair.back_on is null or asked.date < repair.back_on)
+      ) as working
     from {access.carts()}
     cross join (select date from unnest({dates}::date[]) date where date is not null) asked
     left join lateral (

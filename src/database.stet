@@ -1,5 +1,6 @@
 // The tables.
 import server/db
+import server/db_rules
 import server/idempotency_sql
 
 pub type Migrations {}
@@ -44,6 +45,42 @@ pub Migrations is db.Schema {
           laptops integer not null check (laptops between 0 and 1000),
           primary key (cart_id, since))
         """,
+    ),
+    db.step(
+      "create_repair",
+      """
+        create table repair (
+          id bigserial primary key,
+          cart_id bigint not null references cart,
+          laptops integer not null check (laptops between 1 and 1000),
+          since date not null,
+          back_on date check (back_on > since),
+          note text not null);
+        create index repair_by_cart on repair (cart_id, since)
+        """,
+    ),
+
+    // A cart's working laptops can only fall on a date when a repair or a location begins.
+    db_rules.always(
+      "repairs_fit_their_cart",
+      "cart",
+      """
+        not exists (
+          select 1 from (
+            select since from repair where repair.cart_id = cart.id
+            union select since from location where location.cart_id = cart.id
+          ) change
+          where (
+            select sum(away.laptops) from repair away
+            where away.cart_id = cart.id and away.since <= change.since
+              and (away.back_on is null or change.since < away.back_on)
+          ) > coalesce((
+            select held.laptops from location held
+            where held.cart_id = cart.id and held.since <= change.since
+            order by held.since desc limit 1
+          ), 0))
+        """,
+      message: "the cart would have more laptops in repair than it holds",
     ),
   ]
 }

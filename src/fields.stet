@@ -18,3 +18,8 @@ pub fn name_taken() -> error.Error { error.conflict("that name is taken", code: 
 pub fn unknown_id(field: Str) -> error.Error {
   error.with_field(error.bad_request("there's nothing with that id", code: "unknown_id"), field)
 }
+
+// Refuses a field that doesn't agree with another.
+pub fn invalid(field: Str, take reason: error.Sentence) -> error.Error {
+  error.with_field(error.bad_request(reason), field)
+}

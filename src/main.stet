@@ -13,11 +13,13 @@ import ./accounts
 import ./carts
 import ./database
 import ./places
+import ./repairs
 
 fn add_routes(edit router: http.Router<Text>) {
   accounts.add_routes(edit router)
   places.add_routes(edit router)
   carts.add_routes(edit router)
+  repairs.add_routes(edit router)
   router.health("/healthz", () => true)
 }
 

@@ -48,3 +48,8 @@ pub fn add_cart(name: Str, floor: Int, laptops: Int) -> Int {
   expect locate(cart, "2027-01-01", floor, laptops).status() == 200
   cart
 }
+
+pub fn repair(cart: Int, laptops: Int, since: Str, back_on: Text? = none) -> Reply {
+  body = json.object().put("cart_id", cart).put("laptops", laptops).put("since", since)
+  principal().post("/repairs", body.put("back_on", back_on).finish())
+}
