@@ -5,7 +5,7 @@ import json { Json }
 import keys
 import sql { Row }
 import server/auth
-import server/http
+import server/http { MaybeStaff, SignedIn }
 import server/row_ids
 import server/tables
 import server/verbs
@@ -125,3 +125,26 @@ pub Repairs is row_ids.Table {
 
 pub fn repairs() -> sql.Rows<Repairs> { Repairs.rows().read_only() }
 pub fn repairs_to_edit(_: Technician) -> sql.Writable<Repairs, sql.Everyone> { Repairs.rows() }
+
+// ## Lessons
+
+pub type Lessons {}
+
+Lessons is tables.OfMember {
+  name = "lesson"
+  member_column = "teacher_id"
+}
+
+pub fn own_lessons(teacher: SignedIn<Text>) -> sql.Writable<Lessons> {
+  Lessons.writable(teacher.owner())
+}
+
+pub fn all_lessons(principal: Principal) -> sql.Writable<Lessons, sql.Everyone> {
+  Lessons.whole().for_staff(principal)
+}
+
+// A principal sees everyone's lessons, and anyone else only their own.
+pub fn visible_lessons(user: MaybeStaff<Text>) -> sql.Rows<Lessons> {
+  if user.staff is some(principal) { return all_lessons(principal).read_only() }
+  Lessons.readable(user.caller.owner())
+}

@@ -82,5 +82,24 @@ pub Migrations is db.Schema {
         """,
       message: "the cart would have more laptops in repair than it holds",
     ),
+    db.step(
+      "create_lesson",
+      """
+        create table lesson (
+          id bigserial primary key,
+          teacher_id bigint not null references account,
+          floor_id bigint not null references floor,
+          cart_id bigint references cart,
+          date date not null,
+          starts time not null,
+          ends time not null check (ends > starts),
+          wanted integer not null check (wanted between 1 and 1000),
+          got integer not null check (got between 0 and wanted),
+          check (got = 0 or cart_id is not null));
+        create unique index logged_once on lesson (teacher_id, date, starts, coalesce(cart_id, 0));
+        create index lesson_by_teacher on lesson (teacher_id, id);
+        create index lesson_by_date on lesson (date)
+        """,
+    ),
   ]
 }

@@ -12,6 +12,7 @@ import ./access { Role }
 import ./accounts
 import ./carts
 import ./database
+import ./lessons
 import ./places
 import ./repairs
 
@@ -20,6 +21,7 @@ fn add_routes(edit router: http.Router<Text>) {
   places.add_routes(edit router)
   carts.add_routes(edit router)
   repairs.add_routes(edit router)
+  lessons.add_routes(edit router)
   router.health("/healthz", () => true)
 }
 

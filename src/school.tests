@@ -1,6 +1,6 @@
 // Helpers for the tests that run the real server beside an empty database, on a simulated network
 // and clock. The clock starts on Monday 2027-03-01.
-import json
+import json { Json }
 import keys { FakeKeys }
 import server/db { Schema }
 import server/scenarios { Reply, TestClient, as_user }
@@ -52,4 +52,19 @@ pub fn add_cart(name: Str, floor: Int, laptops: Int) -> Int {
 pub fn repair(cart: Int, laptops: Int, since: Str, back_on: Text? = none) -> Reply {
   body = json.object().put("cart_id", cart).put("laptops", laptops).put("since", since)
   principal().post("/repairs", body.put("back_on", back_on).finish())
+}
+
+// A lesson to log. By default it's turned away.
+pub data Entry is Json {
+  floor_id: Int,
+  date: Text = "2027-02-01",
+  starts: Text = "09:00",
+  ends: Text = "10:00",
+  wanted: Int,
+  got: Int = 0,
+  cart_id: Int? = none,
+}
+
+pub fn log(teacher: TestClient, entry: Entry) -> Reply {
+  teacher.post("/lessons", json.encode(entry))
 }
