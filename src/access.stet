@@ -148,3 +148,17 @@ pub fn visible_lessons(user: MaybeStaff<Text>) -> sql.Rows<Lessons> {
   if user.staff is some(principal) { return all_lessons(principal).read_only() }
   Lessons.readable(user.caller.owner())
 }
+
+// ## Terms
+// Everyone may read them.
+
+pub type Terms {}
+Terms is tables.Shared { name = "term" }
+
+pub Terms is row_ids.Table {
+  Key = Int
+  fn column() -> row_ids.Column { Terms.whole().ids_in("id") }
+}
+
+pub fn terms() -> sql.Rows<Terms> { Terms.rows().read_only() }
+pub fn terms_to_edit(_: Principal) -> sql.Writable<Terms, sql.Everyone> { Terms.rows() }

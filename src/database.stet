@@ -101,5 +101,17 @@ pub Migrations is db.Schema {
         create index lesson_by_date on lesson (date)
         """,
     ),
+    db.step(
+      "create_term",
+      """
+        create table term (
+          id bigserial primary key,
+          name text not null,
+          first_day date not null,
+          last_day date not null check (last_day >= first_day),
+          timetable jsonb not null,
+          constraint terms_apart exclude using gist (daterange(first_day, last_day, '[]') with &&))
+        """,
+    ),
   ]
 }

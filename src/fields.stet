@@ -9,6 +9,11 @@ pub type Name = Text
 // Postgres has no year 0.
 pub type SchoolDate = Date where it.year >= 1, "can't be in the year 0"
 
+// Both dates are included.
+pub fn is_at_most_a_year(first: Date, last: Date) -> Bool {
+  0 <= time.days_between(first, last) < 366
+}
+
 // A list's `after` and `limit`, from the query string.
 pub type Paging = owned.Wanted<200>
 

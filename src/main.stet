@@ -15,6 +15,7 @@ import ./database
 import ./lessons
 import ./places
 import ./repairs
+import ./terms
 
 fn add_routes(edit router: http.Router<Text>) {
   accounts.add_routes(edit router)
@@ -22,6 +23,7 @@ fn add_routes(edit router: http.Router<Text>) {
   carts.add_routes(edit router)
   repairs.add_routes(edit router)
   lessons.add_routes(edit router)
+  terms.add_routes(edit router)
   router.health("/healthz", () => true)
 }
 

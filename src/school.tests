@@ -68,3 +68,14 @@ pub data Entry is Json {
 pub fn log(teacher: TestClient, entry: Entry) -> Reply {
   teacher.post("/lessons", json.encode(entry))
 }
+
+// A term with days A and B. Both have periods at 09:00 and 10:00, and B has another after lunch.
+pub fn term(first_day: Str, last_day: Str) -> Text {
+  morning =
+    `{"name":"P1","starts":"09:00","ends":"10:00"},{"name":"P2","starts":"10:00","ends":"11:00"}`
+  afternoon = `{"name":"P3","starts":"13:00","ends":"14:00"}`
+  """
+    \{"name":"Spring","first_day":"{first_day}","last_day":"{last_day}","timetable":\{"rotation":[
+      \{"name":"A","periods":[{morning}]}, \{"name":"B","periods":[{morning},{afternoon}]}]}}
+    """
+}
