@@ -11,6 +11,7 @@ pub data Span { starts: Minute, ends: Minute } where starts < ends
 pub const whole_day = Span { starts: 0, ends: minutes_per_day }
 
 pub fn Span.has(self, minute: Int) -> Bool { @starts <= minute < @ends }
+pub fn Span.overlaps(self, other: Span) -> Bool { @starts < other.ends and other.starts < @ends }
 
 // A minute as it's sent and stored, such as "09:05".
 pub data ClockTime { minute: Minute }

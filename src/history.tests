@@ -1,0 +1,54 @@
+import ./clock { ClockTime, whole_day }
+import ./timetable { Period }
+
+const first = Span { starts: 540, ends: 600 }
+const second = Span { starts: 605, ends: 665 }
+
+fn day_of(floors: List<FloorDay>) -> Day {
+  periods = [first, second].map(span => Period {
+    name: "P",
+    starts: ClockTime { minute: span.starts },
+    ends: ClockTime { minute: span.ends },
+  })
+
+  Day { slots: timetable.slots(periods), floors }
+}
+
+fn floor_of(working: Size, wanted: [(Span, Laptops)]) -> FloorDay {
+  FloorDay {
+    working,
+    lessons: wanted.map(((span, laptops)) => Lesson { span, wanted: laptops, got: 0 }),
+  }
+}
+
+test "a request that was turned away is demand, and isn't use" {
+  lessons: List<Lesson> = [
+    Lesson { span: first, wanted: 30, got: 20 },
+    Lesson { span: first, wanted: 15, got: 0 },
+  ]
+  history = History { floor_count: 1, days: [day_of([FloorDay { working: 20, lessons }])] }
+  expect history.peak_demand(first).floors == [45] and history.peak_use(first).floors == [20]
+  expect history.shortages(first)
+    == [Shortage { floor: 0, missing: 25, building_had_enough: false }]
+  expect history.shortages(second).is_empty() and history.lessons(0, second).is_empty()
+}
+
+test "spare laptops are those that weren't needed on the tightest date" {
+  days = [floor_of(30, [(first, 20)]), floor_of(12, [(second, 5)])].map(floor => day_of([floor]))
+  history = History { floor_count: 1, days }
+  expect history.spare(0, whole_day) == 7 and history.spare(0, first) == 10
+  expect History { floor_count: 1, days: [] }.spare(0, whole_day) == 0
+}
+
+test "sharing helps a shortage only if the building had enough at that time" {
+  day = day_of([floor_of(10, [(first, 20), (second, 20)]), floor_of(10, [(second, 1)])])
+  shortages = History { floor_count: 2, days: [day] }.shortages(whole_day)
+  expect shortages.map(shortage => shortage.building_had_enough) == [true, false]
+}
+
+test "a double lesson isn't short again in its break, and a club after school can be short" {
+  (double, club) = (Span { starts: 540, ends: 665 }, Span { starts: 900, ends: 960 })
+  day = day_of([floor_of(10, [(double, 11), (club, 15)])])
+  shortages = History { floor_count: 1, days: [day] }.shortages(whole_day)
+  expect shortages.map(shortage => shortage.missing) == [1, 1, 5]
+}
