@@ -15,6 +15,7 @@ import ./database
 import ./lessons
 import ./places
 import ./repairs
+import ./reports
 import ./terms
 
 fn add_routes(edit router: http.Router<Text>) {
@@ -24,6 +25,7 @@ fn add_routes(edit router: http.Router<Text>) {
   repairs.add_routes(edit router)
   lessons.add_routes(edit router)
   terms.add_routes(edit router)
+  reports.add_routes(edit router)
   router.health("/healthz", () => true)
 }
 

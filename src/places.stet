@@ -50,3 +50,9 @@ fn add_floor(principal: Principal, edit tx: Tx, id: Int, new: Named) -> Created<
 pub fn check_floor(edit tx: Tx, floor_id: Int) {
   if tx.find<Floor>(access.floors(), floor_id) is none { fail fields.unknown_id("floor_id") }
 }
+
+// Fails with 404 if there's no such building.
+pub fn floors_of(edit tx: Tx, building_id: Int) -> List<Floor> {
+  _ = error.found(tx.find<Building>(access.buildings(), building_id))
+  tx.all<Floor>("select * from {access.floors()} where building_id = {building_id} order by id")
+}

@@ -1,0 +1,110 @@
+import keys
+import server/scenarios { Reply }
+import ./school { Entry, add_building, add_cart, add_floor, hire, log, principal, with_server }
+
+with scenarios
+with Keys, keys.KeyChecks = school.test_keys()
+
+const february: Str = "from=2027-02-01&to=2027-02-28"
+const ground = 1
+const first = 2
+
+// Ground has 30 laptops and First has 60, in two carts. February 1 and 3 are day A, and 2 is day B.
+fn set_up_school() {
+  main = add_building("Main")
+  expect (add_floor(main, "Ground"), add_floor(main, "First")) == (ground, first)
+  (red, blue) = (add_cart("Red", ground, 30), add_cart("Blue", first, 30))
+  _ = add_cart("Green", first, 30)
+  expect principal().post("/terms", school.term("2027-02-01", "2027-02-26")).status() == 201
+
+  (ann, bo) = (hire("ann"), hire("bo"))
+  for (teacher, entry) in [
+    (ann, Entry { floor_id: ground, wanted: 25, got: 25, cart_id: red }),
+    (bo, Entry { floor_id: ground, wanted: 20 }),
+    (
+      ann,
+      Entry { floor_id: ground, starts: "10:00", ends: "11:00", wanted: 30, got: 30, cart_id: red },
+    ),
+    (ann, Entry { floor_id: first, date: "2027-02-02", wanted: 28, got: 28, cart_id: blue }),
+    (bo, Entry { floor_id: ground, date: "2027-02-03", wanted: 32, got: 30, cart_id: red }),
+  ] {
+    expect log(teacher, entry).status() == 201
+  }
+}
+
+fn demand(query: Str = february) -> Reply { principal().get("/buildings/1/demand?{query}") }
+
+fn period_peaks(report: Reply) -> Text {
+  List
+    .filled_by(report.int_at("periods.size"), i => {
+      parts =
+        ["day", "period", "starts", "peak_demand"].map(name => report.json_at("periods.{i}.{name}"))
+      parts.join(" ").replace(`"`, "")
+    })
+    .join(", ")
+}
+
+test "the principal sees each floor's shortages and spare laptops, and what sharing would save" {
+  with_server(() => {
+    set_up_school()
+    report = demand()
+    expect report.json_at("overall.floors.0")
+      == `{"floor_id":1,"name":"Ground","peak_demand":45,"peak_use":30,"shortages":2,`
+        + `"worst_shortage":15,"spare":0,"lessons":4,"lessons_turned_away":2,"laptops_turned_away":22}`
+    expect report.int_at("overall.floors.1.spare") == 32 and report.int_at("overall.dates") == 3
+    expect report.json_at("overall.sharing")
+      == `{"sum_of_floor_peaks":73,"laptops_saved":28,"shortages_prevented":2}`
+    expect period_peaks(report)
+      == "A P1 09:00 45, A P2 10:00 30, B P1 09:00 28, B P2 10:00 0, B P3 13:00 0"
+    expect report.int_at("periods.2.floors.0.spare") == 30
+  })
+}
+
+test "a report follows repairs and moved carts, date by date" {
+  with_server(() => {
+    set_up_school()
+    expect school.repair(1, 1, "2027-02-01", "2027-02-02").status() == 201
+    expect school.locate(3, "2027-02-03", ground, 30).status() == 200
+
+    report = demand()
+    expect report.int_at("periods.0.shortages") == 1 and report.int_at("periods.1.shortages") == 1
+    expect report.int_at("overall.floors.0.worst_shortage") == 16
+    expect report.int_at("overall.floors.1.spare") == 30
+  })
+}
+
+test "a lesson outside the timetable counts, and one in another building doesn't" {
+  with_server(() => {
+    set_up_school()
+    (cy, annex) = (hire("cy"), add_floor(add_building("Annex"), "Ground"))
+    _ = log(cy, Entry { floor_id: first, starts: "12:00", ends: "12:30", wanted: 61 })
+    _ = log(cy, Entry { floor_id: first, date: "2027-02-06", wanted: 70 })
+    _ = log(cy, Entry { floor_id: annex, wanted: 500 })
+
+    expect demand().int_at("overall.floors.1.shortages") == 2
+    expect period_peaks(demand())
+      == "A P1 09:00 45, A P2 10:00 30, A null 11:00 61, "
+        + "B P1 09:00 28, B P2 10:00 0, B P3 13:00 0, null null 00:00 70"
+  })
+}
+
+test "a report covers the dates or the rotation day that's asked for" {
+  with_server(() => {
+    set_up_school()
+    expect period_peaks(demand("{february}&day=A")) == "A P1 09:00 45, A P2 10:00 30"
+    expect period_peaks(demand("from=2027-02-03&to=2027-02-03")) == "A P1 09:00 32, A P2 10:00 0"
+    expect demand("from=9999-12-01&to=9999-12-31").int_at("overall.floors.1.spare") == 0
+
+    for query in [
+      "{february}&day=C",
+      "from=2027-02-02&to=2027-02-01",
+      "from=2026-01-01&to=2027-02-01",
+      "",
+    ] {
+      expect demand(query).status() == 400
+    }
+
+    expect principal().get("/buildings/9/demand?{february}").status() == 404
+    expect hire("tom", "technician").get("/buildings/1/demand?{february}").status() == 403
+  })
+}
