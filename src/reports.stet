@@ -5,13 +5,20 @@ import server/http
 import server/verbs { Verbs }
 import ./access { Principal }
 import ./demand_report { DemandReport }
+import ./moves_report { MovesReport }
 import ./records { Range }
 
 pub fn add_routes(edit router: http.Router<Text>) {
   router.read("GET /buildings/:id/demand", show_demand)
+  router.read("GET /buildings/:id/moves", show_moves)
 }
 
 fn show_demand(principal: Principal, request: http.Request, id: Int, range: Range) -> DemandReport {
   building = db.snapshot(tx => records.of_building(edit tx, principal, id, range))
   request.compute(() => demand_report.report(building))
+}
+
+fn show_moves(principal: Principal, request: http.Request, id: Int, range: Range) -> MovesReport {
+  building = db.snapshot(tx => records.of_building(edit tx, principal, id, range))
+  request.compute(() => moves_report.report(building))
 }

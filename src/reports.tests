@@ -108,3 +108,29 @@ test "a report covers the dates or the rotation day that's asked for" {
     expect hire("tom", "technician").get("/buildings/1/demand?{february}").status() == 403
   })
 }
+
+fn moves(query: Str = february) -> Reply { principal().get("/buildings/1/moves?{query}") }
+
+test "making the suggested move ends the shortages that it promised to" {
+  with_server(() => {
+    set_up_school()
+    expect moves().body
+      == `{"dates":3,"shortages":2,"spare":32,"shortages_prevented":2,"moves":[`
+        + `{"to":{"floor_id":1,"name":"Ground","laptops":15},`
+        + `"from":[{"floor_id":2,"name":"First","laptops":15}],"shortages_prevented":2}]}`
+    expect hire("cy").get("/buildings/1/moves?{february}").status() == 403
+
+    _ = school.locate(1, "2027-01-01", ground, 45)
+    _ = school.locate(3, "2027-01-01", first, 15)
+    expect demand().int_at("overall.shortages") == 0 and moves().int_at("moves.size") == 0
+  })
+}
+
+test "a floor that's busy on one day of the rotation can still lend on the other" {
+  with_server(() => {
+    set_up_school()
+    _ = log(hire("cy"), Entry { floor_id: first, date: "2027-02-02", wanted: 31 })
+    expect moves().int_at("moves.size") == 0
+    expect moves("{february}&day=A").int_at("moves.0.to.laptops") == 15
+  })
+}
