@@ -24,14 +24,18 @@ pub spec fn Day.wanted_at(self, minute: Int) -> Int {
   @floors.sum(floor => floor.wanted_at(minute))
 }
 
+pub fn demand(lessons: [Lesson]) -> List<Load> {
+  lessons.map(lesson => Load { span: lesson.span, laptops: lesson.wanted })
+}
+
+pub fn use(lessons: [Lesson]) -> List<Load> {
+  lessons.map(lesson => Load { span: lesson.span, laptops: lesson.got })
+}
+
 fn FloorDay.demand(self) -> List<Load> {
   claim every minute: Int { needed_at(result, minute) == @wanted_at(minute) }
 
-  @lessons.map(lesson => Load { span: lesson.span, laptops: lesson.wanted })
-}
-
-fn FloorDay.use(self) -> List<Load> {
-  @lessons.map(lesson => Load { span: lesson.span, laptops: lesson.got })
+  demand(@lessons)
 }
 
 fn Day.peak_demand(self, window: Span) -> Peaks {
@@ -85,7 +89,7 @@ pub fn History.peak_demand(self, window: Span) -> Peaks {
 pub fn History.peak_use(self, window: Span) -> Peaks {
   var most = Peaks.zero(@floor_count)
   for day in @days {
-    most.include(Peaks.of(day.floors.map(floor => floor.use()), window))
+    most.include(Peaks.of(day.floors.map(floor => use(floor.lessons)), window))
   }
 
   most
@@ -132,11 +136,11 @@ pub fn History.shortages(self, window: Span) -> List<Shortage> {
     for slot in day.slots {
       if not window.has(slot.span.starts) { continue }
 
-      demand = day.peak_demand(slot.span)
+      wanted = day.peak_demand(slot.span)
       for floor, floor_day in day.floors {
-        missing = demand.floors[floor] - floor_day.working
+        missing = wanted.floors[floor] - floor_day.working
         if missing > 0 and floor_day.counts(slot) {
-          found.push(Shortage { floor, missing, building_had_enough: demand.building <= working })
+          found.push(Shortage { floor, missing, building_had_enough: wanted.building <= working })
         }
       }
     }

@@ -4,7 +4,8 @@ import time { Date }
 import server/db { Tx }
 import server/http
 import ./access { Principal }
-import ./carts
+import ./cart_report { CartDay, CartRecords }
+import ./carts { Cart }
 import ./clock { ClockTime, Span }
 import ./fields { Name, SchoolDate }
 import ./history { Day, FloorDay, History, Lesson }
@@ -66,13 +67,16 @@ fn groups_of(term: Term, range: Range) -> List<DayGroup> {
 data Logged is Row {
   date: Date,
   floor_id: Int,
+  cart_id: Int?,
   starts: ClockTime,
   ends: ClockTime,
   wanted: Laptops,
   got: Laptops,
 }
 
-fn Logged.span(self) -> Span { Span { starts: @starts.minute, ends: @ends.minute } }
+fn Logged.lesson(self) -> Lesson {
+  Lesson { span: Span { starts: @starts.minute, ends: @ends.minute }, wanted: @wanted, got: @got }
+}
 
 data FloorStock is Row { date: Date, floor_id: Int, working: Size }
 
@@ -99,7 +103,7 @@ pub fn of_building(
 
   var by_date = Map<Date, List<FloorDay>>()
   lessons = tx.all<Logged>("""
-    select date, floor_id, starts, ends, wanted, got from {access.all_lessons(principal)}
+    select * from {access.all_lessons(principal)}
     where date = any({dates}::date[]) and floor_id = any({floor_ids})
     """)
   for logged in lessons {
@@ -108,8 +112,7 @@ pub fn of_building(
       lessons: [],
     }))
 
-    lesson = Lesson { span: logged.span(), wanted: logged.wanted, got: logged.got }
-    day[positions[logged.floor_id]].lessons.push(lesson)
+    day[positions[logged.floor_id]].lessons.push(logged.lesson())
   }
 
   stock = tx.all<FloorStock>("""
@@ -133,4 +136,40 @@ pub fn BuildingRecords.history(self, groups: [DayGroup]) -> History {
   }
 
   History { floor_count: @floors.size, days }
+}
+
+data CartStock is Row { id: Int, date: Date, working: Size }
+
+// Returns every cart, with the dates on which a lesson anywhere in the school was logged.
+pub fn of_carts(edit tx: Tx, principal: Principal, range: Range) -> List<CartRecords> {
+  dates = day_groups(edit tx, range).flat_map(group => group.dates)
+  lessons = tx.all<Logged>(
+    "select * from {access.all_lessons(principal)} where date = any({dates}::date[])"
+  )
+
+  var logged_dates = Set<Date>(), asked = Map<(Int, Date), List<Lesson>>()
+  for logged in lessons {
+    logged_dates.add(logged.date)
+    if logged.cart_id is some(id) {
+      asked.get_or_insert((id, logged.date), []).push(logged.lesson())
+    }
+  }
+
+  all = tx.all<Cart>("select * from {access.carts()} order by id")
+  var by_id = Map.of(
+    all,
+    cart => (cart.id.value, CartRecords { id: cart.id.value, name: cart.name, days: [] }),
+  )
+  for held in tx.all<CartStock>(
+    "select id, date, working from {carts.stock(logged_dates.keys())}"
+  ) {
+    day = CartDay {
+      working: held.working,
+      lessons: asked.swap_remove((held.id, held.date)) else [],
+    }
+
+    by_id[held.id].days.push(day)
+  }
+
+  by_id.values()
 }

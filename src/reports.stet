@@ -4,6 +4,7 @@ import server/db
 import server/http
 import server/verbs { Verbs }
 import ./access { Principal }
+import ./cart_report { CartReport }
 import ./demand_report { DemandReport }
 import ./moves_report { MovesReport }
 import ./records { Range }
@@ -11,6 +12,7 @@ import ./records { Range }
 pub fn add_routes(edit router: http.Router<Text>) {
   router.read("GET /buildings/:id/demand", show_demand)
   router.read("GET /buildings/:id/moves", show_moves)
+  router.read("GET /carts/use", show_cart_use)
 }
 
 fn show_demand(principal: Principal, request: http.Request, id: Int, range: Range) -> DemandReport {
@@ -21,4 +23,9 @@ fn show_demand(principal: Principal, request: http.Request, id: Int, range: Rang
 fn show_moves(principal: Principal, request: http.Request, id: Int, range: Range) -> MovesReport {
   building = db.snapshot(tx => records.of_building(edit tx, principal, id, range))
   request.compute(() => moves_report.report(building))
+}
+
+fn show_cart_use(principal: Principal, request: http.Request, range: Range) -> CartReport {
+  carts = db.snapshot(tx => records.of_carts(edit tx, principal, range))
+  request.compute(() => cart_report.report(carts))
 }

@@ -134,3 +134,24 @@ test "a floor that's busy on one day of the rotation can still lend on the other
     expect moves("{february}&day=A").int_at("moves.0.to.laptops") == 15
   })
 }
+
+test "the principal sees each cart's peak, and which carts sat idle" {
+  with_server(() => {
+    set_up_school()
+    expect school.repair(3, 30, "2027-02-03").status() == 201
+
+    // This borrows Blue from another floor, while it's also in use on its own.
+    cy = hire("cy")
+    _ = log(cy, Entry { floor_id: ground, date: "2027-02-02", wanted: 10, got: 1, cart_id: 2 })
+
+    report = principal().get("/carts/use?{february}")
+    expect report.int_at("carts.0.peak_use") == 30 and report.int_at("carts.0.spare") == 0
+    expect report.json_at("carts.1")
+      == `{"cart_id":2,"name":"Blue","peak_demand":38,"peak_use":29,`
+        + `"lessons":2,"dates_used":1,"dates_idle":2,"spare":1}`
+    expect report.json_at("carts.2")
+      == `{"cart_id":3,"name":"Green","peak_demand":0,"peak_use":0,`
+        + `"lessons":0,"dates_used":0,"dates_idle":2,"spare":30}`
+    expect cy.get("/carts/use?{february}").status() == 403
+  })
+}

@@ -1,0 +1,50 @@
+// How much of each cart was ever in use at once, and how often it sat idle.
+import json { Json }
+import ./clock { whole_day }
+import ./history { Lesson }
+import ./peaks { peak }
+
+// A cart on one date, with the lessons that asked for it, whichever floors they were on.
+pub data CartDay { working: Size, lessons: List<Lesson> }
+pub data CartRecords { id: Int, name: Text, days: List<CartDay> }
+
+pub data CartReport is Json { carts: List<CartSummary> }
+
+pub data CartSummary is Json {
+  cart_id: Int,
+  name: Text,
+  peak_demand: Int,
+  peak_use: Int,
+  lessons: Int,
+  dates_used: Int,
+  dates_idle: Int,
+  spare: Int,
+}
+
+pub fn report(carts: [CartRecords]) -> CartReport {
+  CartReport { carts: carts.map(cart => summarize(cart)) }
+}
+
+fn summarize(cart: CartRecords) -> CartSummary {
+  var peak_demand = 0, peak_use = 0, dates_used = 0, dates_idle = 0, unused = List<Int>()
+  for day in cart.days {
+    wanted = peak(history.demand(day.lessons), whole_day)
+    used = peak(history.use(day.lessons), whole_day)
+    (peak_demand, peak_use) = (max(peak_demand, wanted), max(peak_use, used))
+
+    // A cart that has nothing to lend isn't idle.
+    if used > 0 { dates_used += 1 } else if day.working > 0 { dates_idle += 1 }
+    if used > 0 or day.working > 0 { unused.push(day.working - used) }
+  }
+
+  CartSummary {
+    cart_id: cart.id,
+    name: cart.name,
+    peak_demand,
+    peak_use,
+    lessons: cart.days.sum(day => day.lessons.size),
+    dates_used,
+    dates_idle,
+    spare: max(unused.min() else 0, 0),
+  }
+}
