@@ -10,9 +10,12 @@ import ./moves_report { MovesReport }
 import ./records { Range }
 
 pub fn add_routes(edit router: http.Router<Text>) {
-  router.read("GET /buildings/:id/demand", show_demand)
-  router.read("GET /buildings/:id/moves", show_moves)
-  router.read("GET /carts/use", show_cart_use)
+  // A very large school's year takes more than the usual limit to read and arrange.
+  router.with(http.Options { cpu: 5s }, group => {
+    group.read("GET /buildings/:id/demand", show_demand)
+    group.read("GET /buildings/:id/moves", show_moves)
+    group.read("GET /carts/use", show_cart_use)
+  })
 }
 
 fn show_demand(principal: Principal, request: http.Request, id: Int, range: Range) -> DemandReport {
