@@ -32,7 +32,9 @@ pub fn suggest(history: History) -> List<Move> {
       and move.from.all(source => source.floor < history.floor_count)
   }
 
+  // No floor's shortages are counted twice, and no other short list would have prevented more.
   claim result.size <= most_moves
+  claim every floor: Int { result.count(move => move.to.floor == floor) <= 1 }
   claim every move in result { are_true([move.to], shortfalls(history)) }
   claim none_prevents_more(
     shortfalls(history),
@@ -43,7 +45,22 @@ pub fn suggest(history: History) -> List<Move> {
 
   spare = spares(history)
   shares = allocation.allocate(shortfalls(history), most_moves, spare.sum())
-  find_sources(shares, spare).sorted_by(move => -move.to.prevents)
+  moves = find_sources(shares, spare)
+  prove every floor: Int { moves.count(move => move.to.floor == floor) <= 1 } by {
+    one_move_each(moves, floor)
+  }
+
+  moves.sorted_by(move => -move.to.prevents)
+}
+
+proof fn one_move_each(moves: [Move], floor: Int) {
+  require every i in 1..moves.size { moves[i - 1].to.floor < moves[i].to.floor }
+  claim moves.count(move => move.to.floor == floor) <= 1
+  claim if moves.last() is some(last) and last.to.floor < floor {
+    moves.count(move => move.to.floor == floor) == 0
+  }
+
+  if moves.size > 0 { one_move_each(moves[..moves.size - 1], floor) }
 }
 
 pub fn spares(history: History) -> List<Size> {
