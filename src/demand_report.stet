@@ -82,6 +82,9 @@ fn summarize(floors: [Floor], history: History, window: Span) -> Summary {
   shortages = history.shortages(window)
   var summaries = List<FloorSummary>()
   for position, floor in floors {
+    invariant summaries.sum(each => each.peak_use) == use.floors[..position].sum()
+    invariant summaries.sum(each => each.peak_demand) == demand.floors[..position].sum()
+
     missing =
       shortages.filter(shortage => shortage.floor == position).map(shortage => shortage.missing)
     lessons = history.lessons(position, window)

@@ -87,6 +87,8 @@ pub fn History.peak_demand(self, window: Span) -> Peaks {
 
 // Returns the most that was in use at once in the window, on any of the dates.
 pub fn History.peak_use(self, window: Span) -> Peaks {
+  claim result.floors.size == @floor_count
+
   var most = Peaks.zero(@floor_count)
   for day in @days {
     most.include(Peaks.of(day.floors.map(floor => use(floor.lessons)), window))
