@@ -56,6 +56,7 @@ pub fn allocate(floors: [Shortfalls], most_floors: Size, spare: Size) -> List<Sh
   var plans =
     List.filled(most_floors + 1, List.filled(spare + 1, Plan { shares: [], score: Score {} }))
   for floor in 0..floors.size {
+    // The floors are taken in one at a time, and the plans are always the best for those so far.
     invariant are_best(plans, floors[..floor], most_floors, spare)
 
     plans = with_floor(plans, floors[..floor + 1], most_floors, spare)

@@ -84,7 +84,6 @@ fn find_sources(shares: [Share], spare: [Size]) -> List<Move> {
 
   var moves = List<Move>(), left = copy spare
   for share in shares {
-    invariant left.size == spare.size
     invariant every floor in 0..spare.size {
       given_up(moves, floor) >= 0 and left[floor] + given_up(moves, floor) == spare[floor]
     }

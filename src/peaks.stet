@@ -19,7 +19,6 @@ pub fn peak(loads: [Load], window: Span) -> Int {
 
   var needed = List.filled(window.ends - window.starts, 0)
   for done, load in loads {
-    invariant needed.size == window.ends - window.starts
     invariant every minute in window.starts..window.ends {
       needed[minute - window.starts] == needed_at(loads[..done], minute)
     }
