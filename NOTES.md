@@ -21,3 +21,22 @@ SPEC.md leaves these open. Each says what the service does until the owner decid
 5. No other short list of safe moves would have prevented more shortages.
 6. A laptop that's away for repair never counts as working.
 7. No other teacher sees or changes my log, and a lesson that I send twice counts once.
+
+## Other rules
+- A report counts only the dates on which a lesson was logged in that building, or for carts, in the
+  school. With no such date, nothing is spare.
+- The time before, between and after periods is reported as a period with no name, and so is the
+  whole of a date that isn't a school day. It counts for a floor only if a lesson there starts in it.
+- A lesson that spans two periods is in both, and once in the overall figures.
+- Locations and repairs hold for whole dates. Dates and times are the school's own, with no time
+  zone, and a lesson can't run past midnight.
+- Of two lists of moves that prevent as many shortages, the one that moves fewer laptops is chosen.
+- `got` can't be more than `wanted`, and a lesson's date can't be later than tomorrow in UTC. A
+  lesson isn't refused for disagreeing with its cart's records.
+- The same teacher, date, start and cart is the same lesson, and gets 409 the second time.
+- A repair or a location gets 409 if a cart would then have more laptops in repair than it holds.
+- Terms can't share a date. Replacing one changes the reports on its dates.
+- Buildings, floors, carts and accounts are never renamed or deleted. A cart is retired by a
+  location with no floor, and an account by withdrawing its token.
+- A term or a report has at most 366 days, a day 48 periods, a cart or a lesson 1,000 laptops, a name
+  100 characters and a repair's note 2,000.

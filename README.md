@@ -1,3 +1,105 @@
 # Laptop Cart Demand
 
-An HTTP service on Postgres that finds where a school's laptops run short. SPEC.md describes it.
+An HTTP service on Postgres that finds where a school's laptops run short. Teachers log how many
+they wanted and got, and technicians record repairs and where the carts are. The principal sees peak
+demand by cart, floor and period, spare machines, what sharing would save, and up to five moves that
+would have prevented the most shortages. NOTES.md has the rules and the open questions.
+
+## Running it
+Postgres 14 or later has to be installed.
+
+    export ADMIN_TOKEN=$(openssl rand -hex 16)
+    stet run        # serves http://127.0.0.1:8080, on a development database
+
+`stet release` builds it for production, where it needs `DATABASE_URL` and `ADMIN_TOKEN`, and also
+reads `HOST`, `PORT` and `HOSTS`. `ADMIN_TOKEN` signs in as a principal. In a shell that has it:
+
+```sh
+api() { path=$1; shift; curl -s "127.0.0.1:8080$path" -H "Authorization: Bearer $ADMIN_TOKEN" "$@"; echo; }
+
+api /buildings --json '{"name": "Main"}'
+api /buildings/1/floors --json '{"name": "Ground"}'
+api /buildings/1/floors --json '{"name": "First"}'
+api /terms --json '{"name": "Autumn", "first_day": "2026-09-07", "last_day": "2026-12-18", "timetable": {
+  "holidays": ["2026-10-26"], "rotation": [
+    {"name": "A", "periods": [{"name": "P1", "starts": "09:00", "ends": "10:00"}]},
+    {"name": "B", "periods": [{"name": "P1", "starts": "09:30", "ends": "10:30"}]}]}}'
+
+api /carts --json '{"name": "Red"}'
+api /carts --json '{"name": "Blue"}'
+api /carts/1/locations/2026-09-01 -X PUT --json '{"floor_id": 1, "laptops": 20}'
+api /carts/2/locations/2026-09-01 -X PUT --json '{"floor_id": 2, "laptops": 30}'
+api /repairs --json '{"cart_id": 1, "laptops": 2, "since": "2026-09-04", "note": "cracked screens"}'
+
+api /lessons --json '{"floor_id": 1, "cart_id": 1, "date": "2026-09-07",
+  "starts": "09:00", "ends": "10:00", "wanted": 28, "got": 18}'
+
+api '/buildings/1/demand?from=2026-09-07&to=2026-12-18'
+api '/buildings/1/moves?from=2026-09-07&to=2026-12-18'   # 10 laptops from First to Ground
+api '/carts/use?from=2026-09-07&to=2026-12-18'
+```
+
+## Routes
+Each needs a bearer token, apart from `GET /healthz`. A technician may do all that a teacher may,
+and a principal all that a technician may.
+
+| Who | Route | Takes |
+|-|-|-|
+| Teacher | `POST /lessons` | `floor_id`, `date`, `starts`, `ends`, `wanted`, `got`, and `cart_id` unless `got` is 0 |
+| | `GET /lessons`, `DELETE /lessons/:id` | `?date=`, `?floor_id=`. Only a principal reaches others' lessons |
+| | `GET /carts` | `?on=` a date, or else today in UTC. Shows each cart's floor and working laptops |
+| | `GET /buildings`, `/buildings/:id/floors`, `/carts/:id/locations`, `/terms`, `/terms/:id/calendar` | |
+| Technician | `POST /carts` | `name` |
+| | `PUT`, `DELETE /carts/:id/locations/:since` | `floor_id`, which is null for storage, and `laptops`, counting any in repair |
+| | `POST /repairs`, `PATCH`, `DELETE /repairs/:id` | `cart_id`, `laptops`, `since`, and optionally `back_on` and `note` |
+| | `GET /repairs` | `?cart_id=`, and `?open=true` for those with no `back_on` |
+| Principal | `GET`, `POST /accounts` | `name`, and `role`: `teacher`, `technician` or `principal` |
+| | `POST`, `DELETE /accounts/:id/token` | Hands out a new token, or withdraws it |
+| | `POST /buildings`, `/buildings/:id/floors` | `name` |
+| | `POST /terms`, `PUT`, `DELETE /terms/:id` | As above |
+| | `GET /buildings/:id/demand`, `/buildings/:id/moves`, `/carts/use` | `?from=` and `?to=`, both included, and optionally `?day=` of the rotation |
+
+A list takes `limit`, and `after` with the last page's `next`. A write may have an `Idempotency-Key`.
+Log a lesson that drew on two carts as two, and split `wanted` between them. To correct a lesson,
+delete it and log it again.
+
+A rotation steps on each of its `weekdays` (1 to 5 by default, from Monday). It waits over
+`holidays`, and loses a day on `cancelled` dates.
+
+## Reading the reports
+The demand report has the same figures `overall` and for each of the rotation's `periods`.
+
+| Figure | Meaning |
+|-|-|
+| `peak_demand`, `peak_use` | The most laptops that were wanted, or got, at once on any date |
+| `shortages` | How often a floor wanted more than were working there, counted once for each date and period |
+| `worst_shortage` | The most laptops that were missing in one of those |
+| `spare` | Working laptops that weren't needed even on the tightest date |
+| `lessons_turned_away`, `laptops_turned_away` | Lessons that got fewer than they wanted, and by how many in all |
+| `sharing.laptops_saved` | The sum of the floors' peaks, less the building's peak |
+| `sharing.shortages_prevented` | Shortages at times when the building as a whole had enough |
+| A cart's `dates_idle` | Dates on which it had working laptops and lent none. Its `spare` is what it never lent |
+
+The moves in one list are safe to make together, and hold for all of the report's dates. With
+`?day=B` they're moves to make on B days only. Lists from different reports aren't safe to combine.
+
+## What's proved, and what's tested
+Proved, for any lessons and any numbers of working laptops:
+- A floor's or a building's peak demand is exactly the most that its lessons wanted in any one
+  minute, whatever they got. A lesson that starts as another ends shares no minute with it.
+- A building's peak is never more than the sum of its floors' peaks, overall or in any period.
+- With every suggested move made, a floor that gave up laptops still has enough in every minute of
+  every date in the report.
+- Given the shortages that were found, no other way to give the spare laptops to five floors or
+  fewer would have prevented more. Finding the shortages is only tested.
+
+The database checks, on every write, that a lesson isn't logged twice, that terms don't overlap and
+that a cart's repairs fit in it.
+
+Only tested: reading lessons, locations and repairs into each floor's figures; the rotation's
+calendar; counting shortages and what sharing prevents; peak use and the carts' report; putting names
+on the moves; and who may call each route. test/school_year.py sends a year to two copies of the
+built server, and compares their reports with a plain model.
+
+On four cores, a report on a year of 100,000 lessons takes under a second, and one on 500,000 takes
+about three, with 170 MB of memory.
