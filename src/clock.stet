@@ -11,7 +11,13 @@ pub data Span { starts: Minute, ends: Minute } where starts < ends
 pub const whole_day = Span { starts: 0, ends: minutes_per_day }
 
 pub fn Span.has(self, minute: Int) -> Bool { @starts <= minute < @ends }
-pub fn Span.overlaps(self, other: Span) -> Bool { @starts < other.ends and other.starts < @ends }
+
+pub fn Span.overlaps(self, other: Span) -> Bool {
+  // They have to share a minute, so a span that ends as the other starts doesn't overlap it.
+  claim result == any minute in @starts..@ends { other.starts <= minute < other.ends }
+
+  @starts < other.ends and other.starts < @ends
+}
 
 // A minute as it's sent and stored, such as "09:05".
 pub data ClockTime { minute: Minute }

@@ -12,3 +12,9 @@ test "anything else is refused" {
     each("", "09", "9:05", "09:5", "09:60", "24:01", "-1:00", "09:05:30", "é:é")
   ) is none
 }
+
+test "spans overlap only if they share a minute" {
+  period = Span { starts: 540, ends: 600 }
+  expect not period.overlaps(each(Span { starts: 480, ends: 540 }, Span { starts: 600, ends: 660 }))
+  expect period.overlaps(each(Span { starts: 480, ends: 541 }, Span { starts: 599, ends: 660 }))
+}

@@ -1,3 +1,4 @@
+import arrays
 import keys
 import server/scenarios { Reply }
 import ./school { Entry, add_building, add_cart, add_floor, hire, log, principal, with_server }
@@ -57,6 +58,26 @@ test "the principal sees each floor's shortages and spare laptops, and what shar
     expect period_peaks(report)
       == "A P1 09:00 45, A P2 10:00 30, B P1 09:00 28, B P2 10:00 0, B P3 13:00 0"
     expect report.int_at("periods.2.floors.0.spare") == 30
+  })
+}
+
+// Ground's lessons in a period, how many of them were turned away, and by how many laptops.
+fn turned_away(report: Reply, period: Int) -> [Int; 3] {
+  arrays.map(
+    ["lessons", "lessons_turned_away", "laptops_turned_away"],
+    name => report.int_at("periods.{period}.floors.0.{name}"),
+  )
+}
+
+test "a lesson is in the next period only if it runs past the bell" {
+  with_server(() => {
+    set_up_school()
+    expect turned_away(demand(), 0) == [3, 2, 22] and turned_away(demand(), 1) == [1, 0, 0]
+
+    expect log(hire("cy"), Entry { floor_id: ground, ends: "10:01", wanted: 4 }).status() == 201
+    report = demand()
+    expect turned_away(report, 0) == [4, 3, 26] and turned_away(report, 1) == [2, 1, 4]
+    expect report.int_at("overall.floors.0.lessons") == 5
   })
 }
 
