@@ -147,6 +147,40 @@ test "making the suggested move ends the shortages that it promised to" {
   })
 }
 
+// Its only period is in the afternoon, and it has a day A but no day B.
+fn add_earlier_term() {
+  term = `{"name":"Winter","first_day":"2027-01-04","last_day":"2027-01-15","timetable":`
+    + `{"rotation":[{"name":"A","periods":[{"name":"Late","starts":"14:00","ends":"15:00"}]}]}}`
+  expect principal().post("/terms", term).status() == 201
+
+  // One lesson is on that term's last day, and one is in the holidays after it.
+  cy = hire("cy")
+  for (date, wanted) in [("2027-01-15", 50), ("2027-01-20", 55)] {
+    entry = Entry { floor_id: first, date, starts: "14:00", ends: "15:00", wanted, cart_id: 2 }
+    expect log(cy, entry).status() == 201
+  }
+}
+
+test "a report over two terms follows each one's timetable, and counts the holidays between" {
+  with_server(() => {
+    set_up_school()
+    add_earlier_term()
+
+    // These are Winter's last day and Spring's first.
+    both = "from=2027-01-15&to=2027-02-01"
+    report = demand(both)
+    expect period_peaks(report)
+      == "A Late 14:00 50, A P1 09:00 45, A P2 10:00 30, null null 00:00 55"
+    expect [0, 1, 3].map(i => report.json_at("periods.{i}.term_id")) == ["2", "1", "null"]
+    expect report.int_at("overall.dates") == 3 and moves(both).int_at("spare") == 5
+
+    expect period_peaks(demand("{both}&day=A")) == "A Late 14:00 50, A P1 09:00 45, A P2 10:00 30"
+    expect moves("{both}&day=A").int_at("spare") == 10
+    expect period_peaks(demand("from=2027-01-01&to=2027-02-28&day=B"))
+      == "B P1 09:00 28, B P2 10:00 0, B P3 13:00 0"
+  })
+}
+
 test "a floor that's busy on one day of the rotation can still lend on the other" {
   with_server(() => {
     set_up_school()
@@ -174,5 +208,26 @@ test "the principal sees each cart's peak, and which carts sat idle" {
       == `{"cart_id":3,"name":"Green","peak_demand":0,"peak_use":0,`
         + `"lessons":0,"dates_used":0,"dates_idle":2,"spare":30}`
     expect cy.get("/carts/use?{february}").status() == 403
+  })
+}
+
+// Each cart's peak use, and on how many dates it was used and idle.
+fn cart_use(query: Str) -> Text {
+  report = principal().get("/carts/use?{query}")
+  carts = List.filled_by(report.int_at("carts.size"), i => {
+    ["peak_use", "dates_used", "dates_idle"].map(name => report.json_at("carts.{i}.{name}"))
+  })
+
+  carts.map(figures => figures.join(" ")).join(", ")
+}
+
+test "the carts' report covers the dates or the rotation day that's asked for" {
+  with_server(() => {
+    set_up_school()
+    expect cart_use(february) == "30 2 1, 28 1 2, 0 0 3"
+    expect cart_use("{february}&day=A") == "30 2 0, 0 0 2, 0 0 2"
+    expect cart_use("{february}&day=B") == "0 0 1, 28 1 0, 0 0 1"
+    expect cart_use("from=2027-02-02&to=2027-02-03") == "30 1 1, 28 1 1, 0 0 2"
+    expect principal().get("/carts/use?{february}&day=C").text_at("field") == "day"
   })
 }
