@@ -16,13 +16,9 @@ import time
 ADMIN = "the-admin-token-for-this-script"
 PORTS = [int(os.environ["PORT"]), int(os.environ["PORT"]) + 1]
 FIRST, LAST = datetime.date(2024, 1, 1), datetime.date(2024, 12, 31)
-RANGE = f"from={FIRST}&to={LAST}"
-FLOORS = range(1, 7)
-CART_SIZE = 24
-ROTATION = {
-    day: [(start, start + 50) for start in range(510 + 10 * shift, 900, 50 + 5 * shift)]
-    for shift, day in enumerate("ABC")
-}
+BUILDINGS = {1: range(1, 7), 2: range(7, 9)}
+FLOORS = range(1, 9)
+WHOLE_DAY = (0, 1440)
 rng = random.Random(1)
 
 
@@ -41,23 +37,58 @@ def clock(minute):
     return f"{minute // 60:02}:{minute % 60:02}"
 
 
-# The school. Floor 1 has two carts, floor 2 three and so on, and the lower floors are the busier.
+# The school. Each term has a timetable of its own, and there are holidays between them.
 dates = [FIRST + datetime.timedelta(n) for n in range(366)]
-day_of = dict(zip([date for date in dates if date.weekday() < 5], itertools.cycle(ROTATION)))
-homes = dict(enumerate([floor for floor in FLOORS for _ in range(floor + 1)], 1))
-locations = [(cart, FIRST, floor) for cart, floor in homes.items()] + [(27, dates[200], 2)]
+Term = collections.namedtuple("Term", "id dates rotation holidays cancelled")
+
+
+def rotation(days, opens):
+    """The first day's periods are back to back, and the others have breaks."""
+    return {
+        day: [(start, start + 50) for start in range(opens + 10 * shift, 900, 50 + 5 * shift)]
+        for shift, day in enumerate(days)
+    }
+
+
+terms = [
+    Term(1, dates[245:355], rotation("ABC", 510), holidays=dates[301:306], cancelled=[dates[260]]),
+    Term(2, dates[7:89], rotation("AB", 540), holidays=[dates[43]], cancelled=[dates[15], dates[19]]),
+    Term(3, dates[105:201], rotation("CAB", 500), holidays=[], cancelled=[]),
+]
+day_of = {}
+for term in terms:
+    open_dates = [date for date in term.dates if date.weekday() < 5 and date not in term.holidays]
+    for date, day in zip(open_dates, itertools.cycle(term.rotation)):
+        if date not in term.cancelled:
+            day_of[date] = (term, day)
+
+
+def periods_on(date):
+    return day_of[date][0].rotation[day_of[date][1]] if date in day_of else []
+
+
+# Floor 1 has two carts, floor 2 three and so on, and the lower floors are the busier. During the
+# year, carts change floors and buildings, grow, and go into storage.
+homes = dict(enumerate([floor for floor in FLOORS for _ in range(floor + 1 if floor < 7 else 3)], 1))
+locations = [(cart, FIRST, floor, 24) for cart, floor in homes.items()] + [
+    (27, dates[200], 2, 24),
+    (20, dates[150], 7, 24),
+    (33, dates[60], 5, 30),
+    (1, dates[120], 1, 28),
+    (14, dates[280], 4, 24),
+    (14, dates[250], None, 24),
+]
 repairs = [
     (cart, rng.randint(1, 4), since, since + datetime.timedelta(rng.randint(1, 40)))
     for cart in homes
     for since in rng.sample(dates, 3)
-]
+] + [(26, 5, dates[320], None)]
 
 Lesson = collections.namedtuple("Lesson", "teacher date floor cart starts ends wanted got")
-teachers = [floor for floor in FLOORS for _ in range(7 if floor <= 3 else 4)]
+teachers = [floor for floor in FLOORS for _ in range(7 if floor <= 3 else 2 if floor == 8 else 4)]
 lessons = []
 for date, (teacher, floor) in itertools.product(dates, enumerate(teachers)):
-    periods = ROTATION.get(day_of.get(date), [])
-    spans = [span for span in periods if rng.random() < 0.2]
+    spans = [span for span in periods_on(date) if rng.random() < 0.2]
     if rng.random() < 0.1:
         starts = rng.randrange(481, 1000, 5)  # It never starts on a bell.
         spans.append((starts, starts + rng.randint(1, 120)))
@@ -69,21 +100,26 @@ for date, (teacher, floor) in itertools.product(dates, enumerate(teachers)):
 
 
 def send_school():
-    call("POST", "/buildings", {"name": "Main"})
-    for floor in FLOORS:
-        call("POST", "/buildings/1/floors", {"name": f"Floor {floor}"})
+    for building, floors in BUILDINGS.items():
+        call("POST", "/buildings", {"name": f"Building {building}"})
+        for floor in floors:
+            call("POST", f"/buildings/{building}/floors", {"name": f"Floor {floor}"})
     for cart in homes:
         call("POST", "/carts", {"name": f"Cart {cart}"})
-    for cart, since, floor in locations:
-        call("PUT", f"/carts/{cart}/locations/{since}", {"floor_id": floor, "laptops": CART_SIZE})
+    for cart, since, floor, laptops in locations:
+        call("PUT", f"/carts/{cart}/locations/{since}", {"floor_id": floor, "laptops": laptops})
     for cart, laptops, since, back_on in repairs:
         call("POST", "/repairs", {"cart_id": cart, "laptops": laptops, "since": since, "back_on": back_on})
 
-    rotation = [
-        {"name": day, "periods": [{"name": clock(a), "starts": clock(a), "ends": clock(b)} for a, b in periods]}
-        for day, periods in ROTATION.items()
-    ]
-    call("POST", "/terms", {"name": "2024", "first_day": FIRST, "last_day": LAST, "timetable": {"rotation": rotation}})
+    for term in terms:
+        days = [
+            {"name": day, "periods": [{"name": clock(a), "starts": clock(a), "ends": clock(b)} for a, b in periods]}
+            for day, periods in term.rotation.items()
+        ]
+        call("POST", "/terms", {
+            "name": "A term", "first_day": term.dates[0], "last_day": term.dates[-1],
+            "timetable": {"rotation": days, "holidays": term.holidays, "cancelled": term.cancelled},
+        })
 
     ids = [call("POST", "/accounts", {"name": "A teacher", "role": "teacher"})["id"] for _ in teachers]
     tokens = [call("POST", f"/accounts/{id}/token")["token"] for id in ids]
@@ -105,7 +141,7 @@ for lesson in lessons:
     by_date[lesson.date].append(lesson)
 
 
-def peak(some, window=(0, 1440), field="wanted"):
+def peak(some, window=WHOLE_DAY, field="wanted"):
     """A total can only rise when a lesson starts."""
     moments = {window[0]} | {each.starts for each in some if window[0] <= each.starts < window[1]}
     return max(sum(getattr(each, field) for each in some if each.starts <= at < each.ends) for at in moments)
@@ -115,72 +151,166 @@ def on(date, floors):
     return [lesson for lesson in by_date[date] if lesson.floor in floors]
 
 
-working = collections.Counter()
+in_cart, working = {}, collections.Counter()
 for date, cart in itertools.product(dates, homes):
-    floor = max((since, floor) for id, since, floor in locations if id == cart and since <= date)[1]
-    working[date, floor] += CART_SIZE - sum(n for id, n, since, back in repairs if id == cart and since <= date < back)
+    _, floor, laptops = max(each[1:] for each in locations if each[0] == cart and each[1] <= date)
+    away = sum(n for id, n, since, back in repairs if id == cart and since <= date and (not back or date < back))
+    in_cart[date, cart] = laptops - away
+    working[date, floor] += laptops - away
 
 
-def shortages(floor):
-    """Returns each one's date, window and missing laptops."""
-    found = []
-    for date in by_date:
-        some, periods = on(date, [floor]), ROTATION.get(day_of.get(date), [])
-        for window in itertools.pairwise(sorted({0, 1440, *itertools.chain(*periods)})):
-            if window in periods or any(window[0] <= each.starts < window[1] for each in some):
-                found.append((date, window, peak(some, window) - working[date, floor]))
-    return [each for each in found if each[2] > 0]
+def windows(periods):
+    return list(itertools.pairwise(sorted({*WHOLE_DAY, *itertools.chain(*periods)})))
 
 
-def check_reports():
-    short = {floor: shortages(floor) for floor in FLOORS}
-    spare = {f: max(0, min(working[date, f] - peak(on(date, [f])) for date in by_date)) for f in FLOORS}
+def counts(window, date, floors):
+    return window in periods_on(date) or any(window[0] <= each.starts < window[1] for each in on(date, floors))
 
-    report = call("GET", f"/buildings/1/demand?{RANGE}", copy=1)
-    assert report["overall"]["peak_demand"] == max(peak(some) for some in by_date.values())
-    assert report["overall"]["sharing"]["shortages_prevented"] == sum(
-        peak(by_date[date], window) <= sum(working[date, floor] for floor in FLOORS)
-        for date, window, _ in itertools.chain(*short.values())
-    )
-    for floor, shown in zip(FLOORS, report["overall"]["floors"], strict=True):
-        assert (shown["shortages"], shown["spare"]) == (len(short[floor]), spare[floor]), shown
-        assert shown["peak_use"] == max(peak(on(date, [floor]), field="got") for date in by_date)
-        assert shown["laptops_turned_away"] == sum(x.wanted - x.got for x in lessons if x.floor == floor)
 
-    assert sum(row["period"] is not None for row in report["periods"]) == sum(map(len, ROTATION.values()))
-    assert sum(row["shortages"] for row in report["periods"]) == report["overall"]["shortages"]
-    for row in report["periods"]:
-        window = [int(row[end][:2]) * 60 + int(row[end][3:]) for end in ("starts", "ends")]
-        days = [date for date in by_date if day_of.get(date) == row["day"]]
-        peaks = [max(peak(on(date, [floor]), window) for date in days) for floor in FLOORS]
-        assert [shown["peak_demand"] for shown in row["floors"]] == peaks, row
-        assert row["peak_demand"] == max(peak(by_date[date], window) for date in days) <= sum(peaks)
+@functools.cache
+def shortages(date, floor):
+    """Maps each one's window to its missing laptops."""
+    missing = {
+        window: peak(on(date, [floor]), window) - working[date, floor]
+        for window in windows(periods_on(date))
+        if counts(window, date, [floor])
+    }
+    return {window: laptops for window, laptops in missing.items() if laptops > 0}
 
-    for cart, shown in zip(homes, call("GET", f"/carts/use?{RANGE}")["carts"], strict=True):
-        used = [peak([x for x in some if x.cart == cart], field="got") for some in by_date.values()]
-        assert (shown["peak_use"], shown["dates_idle"]) == (max(used), used.count(0)), shown
 
-    plan = call("GET", f"/buildings/1/moves?{RANGE}")
-    change = collections.Counter()
-    for move in plan["moves"]:
-        change[move["to"]["floor_id"]] += move["to"]["laptops"]
-        change.subtract({source["floor_id"]: source["laptops"] for source in move["from"]})
-    assert sum(change.values()) == 0 and all(-change[floor] <= spare[floor] for floor in FLOORS)
+def spare(floor, days, window=WHOLE_DAY):
+    return max(0, min(working[date, floor] - peak(on(date, [floor]), window) for date in days))
+
+
+def summary(floors, days, window):
+    short = [
+        (floor, date, slot, missing)
+        for date, floor in itertools.product(days, floors)
+        for slot, missing in shortages(date, floor).items()
+        if window in (slot, WHOLE_DAY)
+    ]
+
+    def figures(some_floors):
+        return {
+            "peak_demand": max(peak(on(date, some_floors), window) for date in days),
+            "peak_use": max(peak(on(date, some_floors), window, "got") for date in days),
+            "shortages": sum(floor in some_floors for floor, *_ in short),
+        }
+
+    def floor_summary(floor):
+        some = [x for date in days for x in on(date, [floor]) if max(x.starts, window[0]) < min(x.ends, window[1])]
+        return figures([floor]) | {
+            "floor_id": floor,
+            "name": f"Floor {floor}",
+            "worst_shortage": max((missing for id, _, _, missing in short if id == floor), default=0),
+            "spare": spare(floor, days, window),
+            "lessons": len(some),
+            "lessons_turned_away": sum(x.got < x.wanted for x in some),
+            "laptops_turned_away": sum(x.wanted - x.got for x in some),
+        }
+
+    building, each_floor = figures(floors), [floor_summary(floor) for floor in floors]
+    sum_of_peaks = sum(each["peak_demand"] for each in each_floor)
+    assert building["peak_demand"] <= sum_of_peaks
+    sharing = {
+        "sum_of_floor_peaks": sum_of_peaks,
+        "laptops_saved": sum_of_peaks - building["peak_demand"],
+        "shortages_prevented": sum(
+            peak(on(date, floors), slot) <= sum(working[date, floor] for floor in floors)
+            for _, date, slot, _ in short
+        ),
+    }
+    return building | {"dates": len(days), "sharing": sharing, "floors": each_floor}
+
+
+def period_summaries(floors, days):
+    in_order = sorted(terms, key=lambda term: term.dates[0])
+    for group in [(term, day) for term in in_order for day in term.rotation] + [None]:
+        some_days = [date for date in days if day_of.get(date) == group]
+        periods = group[0].rotation[group[1]] if group else []
+        for window in windows(periods):
+            if any(counts(window, date, floors) for date in some_days):
+                yield summary(floors, some_days, window) | {
+                    "term_id": group and group[0].id,
+                    "day": group and group[1],
+                    "period": clock(window[0]) if window in periods else None,
+                    "starts": clock(window[0]),
+                    "ends": clock(window[1]),
+                }
+
+
+def cart_summary(cart, days):
+    asked = {date: [x for x in by_date[date] if x.cart == cart] for date in days}
+    used = {date: peak(some, field="got") for date, some in asked.items()}
+    unused = [in_cart[date, cart] - used[date] for date in days if used[date] or in_cart[date, cart]]
+    return {
+        "cart_id": cart,
+        "name": f"Cart {cart}",
+        "peak_demand": max(map(peak, asked.values())),
+        "peak_use": max(used.values()),
+        "lessons": sum(map(len, asked.values())),
+        "dates_used": sum(used[date] > 0 for date in days),
+        "dates_idle": sum(used[date] == 0 < in_cart[date, cart] for date in days),
+        "spare": max(0, min(unused, default=0)),
+    }
+
+
+def check_same(shown, expected):
+    for shown_row, expected_row in zip(shown, expected, strict=True):
+        assert shown_row == expected_row, (shown_row, expected_row)
+
+
+def check_moves(plan, floors, days):
+    short = {floor: [missing for date in days for missing in shortages(date, floor).values()] for floor in floors}
+    all_spare = sum(spare(floor, days) for floor in floors)
+    assert (plan["dates"], plan["shortages"], plan["spare"]) == (len(days), sum(map(len, short.values())), all_spare)
 
     @functools.cache
     def prevented_on(floor, extra):
-        return sum(missing <= extra for _, _, missing in short[floor])
+        return sum(missing <= extra for missing in short[floor])
 
     def prevented(extras):
-        return sum(map(prevented_on, FLOORS, extras))
+        return sum(map(prevented_on, floors, extras))
 
-    ways = itertools.product(*[{0, *(missing for _, _, missing in short[floor])} for floor in FLOORS])
-    best = max(prevented(way) for way in ways if sum(way) <= sum(spare.values()))
-    assert plan["shortages_prevented"] == prevented([change[floor] for floor in FLOORS]) == best
+    change = collections.Counter()
+    for move in plan["moves"]:
+        assert move["shortages_prevented"] == prevented_on(move["to"]["floor_id"], move["to"]["laptops"])
+        assert all(end["name"] == f"Floor {end['floor_id']}" for end in [move["to"], *move["from"]])
+        change[move["to"]["floor_id"]] += move["to"]["laptops"]
+        change.subtract({source["floor_id"]: source["laptops"] for source in move["from"]})
+    assert sum(change[floor] for floor in floors) == 0 and set(change) <= set(floors)
+    assert all(-change[floor] <= spare(floor, days) for floor in floors)
+
+    ways = itertools.product(*[{0, *short[floor]} for floor in floors])
+    best = max(prevented(way) for way in ways if sum(way) <= all_spare)
+    assert plan["shortages_prevented"] == prevented([change[floor] for floor in floors]) == best
+
+
+def check_range(first, last, day=None):
+    query = f"from={first}&to={last}" + (f"&day={day}" if day else "")
+    asked = [date for date in dates if first <= date <= last and day in (None, day_of.get(date, (None, None))[1])]
+    for building, floors in BUILDINGS.items():
+        days = [date for date in asked if on(date, floors)]
+        report = call("GET", f"/buildings/{building}/demand?{query}", copy=1)
+        check_same([report["overall"]], [summary(floors, days, WHOLE_DAY)])
+        check_same(report["periods"], period_summaries(floors, days))
+        assert sum(row["shortages"] for row in report["periods"]) == report["overall"]["shortages"]
+        check_moves(call("GET", f"/buildings/{building}/moves?{query}"), floors, days)
+
+    days = [date for date in asked if by_date[date]]
+    check_same(call("GET", f"/carts/use?{query}")["carts"], [cart_summary(cart, days) for cart in homes])
+
+
+def check_reports():
+    check_range(FIRST, LAST)
+    check_range(FIRST, LAST, "C")
+    check_range(dates[80], dates[120])
+    check_range(dates[50], dates[270], "A")
 
     # There has to be a choice to make, or this would show little.
-    assert 0 < best < plan["shortages"] and len(plan["moves"]) > 1, plan
-    print(f"{len(lessons)} lessons, {plan['shortages']} shortages, {best} prevented")
+    plan = call("GET", f"/buildings/1/moves?from={FIRST}&to={LAST}")
+    assert 0 < plan["shortages_prevented"] < plan["shortages"] and len(plan["moves"]) > 1, plan
+    print(f"{len(lessons)} lessons, {plan['shortages']} shortages, {plan['shortages_prevented']} prevented")
 
 
 def wait_until_ready(copy):
