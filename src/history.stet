@@ -1,8 +1,8 @@
 // What happened in one building on some dates, and the peaks, shortages and spare laptops that
 // follow from it. A floor goes by its position in the building's list.
-import ./clock { Span }
+import ./clock { Span, whole_day }
 import ./peaks { Laptops, Load, Peaks, needed_at, peak }
-import ./timetable { Slot }
+import ./timetable { Slot, cover_the_day }
 
 pub data Lesson { span: Span, wanted: Laptops, got: Laptops }
 pub data FloorDay { working: Size, lessons: List<Lesson> }
@@ -121,6 +121,50 @@ pub fn History.spare(self, floor: Size, window: Span) -> Size {
   max(margins.min() else 0, 0)
 }
 
+// Whether the floor would have run short in the slot, even with `extra` more laptops. This is what
+// all claims mean by a shortage.
+pub spec fn FloorDay.is_short(self, slot: Slot, extra: Int) -> Bool {
+  (slot.period is not none
+      or any lesson in @lessons { slot.span.starts <= lesson.span.starts < slot.span.ends })
+    and any minute in slot.span.starts..slot.span.ends { @wanted_at(minute) > @working + extra }
+}
+
+// Whether the floors would have had enough all through the slot, if they'd pooled their laptops.
+pub spec fn Day.had_enough(self, slot: Slot) -> Bool {
+  every minute in slot.span.starts..slot.span.ends {
+    @wanted_at(minute) <= @floors.sum(floor => floor.working)
+  }
+}
+
+pub spec fn Day.is_short(self, floor: Int, slot: Slot, extra: Int) -> Bool {
+  0 <= floor < @floors.size and @floors[floor].is_short(slot, extra)
+}
+
+// How many shortages the floor would have had with `extra` more laptops, in the slots that start in
+// the window.
+pub spec fn Day.times_short(self, floor: Int, extra: Int, window: Span) -> Int {
+  @slots.count(
+    slot => window.starts <= slot.span.starts < window.ends and @is_short(floor, slot, extra)
+  )
+}
+
+pub spec fn History.times_short(self, floor: Int, extra: Int, window: Span) -> Int {
+  @days.sum(day => day.times_short(floor, extra, window))
+}
+
+// How many of the floor's shortages came when the building had enough.
+pub spec fn Day.times_sharing_helps(self, floor: Int, window: Span) -> Int {
+  @slots.count(
+    slot => window.starts <= slot.span.starts < window.ends
+      and @is_short(floor, slot, 0)
+      and @had_enough(slot)
+  )
+}
+
+pub spec fn History.times_sharing_helps(self, floor: Int, window: Span) -> Int {
+  @days.sum(day => day.times_sharing_helps(floor, window))
+}
+
 // Outside the periods, a slot only counts if a lesson starts in it. Otherwise a double lesson that
 // ran short would count once more for the break in its middle.
 pub fn FloorDay.counts(self, slot: Slot) -> Bool {
@@ -130,25 +174,141 @@ pub fn FloorDay.counts(self, slot: Slot) -> Bool {
 // One floor wanted more laptops at once than were working there, in one slot of one date.
 pub data Shortage { floor: Size, missing: Int, building_had_enough: Bool }
 
+pub spec fn missing_more(shortages: [Shortage], floor: Int, extra: Int) -> Int {
+  shortages.count(shortage => shortage.floor == floor and shortage.missing > extra)
+}
+
+pub spec fn helped_by_sharing(shortages: [Shortage], floor: Int) -> Int {
+  shortages.count(shortage => shortage.floor == floor and shortage.building_had_enough)
+}
+
 // Returns the shortages of the slots that start in the window.
 pub fn History.shortages(self, window: Span) -> List<Shortage> {
-  var found = List<Shortage>()
-  for day in @days {
-    working = day.floors.sum(floor => floor.working)
-    for slot in day.slots {
-      if not window.has(slot.span.starts) { continue }
+  claim every shortage in result { shortage.floor < @floor_count and shortage.missing >= 1 }
 
-      wanted = day.peak_demand(slot.span)
-      for floor, floor_day in day.floors {
-        missing = wanted.floors[floor] - floor_day.working
-        if missing > 0 and floor_day.counts(slot) {
-          found.push(Shortage { floor, missing, building_had_enough: wanted.building <= working })
-        }
+  // As this holds for any number of extra laptops, it also settles how deep each shortage is.
+  claim every floor: Int {
+    every extra: Size {
+      missing_more(result, floor, extra) == @times_short(floor, extra, window)
+    }
+  }
+
+  claim every floor: Int {
+    helped_by_sharing(result, floor) == @times_sharing_helps(floor, window)
+  }
+
+  var found = List<Shortage>()
+  for done, day in @days {
+    invariant every floor: Int {
+      every extra: Size {
+        missing_more(found, floor, extra)
+          == @days[..done].sum(each => each.times_short(floor, extra, window))
       }
+    }
+
+    invariant every floor: Int {
+      helped_by_sharing(found, floor)
+        == @days[..done].sum(each => each.times_sharing_helps(floor, window))
+    }
+
+    found.append(day.shortages(window))
+  }
+
+  found
+}
+
+fn Day.shortages(self, window: Span) -> List<Shortage> {
+  claim every shortage in result { shortage.floor < @floors.size and shortage.missing >= 1 }
+  claim every floor: Int {
+    every extra: Size {
+      missing_more(result, floor, extra) == @times_short(floor, extra, window)
+    }
+  }
+
+  claim every floor: Int {
+    helped_by_sharing(result, floor) == @times_sharing_helps(floor, window)
+  }
+
+  var found = List<Shortage>()
+  for done, slot in @slots {
+    invariant every floor: Int {
+      every extra: Size {
+        missing_more(found, floor, extra) == @slots[..done].count(
+          each => window.starts <= each.span.starts < window.ends and @is_short(floor, each, extra)
+        )
+      }
+    }
+
+    invariant every floor: Int {
+      helped_by_sharing(found, floor) == @slots[..done].count(
+        each => window.starts <= each.span.starts < window.ends
+          and @is_short(floor, each, 0)
+          and @had_enough(each)
+      )
+    }
+
+    if window.has(slot.span.starts) { found.append(@shortages_in(slot)) }
+  }
+
+  found
+}
+
+fn Day.shortages_in(self, slot: Slot) -> List<Shortage> {
+  claim every shortage in result { shortage.floor < @floors.size and shortage.missing >= 1 }
+  claim every floor: Int {
+    every extra: Size {
+      missing_more(result, floor, extra) == Int(@is_short(floor, slot, extra))
+    }
+  }
+
+  claim every floor: Int {
+    helped_by_sharing(result, floor) == Int(@is_short(floor, slot, 0) and @had_enough(slot))
+  }
+
+  wanted = @peak_demand(slot.span)
+  building_had_enough = wanted.building <= @floors.sum(floor => floor.working)
+  var found = List<Shortage>()
+  for floor, floor_day in @floors {
+    invariant every other: Int {
+      every extra: Size {
+        missing_more(found, other, extra) == Int(other < floor and @is_short(other, slot, extra))
+      }
+    }
+
+    invariant every other: Int {
+      helped_by_sharing(found, other)
+        == Int(other < floor and @is_short(other, slot, 0) and building_had_enough)
+    }
+
+    missing = wanted.floors[floor] - floor_day.working
+    prove every extra: Int {
+      floor_day.is_short(slot, extra) == (missing > extra and floor_day.counts(slot))
+    }
+
+    if missing > 0 and floor_day.counts(slot) {
+      found.push(Shortage { floor, missing, building_had_enough })
     }
   }
 
   found
+}
+
+// The time outside the periods hides nothing: a floor that lacked laptops in any minute has a
+// shortage on that date, and one that's at least as deep.
+pub proof fn no_short_minute_is_missed(day: Day, floor: Int, minute: Int, extra: Int) {
+  require cover_the_day(day.slots) and 0 <= floor < day.floors.size and extra >= 0
+  require day.floors[floor].wanted_at(minute) > day.floors[floor].working + extra
+  claim day.times_short(floor, extra, whole_day) >= 1
+  decreases minute
+
+  lessons = day.floors[floor].lessons
+  prove any lesson in lessons { lesson.span.starts <= minute < lesson.span.ends }
+
+  // Demand only rises when a lesson starts, and a slot in which one starts always counts.
+  if every lesson in lessons { lesson.span.starts != minute } {
+    prove day.floors[floor].wanted_at(minute) <= day.floors[floor].wanted_at(minute - 1)
+    no_short_minute_is_missed(day, floor, minute - 1, extra)
+  }
 }
 
 // Returns the floor's lessons that overlap the window.

@@ -1,4 +1,4 @@
-import ./clock { ClockTime, whole_day }
+import ./clock { ClockTime }
 import ./timetable { Period }
 
 const first = Span { starts: 540, ends: 600 }

@@ -46,11 +46,34 @@ pub fn Timetable.calendar(self, first_day: Date, last_day: Date) -> List<(Date, 
 // A period, or else the time before, between or after the periods.
 pub data Slot { span: Span, period: Text? }
 
+spec fn Slot.is_of(self, period: Period) -> Bool {
+  @period is some(name)
+    and name == period.name
+    and @span.starts == period.starts.minute
+    and @span.ends == period.ends.minute
+}
+
+pub spec fn cover_the_day(slots: [Slot]) -> Bool {
+  every minute in 0..minutes_per_day {
+    any slot in slots { slot.span.starts <= minute < slot.span.ends }
+  }
+}
+
 // Divides the whole day, so that a lesson outside the periods isn't lost from the reports.
 pub fn slots(periods: Periods) -> List<Slot> {
   claim result.size >= 1
   claim result[0].span.starts == 0 and result[result.size - 1].span.ends == minutes_per_day
   claim every i in 1..result.size { result[i - 1].span.ends == result[i].span.starts }
+  claim cover_the_day(result)
+
+  // Each period has a slot with its own name and times, and no other slot has a name.
+  claim every period in periods {
+    any slot in result { slot.is_of(period) }
+  }
+
+  claim every slot in result {
+    slot.period is none or any period in periods { slot.is_of(period) }
+  }
 
   var divided = List<Slot>(), reached = 0
   for period in periods {
