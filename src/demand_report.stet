@@ -2,7 +2,7 @@
 import format
 import json { Json }
 import ./clock { ClockTime, Span, whole_day }
-import ./history { History }
+import ./history { History, Shortage, helped_by_sharing, missing_more, missing_on }
 import ./places { Floor }
 import ./records { BuildingRecords }
 import ./timetable
@@ -69,6 +69,14 @@ pub fn report(records: BuildingRecords) -> DemandReport {
   }
 }
 
+// Whether these are the floor's shortages, and the fewest laptops that would have prevented them
+// all.
+spec fn FloorSummary.has_shortages_of(self, history: History, floor: Int, window: Span) -> Bool {
+  @shortages == history.times_short(floor, 0, window) and every extra: Size {
+    (history.times_short(floor, extra, window) == 0) == (extra >= @worst_shortage)
+  }
+}
+
 fn summarize(floors: [Floor], history: History, window: Span) -> Summary {
   require floors.size == history.floor_count
   claim result.peak_demand == history.peak_demand(window).building
@@ -77,6 +85,16 @@ fn summarize(floors: [Floor], history: History, window: Span) -> Summary {
   claim result.peak_use <= result.floors.sum(floor => floor.peak_use)
   claim result.sharing.sum_of_floor_peaks == result.floors.sum(floor => floor.peak_demand)
   claim result.sharing.laptops_saved == result.sharing.sum_of_floor_peaks - result.peak_demand
+  claim result.floors.size == floors.size
+  claim every position, floor in result.floors {
+    floor.floor_id == floors[position].id.value
+      and floor.has_shortages_of(history, position, window)
+      and floor.spare == history.spare(position, window)
+  }
+
+  claim result.shortages == result.floors.sum(floor => floor.shortages)
+  claim result.sharing.shortages_prevented
+    == range_list(0, floors.size).sum(floor => history.times_sharing_helps(floor, window))
 
   (demand, use) = (history.peak_demand(window), history.peak_use(window))
   shortages = history.shortages(window)
@@ -85,23 +103,33 @@ fn summarize(floors: [Floor], history: History, window: Span) -> Summary {
     invariant summaries.sum(each => each.peak_use) == use.floors[..position].sum()
     invariant summaries.sum(each => each.peak_demand) == demand.floors[..position].sum()
 
-    missing =
-      shortages.filter(shortage => shortage.floor == position).map(shortage => shortage.missing)
+    invariant every i, each in summaries { each.floor_id == floors[i].id.value }
+    invariant every i, each in summaries { each.has_shortages_of(history, i, window) }
+    invariant every i, each in summaries { each.spare == history.spare(i, window) }
+    invariant summaries.sum(each => each.shortages)
+      == shortages.count(shortage => shortage.floor < position)
+
+    (count, worst) = count_and_worst(shortages, position)
     lessons = history.lessons(position, window)
-    summaries.push(FloorSummary {
+    summary = FloorSummary {
       floor_id: floor.id.value,
       name: floor.name,
       peak_demand: demand.floors[position],
       peak_use: use.floors[position],
-      shortages: missing.size,
-      worst_shortage: missing.max() else 0,
+      shortages: count,
+      worst_shortage: worst,
       spare: history.spare(position, window),
       lessons: lessons.size,
       lessons_turned_away: lessons.count(lesson => lesson.got < lesson.wanted),
       laptops_turned_away: lessons.sum(lesson => lesson.wanted - lesson.got),
-    })
+    }
+
+    prove summary.has_shortages_of(history, position, window)
+    proof one_more_floor(shortages, position)
+    summaries.push(summary)
   }
 
+  proof sharing_adds_up(history, window, shortages, floors.size)
   sum_of_floor_peaks = demand.floors.sum()
   Summary {
     dates: history.days.size,
@@ -115,4 +143,33 @@ fn summarize(floors: [Floor], history: History, window: Span) -> Summary {
     },
     floors: summaries,
   }
+}
+
+fn count_and_worst(shortages: [Shortage], floor: Size) -> (Int, Int) {
+  proved require every shortage in shortages { shortage.missing >= 1 }
+  claim result.0 == missing_more(shortages, floor, 0)
+  claim every extra: Size {
+    (missing_more(shortages, floor, extra) == 0) == (extra >= result.1)
+  }
+
+  missing = missing_on(shortages, floor)
+  (missing.size, missing.max() else 0)
+}
+
+proof fn one_more_floor(shortages: [Shortage], floor: Int) {
+  require every shortage in shortages { shortage.missing >= 1 }
+  claim shortages.count(shortage => shortage.floor < floor + 1)
+    == shortages.count(shortage => shortage.floor < floor) + missing_more(shortages, floor, 0)
+}
+
+proof fn sharing_adds_up(history: History, window: Span, shortages: [Shortage], floor_count: Int) {
+  require floor_count >= 0
+  require every floor in 0..floor_count {
+    helped_by_sharing(shortages, floor) == history.times_sharing_helps(floor, window)
+  }
+
+  claim shortages.count(shortage => shortage.floor < floor_count and shortage.building_had_enough)
+    == range_list(0, floor_count).sum(floor => history.times_sharing_helps(floor, window))
+
+  if floor_count > 0 { sharing_adds_up(history, window, shortages, floor_count - 1) }
 }

@@ -182,6 +182,17 @@ pub spec fn helped_by_sharing(shortages: [Shortage], floor: Int) -> Int {
   shortages.count(shortage => shortage.floor == floor and shortage.building_had_enough)
 }
 
+// Returns how many laptops were missing in each of one floor's shortages.
+pub fn missing_on(shortages: [Shortage], floor: Size) -> List<Int> {
+  claim every extra: Int {
+    result.count(missing => missing > extra) == missing_more(shortages, floor, extra)
+  }
+
+  claim result.size == shortages.count(shortage => shortage.floor == floor)
+
+  shortages.filter(shortage => shortage.floor == floor).map(shortage => shortage.missing)
+}
+
 // Returns the shortages of the slots that start in the window.
 pub fn History.shortages(self, window: Span) -> List<Shortage> {
   claim every shortage in result { shortage.floor < @floor_count and shortage.missing >= 1 }
@@ -314,6 +325,13 @@ pub proof fn no_short_minute_is_missed(day: Day, floor: Int, minute: Int, extra:
 // Returns the floor's lessons that overlap the window.
 pub fn History.lessons(self, floor: Size, window: Span) -> List<Lesson> {
   require floor < @floor_count
+  claim every lesson: Lesson {
+    result.has(lesson)
+      == ((any day in @days { day.floors[floor].lessons.has(lesson) })
+        and any minute in window.starts..window.ends {
+          lesson.span.starts <= minute < lesson.span.ends
+        })
+  }
 
   @days.flat_map(day => day.floors[floor].lessons.filter(lesson => lesson.span.overlaps(window)))
 }
