@@ -1,7 +1,11 @@
 // Suggests moves of laptops between a building's floors.
-import ./allocation { Share, Shortfalls, are_true, none_prevents_more }
+part proofs/moves
+
+import ./allocation {
+  Share, Shortfalls, are_true, is_within, none_prevents_more, prevented, prevented_in_all,
+}
 import ./clock { whole_day }
-import ./history { History }
+import ./history { History, missing_more }
 
 pub const most_moves = 5
 
@@ -16,6 +20,31 @@ spec fn taken_from(sources: [Source], floor: Int) -> Int {
 
 spec fn given_up(moves: [Move], floor: Int) -> Int {
   moves.sum(move => taken_from(move.from, floor))
+}
+
+// How many of the floor's shortages wouldn't have happened with `extra` more laptops.
+pub spec fn prevented_on(history: History, floor: Int, extra: Int) -> Int {
+  history.times_short(floor, 0, whole_day) - history.times_short(floor, extra, whole_day)
+}
+
+// `changes` has the laptops that each floor gains, which is negative if it gives some up.
+spec fn is_short_and_safe(changes: [Int], history: History) -> Bool {
+  changes.size == history.floor_count
+    and changes.sum() == 0
+    and changes.count(change => change > 0) <= 5
+    and every floor, change in changes {
+      change >= 0 or history.could_do_without(floor, -change, whole_day)
+    }
+}
+
+// Whether no short list of safe moves would have prevented more than `count` shortages.
+pub spec fn cant_be_beaten(history: History, count: Int) -> Bool {
+  every changes: [Int] {
+    if is_short_and_safe(changes, history) {
+      range_list(0, changes.size).sum(floor => prevented_on(history, floor, max(changes[floor], 0)))
+        <= count
+    }
+  }
 }
 
 // Returns the moves that together would have prevented the most shortages, the most helpful first.
@@ -33,7 +62,7 @@ pub fn suggest(history: History) -> List<Move> {
   }
 
   // No floor's shortages are counted twice, and no other short list would have prevented more.
-  claim result.size <= most_moves
+  claim result.size <= 5
   claim every floor: Int { result.count(move => move.to.floor == floor) <= 1 }
   claim every move in result { are_true([move.to], shortfalls(history)) }
   claim none_prevents_more(
@@ -43,8 +72,17 @@ pub fn suggest(history: History) -> List<Move> {
     result.sum(move => move.to.prevents),
   )
 
-  spare = spares(history)
-  shares = allocation.allocate(shortfalls(history), most_moves, spare.sum())
+  // The same again, in terms of the lessons and not of the shortages that the code found.
+  claim every move in result {
+    move.to.floor < history.floor_count
+      and move.to.prevents == prevented_on(history, move.to.floor, move.to.laptops)
+  }
+
+  claim cant_be_beaten(history, result.sum(move => move.to.prevents))
+
+  (spare, floors) = (spares(history), shortfalls(history))
+  shares = allocation.allocate(floors, most_moves, spare.sum())
+  proof best_for_the_lessons(history, floors, spare, shares.sum(share => share.prevents))
   moves = find_sources(shares, spare)
   prove every floor: Int { moves.count(move => move.to.floor == floor) <= 1 } by {
     one_move_each(moves, floor)
@@ -53,23 +91,42 @@ pub fn suggest(history: History) -> List<Move> {
   moves.sorted_by(move => -move.to.prevents)
 }
 
-proof fn one_move_each(moves: [Move], floor: Int) {
-  require every i in 1..moves.size { moves[i - 1].to.floor < moves[i].to.floor }
-  claim moves.count(move => move.to.floor == floor) <= 1
-  claim if moves.last() is some(last) and last.to.floor < floor {
-    moves.count(move => move.to.floor == floor) == 0
+spec fn are_spares(spare: [Size], history: History) -> Bool {
+  spare.size == history.floor_count and every floor, laptops in spare {
+    history.days.is_empty() or not history.could_do_without(floor, laptops + 1, whole_day)
   }
+}
 
-  if moves.size > 0 { one_move_each(moves[..moves.size - 1], floor) }
+spec fn are_shortfalls(floors: [Shortfalls], history: History) -> Bool {
+  floors.size == history.floor_count and every floor, missing in floors {
+    every extra: Size {
+      prevented(missing, extra) == prevented_on(history, floor, extra)
+    }
+  }
 }
 
 pub fn spares(history: History) -> List<Size> {
+  claim are_spares(result, history)
+
   List.filled_by(history.floor_count, floor => history.spare(floor, whole_day))
 }
 
 fn shortfalls(history: History) -> List<Shortfalls> {
+  claim are_shortfalls(result, history)
+
+  shortages = history.shortages(whole_day)
   var floors = List.filled(history.floor_count, Shortfalls())
-  for shortage in history.shortages(whole_day) { floors[shortage.floor].push(shortage.missing) }
+  for done, shortage in shortages {
+    invariant every floor, missing in floors {
+      every extra: Size {
+        prevented(missing, extra)
+          == missing_more(shortages[..done], floor, 0)
+            - missing_more(shortages[..done], floor, extra)
+      }
+    }
+
+    floors[shortage.floor].push(shortage.missing)
+  }
 
   floors
 }
