@@ -4,7 +4,7 @@ import json { Json }
 import ./clock { ClockTime, Span, whole_day }
 import ./history { History, Shortage, helped_by_sharing, missing_more, missing_on }
 import ./places { Floor }
-import ./records { BuildingRecords }
+import ./building { BuildingRecords }
 import ./timetable
 
 pub data DemandReport is Json { overall: Summary, periods: List<PeriodSummary> }

@@ -3,7 +3,7 @@ import json { Json }
 import ./clock { whole_day }
 import ./moves
 import ./places { Floor }
-import ./records { BuildingRecords }
+import ./building { BuildingRecords }
 
 pub data MovesReport is Json {
   dates: Int,

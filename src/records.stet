@@ -1,28 +1,34 @@
-// Reads what a report needs from the database, and arranges it by date and floor.
+// Reads what a report needs from the database.
 import sql { Row }
 import time { Date }
 import server/db { Tx }
 import server/http
 import ./access { Principal }
+import ./building { BuildingRecords, DayGroup, FloorStock, Logged }
 import ./cart_report { CartDay, CartRecords }
 import ./carts { Cart }
-import ./clock { ClockTime, Span }
 import ./fields { Name, SchoolDate }
 import ./history { Day, FloorDay, History, Lesson }
 import ./peaks { Laptops }
 import ./places { Floor }
 import ./terms { Term }
-import ./timetable { Periods }
 
 // The dates that a report is about. Both ends are included, and `day` keeps only the dates that
 // are that day of the rotation.
 pub data Range is http.Query { from: SchoolDate, to: SchoolDate, day: Name? = none }
 
-// One day of one term's rotation, and its dates in the range. The dates that aren't school days
-// make a group too, which has no term, name or periods.
-pub data DayGroup { term_id: Int?, name: Text?, periods: Periods, dates: List<Date> }
+// Unless one day of the rotation is asked for, no date is left out, whether or not it's in a term.
+pub spec fn covers(groups: [DayGroup], range: Range) -> Bool {
+  range.day is not none or every date: Date {
+    if range.from <= date <= range.to {
+      any group in groups { group.dates.has(date) }
+    }
+  }
+}
 
 fn day_groups(edit tx: Tx, range: Range) -> List<DayGroup> {
+  claim if succeeds { covers(result, range) }
+
   if not fields.is_at_most_a_year(range.from, range.to) {
     fail fields.invalid("to", "a report has to cover 1 to 366 days")
   }
@@ -42,10 +48,25 @@ fn day_groups(edit tx: Tx, range: Range) -> List<DayGroup> {
     return groups
   }
 
+  with_other_dates(groups, range)
+}
+
+fn with_other_dates(groups: [DayGroup], range: Range) -> List<DayGroup> {
+  claim covers(result, range)
+
   school_days = Set.of(groups.flat_map(group => group.dates))
   dates = range.from.through(range.to).filter(date => not school_days.has(date))
-  groups.push(DayGroup { term_id: none, name: none, periods: [], dates })
-  groups
+  prove every date: Date {
+    if school_days.has(date) {
+      any group in groups { group.dates.has(date) }
+    }
+  }
+
+  prove every date: Date {
+    if range.from <= date <= range.to { school_days.has(date) or dates.has(date) }
+  }
+
+  groups + [DayGroup { term_id: none, name: none, periods: [], dates }]
 }
 
 fn groups_of(term: Term, range: Range) -> List<DayGroup> {
@@ -64,78 +85,38 @@ fn groups_of(term: Term, range: Range) -> List<DayGroup> {
   groups
 }
 
-data Logged is Row {
-  date: Date,
-  floor_id: Int,
-  cart_id: Int?,
-  starts: ClockTime,
-  ends: ClockTime,
-  wanted: Laptops,
-  got: Laptops,
-}
-
-fn Logged.lesson(self) -> Lesson {
-  Lesson { span: Span { starts: @starts.minute, ends: @ends.minute }, wanted: @wanted, got: @got }
-}
-
-data FloorStock is Row { date: Date, floor_id: Int, working: Size }
-
-pub type BuildingRecords {
-  pub readonly floors: List<Floor>,
-  pub readonly groups: List<DayGroup>,
-
-  // Has only the dates on which a lesson in the building was logged. The others say nothing about
-  // demand, and may be from before the carts were recorded.
-  by_date: Map<Date, List<FloorDay>>,
-}
-
 pub fn of_building(
   edit tx: Tx,
   principal: Principal,
   building_id: Int,
   range: Range,
 ) -> BuildingRecords {
+  claim if succeeds { covers(result.groups, range) }
+
+  // The records are made of just the rows that the database returned.
+  claim if succeeds {
+    any Tx.all<Logged>(_, _) returned rows { rows == result.lessons }
+  }
+
+  claim if succeeds {
+    any Tx.all<FloorStock>(_, _) returned rows { rows == result.stock }
+  }
+
   floors = places.floors_of(edit tx, building_id)
   floor_ids = floors.map(floor => floor.id.value)
-  positions = Map.of_pairs(List.filled_by(floors.size, position => (floor_ids[position], position)))
   groups = day_groups(edit tx, range)
   dates = groups.flat_map(group => group.dates)
 
-  var by_date = Map<Date, List<FloorDay>>()
   lessons = tx.all<Logged>("""
     select * from {access.all_lessons(principal)}
     where date = any({dates}::date[]) and floor_id = any({floor_ids})
     """)
-  for logged in lessons {
-    edit day = by_date.get_or_insert_by(logged.date, () => floors.map(_ => FloorDay {
-      working: 0,
-      lessons: [],
-    }))
-
-    day[positions[logged.floor_id]].lessons.push(logged.lesson())
-  }
-
-  stock = tx.all<FloorStock>("""
-    select date, floor_id, sum(working)::bigint as working from {carts.stock(by_date.keys())}
+  var records = BuildingRecords(floors, groups, lessons)
+  records.add_stock(tx.all<FloorStock>("""
+    select date, floor_id, sum(working)::bigint as working from {carts.stock(records.logged_dates())}
     where floor_id = any({floor_ids}) group by date, floor_id
-    """)
-  for held in stock {
-    by_date[held.date][positions[held.floor_id]].working = held.working
-  }
-
-  BuildingRecords { floors, groups, by_date }
-}
-
-pub fn BuildingRecords.history(self, groups: [DayGroup]) -> History {
-  var days = List<Day>()
-  for group in groups {
-    slots = timetable.slots(group.periods)
-    for date in group.dates {
-      if @by_date.get(date) is some(floors) { days.push(Day { slots, floors }) }
-    }
-  }
-
-  History { floor_count: @floors.size, days }
+    """))
+  records
 }
 
 data CartStock is Row { id: Int, date: Date, working: Size }

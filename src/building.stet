@@ -1,0 +1,236 @@
+// One building's rows from the database, arranged by date and floor. The claims tie that
+// arrangement to the rows, so that a report's claims can be about the lessons as they were logged.
+import sql { Row }
+import time { Date }
+import ./clock { ClockTime, Span }
+import ./history { Day, FloorDay, History, Lesson }
+import ./peaks { Laptops }
+import ./places { Floor }
+import ./timetable { Periods, cover_the_day }
+
+// One day of one term's rotation, and its dates in the range. The dates that aren't school days
+// make a group too, which has no term, name or periods.
+pub data DayGroup { term_id: Int?, name: Text?, periods: Periods, dates: List<Date> }
+
+pub data Logged is Row {
+  date: Date,
+  floor_id: Int,
+  cart_id: Int?,
+  starts: ClockTime,
+  ends: ClockTime,
+  wanted: Laptops,
+  got: Laptops,
+} where starts.minute < ends.minute
+
+pub fn Logged.lesson(self) -> Lesson {
+  claim result.span.starts == @starts.minute and result.span.ends == @ends.minute
+  claim result.wanted == @wanted and result.got == @got
+
+  Lesson { span: Span { starts: @starts.minute, ends: @ends.minute }, wanted: @wanted, got: @got }
+}
+
+pub data FloorStock is Row { date: Date, floor_id: Int, working: Size }
+
+// What the lessons on one floor wanted in one minute of one date.
+pub spec fn wanted_in(lessons: [Logged], date: Date, floor_id: Int, minute: Int) -> Int {
+  lessons.sum(
+    row => if row.date == date
+        and row.floor_id == floor_id
+        and row.starts.minute <= minute < row.ends.minute {
+      row.wanted
+    } else {
+      0
+    }
+  )
+}
+
+pub spec fn working_in(stock: [FloorStock], date: Date, floor_id: Int) -> Int {
+  stock.sum(row => if row.date == date and row.floor_id == floor_id { row.working } else { 0 })
+}
+
+spec fn lessons_in(lessons: [Logged], date: Date, floor_id: Int) -> [Lesson] {
+  lessons.filter(row => row.date == date and row.floor_id == floor_id).map(row => row.lesson())
+}
+
+pub spec fn have_own_ids(floors: [Floor]) -> Bool {
+  every i, a in floors {
+    every j, b in floors { i == j or a.id.value != b.id.value }
+  }
+}
+
+// Whether `day` has just what the rows say about each floor on that date.
+pub spec fn is_arranged(
+  day: [FloorDay],
+  date: Date,
+  floors: [Floor],
+  lessons: [Logged],
+  stock: [FloorStock],
+) -> Bool {
+  day.size == floors.size and every position, floor_day in day {
+    floor_day.working == working_in(stock, date, floors[position].id.value)
+      and floor_day.lessons == lessons_in(lessons, date, floors[position].id.value)
+  }
+}
+
+pub type BuildingRecords {
+  pub readonly floors: List<Floor>,
+  pub readonly groups: List<DayGroup>,
+  pub readonly lessons: ProofOnly<List<Logged>>,
+  pub readonly stock: ProofOnly<List<FloorStock>>,
+
+  // Has only the dates on which a lesson in the building was logged. The others say nothing about
+  // demand, and may be from before the carts were recorded.
+  by_date: Map<Date, List<FloorDay>>,
+}
+  claim have_own_ids(@floors)
+  claim every row in @lessons { @by_date.has(row.date) }
+  claim every date, _ in @by_date {
+    any row in @lessons { row.date == date }
+  }
+  claim every date, day in @by_date { is_arranged(day, date, @floors, @lessons, @stock) }
+
+// Maps each floor's id to its position.
+fn positions_of(floors: [Floor]) -> Map<Int, Int> {
+  claim have_own_ids(floors)
+  claim every id, position in result {
+    0 <= position < floors.size and floors[position].id.value == id
+  }
+
+  var positions = Map<Int, Int>()
+  for position, floor in floors {
+    invariant every i in 0..position { positions.get(floors[i].id.value) == i }
+
+    if positions.put(floor.id.value, position) is not none { panic("two floors have the same id") }
+  }
+
+  positions
+}
+
+// No floor has any working laptops until `add_stock` is called.
+pub fn BuildingRecords.new(
+  take floors: List<Floor>,
+  take groups: List<DayGroup>,
+  lessons: [Logged],
+) -> BuildingRecords {
+  claim result.floors == old floors and result.groups == old groups
+  claim result.lessons == lessons and result.stock.is_empty()
+
+  positions = positions_of(floors)
+  var by_date = Map<Date, List<FloorDay>>()
+  for done, logged in lessons {
+    invariant every row in lessons[..done] { by_date.has(row.date) }
+    invariant every date, _ in by_date {
+      any row in lessons[..done] { row.date == date }
+    }
+
+    invariant every date, day in by_date { is_arranged(day, date, floors, lessons[..done], []) }
+
+    edit day = by_date.get_or_insert_by(logged.date, () => floors.map(_ => FloorDay {
+      working: 0,
+      lessons: [],
+    }))
+
+    position = positions[logged.floor_id]
+    proof one_more_lesson(lessons, done)
+    prove every other, floor in floors {
+      (floor.id.value == logged.floor_id) == (other == position)
+    }
+
+    day[position].lessons.push(logged.lesson())
+  }
+
+  BuildingRecords { floors, groups, lessons: proof_only(lessons), stock: proof_only([]), by_date }
+}
+
+pub fn BuildingRecords.logged_dates(self) -> List<Date> { @by_date.keys() }
+
+pub fn BuildingRecords.add_stock(edit self, stock: [FloorStock]) {
+  claim @stock == old @stock + stock
+  claim @floors == old @floors and @groups == old @groups and @lessons == old @lessons
+
+  positions = positions_of(@floors)
+  for done, held in stock {
+    invariant every date: Date { @by_date.has(date) == (old @by_date).has(date) }
+    invariant every date, day in @by_date {
+      is_arranged(day, date, @floors, @lessons, @stock + stock[..done])
+    }
+
+    position = positions[held.floor_id]
+    proof one_more_row(@stock, stock, done)
+    prove every other, floor in @floors { (floor.id.value == held.floor_id) == (other == position) }
+    @by_date[held.date][position].working += held.working
+  }
+
+  @stock = proof_only(@stock + stock)
+}
+
+pub spec fn BuildingRecords.has_logged(self, date: Date) -> Bool {
+  any row in @lessons { row.date == date }
+}
+
+pub spec fn BuildingRecords.is_day(self, day: Day, date: Date) -> Bool {
+  is_arranged(day.floors, date, @floors, @lessons, @stock)
+}
+
+pub fn BuildingRecords.history(self, groups: [DayGroup]) -> History {
+  claim result.floor_count == @floors.size
+
+  // It has a day for each of the groups' dates on which a lesson was logged, and no others.
+  claim result.days.size == groups.sum(group => group.dates.count(date => @has_logged(date)))
+  claim every group in groups {
+    every date in group.dates {
+      if @has_logged(date) {
+        any day in result.days {
+          @is_day(day, date) and day.slots == timetable.slots(group.periods)
+        }
+      }
+    }
+  }
+
+  claim every day in result.days {
+    any group in groups {
+      any date in group.dates { @has_logged(date) and @is_day(day, date) }
+    }
+  }
+
+  claim every day in result.days { cover_the_day(day.slots) }
+
+  var days = List<Day>()
+  for group in groups {
+    slots = timetable.slots(group.periods)
+    for date in group.dates {
+      if @by_date.get(date) is some(floors) { days.push(Day { slots, floors }) }
+    }
+  }
+
+  History { floor_count: @floors.size, days }
+}
+
+proof fn one_more_lesson(lessons: [Logged], done: Int) {
+  require 0 <= done < lessons.size
+  claim every date: Date {
+    every floor_id: Int {
+      lessons_in(lessons[..done + 1], date, floor_id)
+        == if lessons[done].date == date and lessons[done].floor_id == floor_id {
+          lessons_in(lessons[..done], date, floor_id) + [lessons[done].lesson()]
+        } else {
+          lessons_in(lessons[..done], date, floor_id)
+        }
+    }
+  }
+}
+
+proof fn one_more_row(earlier: [FloorStock], stock: [FloorStock], done: Int) {
+  require 0 <= done < stock.size
+  claim every date: Date {
+    every floor_id: Int {
+      working_in(earlier + stock[..done + 1], date, floor_id)
+        == working_in(earlier + stock[..done], date, floor_id)
+          + if stock[done].date == date and stock[done].floor_id == floor_id {
+            stock[done].working
+          } else {
+            0
+          }
+    }
+  }
+}
