@@ -2,7 +2,7 @@
 // arrangement to the rows, so that a report's claims can be about the lessons as they were logged.
 import sql { Row }
 import time { Date }
-import ./clock { ClockTime, Span }
+import ./clock { ClockTime, Span, minutes_per_day, whole_day }
 import ./history { Day, FloorDay, History, Lesson }
 import ./peaks { Laptops }
 import ./places { Floor }
@@ -168,6 +168,20 @@ pub spec fn BuildingRecords.has_logged(self, date: Date) -> Bool {
   any row in @lessons { row.date == date }
 }
 
+// Whether the floor would have had enough in every minute of the date, with `fewer` laptops.
+pub spec fn BuildingRecords.had_enough(self, floor_id: Int, date: Date, fewer: Int) -> Bool {
+  every minute in 0..minutes_per_day {
+    wanted_in(@lessons, date, floor_id, minute) <= working_in(@stock, date, floor_id) - fewer
+  }
+}
+
+// The same, on each of the report's dates. One with no lessons can't be short of laptops.
+pub spec fn BuildingRecords.could_do_without(self, floor_id: Int, fewer: Int) -> Bool {
+  every group in @groups {
+    every date in group.dates { not @has_logged(date) or @had_enough(floor_id, date, fewer) }
+  }
+}
+
 pub spec fn BuildingRecords.is_day(self, day: Day, date: Date) -> Bool {
   is_arranged(day.floors, date, @floors, @lessons, @stock)
 }
@@ -204,6 +218,50 @@ pub fn BuildingRecords.history(self, groups: [DayGroup]) -> History {
   }
 
   History { floor_count: @floors.size, days }
+}
+
+// Returns the history of all of the report's dates.
+pub fn BuildingRecords.whole_history(self) -> History {
+  claim result == @history(@groups)
+
+  // A floor has the same laptops to spare there as it has by the rows.
+  claim every position, floor in @floors {
+    every fewer: Int {
+      result.could_do_without(position, fewer, whole_day)
+        == @could_do_without(floor.id.value, fewer)
+    }
+  }
+
+  history = @history(@groups)
+  prove every position, floor in @floors {
+    every fewer: Int {
+      history.could_do_without(position, fewer, whole_day)
+        == @could_do_without(floor.id.value, fewer)
+    }
+  } by {
+    prove every group in @groups {
+      every date in group.dates {
+        every day in history.days {
+          if @is_day(day, date) {
+            (every minute in 0..minutes_per_day {
+              day.floors[position].wanted_at(minute) <= day.floors[position].working - fewer
+            }) == @had_enough(floor.id.value, date, fewer)
+          }
+        }
+      }
+    } by {
+      wants_the_same(day.floors[position], @lessons, date, floor.id.value)
+    }
+  }
+
+  history
+}
+
+proof fn wants_the_same(floor_day: FloorDay, lessons: [Logged], date: Date, floor_id: Int) {
+  require floor_day.lessons == lessons_in(lessons, date, floor_id)
+  claim every minute: Int {
+    floor_day.wanted_at(minute) == wanted_in(lessons, date, floor_id, minute)
+  }
 }
 
 proof fn one_more_lesson(lessons: [Logged], done: Int) {

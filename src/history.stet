@@ -152,6 +152,10 @@ pub spec fn History.times_short(self, floor: Int, extra: Int, window: Span) -> I
   @days.sum(day => day.times_short(floor, extra, window))
 }
 
+pub spec fn History.times_any_floor_was_short(self, window: Span) -> Int {
+  range_list(0, @floor_count).sum(floor => @times_short(floor, 0, window))
+}
+
 // How many of the floor's shortages came when the building had enough.
 pub spec fn Day.times_sharing_helps(self, floor: Int, window: Span) -> Int {
   @slots.count(
@@ -196,6 +200,7 @@ pub fn missing_on(shortages: [Shortage], floor: Size) -> List<Int> {
 // Returns the shortages of the slots that start in the window.
 pub fn History.shortages(self, window: Span) -> List<Shortage> {
   claim every shortage in result { shortage.floor < @floor_count and shortage.missing >= 1 }
+  claim result.size == @times_any_floor_was_short(window)
 
   // As this holds for any number of extra laptops, it also settles how deep each shortage is.
   claim every floor: Int {
@@ -225,7 +230,20 @@ pub fn History.shortages(self, window: Span) -> List<Shortage> {
     found.append(day.shortages(window))
   }
 
+  proof floors_add_up(self, window, found, @floor_count)
   found
+}
+
+proof fn floors_add_up(history: History, window: Span, shortages: [Shortage], floor_count: Int) {
+  require floor_count >= 0 and every shortage in shortages { shortage.missing >= 1 }
+  require every floor in 0..floor_count {
+    missing_more(shortages, floor, 0) == history.times_short(floor, 0, window)
+  }
+
+  claim shortages.count(shortage => shortage.floor < floor_count)
+    == range_list(0, floor_count).sum(floor => history.times_short(floor, 0, window))
+
+  if floor_count > 0 { floors_add_up(history, window, shortages, floor_count - 1) }
 }
 
 fn Day.shortages(self, window: Span) -> List<Shortage> {

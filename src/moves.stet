@@ -14,11 +14,11 @@ pub data Source { floor: Size, laptops: Int } where laptops >= 1
 // A move may draw on several floors, since none of them alone may have enough to help.
 pub data Move { to: Share, from: List<Source> }
 
-spec fn taken_from(sources: [Source], floor: Int) -> Int {
+pub spec fn taken_from(sources: [Source], floor: Int) -> Int {
   sources.sum(source => if source.floor == floor { source.laptops } else { 0 })
 }
 
-spec fn given_up(moves: [Move], floor: Int) -> Int {
+pub spec fn given_up(moves: [Move], floor: Int) -> Int {
   moves.sum(move => taken_from(move.from, floor))
 }
 
@@ -53,6 +53,10 @@ pub fn suggest(history: History) -> List<Move> {
   claim every floor in 0..history.floor_count {
     given_up(result, floor) == 0
       or history.could_do_without(floor, given_up(result, floor), whole_day)
+  }
+
+  claim every floor in 0..history.floor_count {
+    0 <= given_up(result, floor) <= history.spare(floor, whole_day)
   }
 
   // Every laptop that a floor gets comes from a floor of this building.
@@ -107,6 +111,7 @@ spec fn are_shortfalls(floors: [Shortfalls], history: History) -> Bool {
 
 pub fn spares(history: History) -> List<Size> {
   claim are_spares(result, history)
+  claim every floor, laptops in result { laptops == history.spare(floor, whole_day) }
 
   List.filled_by(history.floor_count, floor => history.spare(floor, whole_day))
 }

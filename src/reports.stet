@@ -24,8 +24,21 @@ fn show_demand(principal: Principal, request: http.Request, id: Int, range: Rang
 }
 
 fn show_moves(principal: Principal, request: http.Request, id: Int, range: Range) -> MovesReport {
+  // The reply is safe for the building and the dates that were asked for.
+  claim if succeeds {
+    any records.of_building(_, _, building_id, dates) returned found {
+      building_id == id and dates == range and result.is_safe(found)
+    }
+  }
+
   building = db.snapshot(tx => records.of_building(edit tx, principal, id, range))
-  request.compute(() => moves_report.report(building))
+  prove any records.of_building(_, _, building_id, dates) returned found {
+    building_id == id and dates == range and identical(found, building)
+  }
+
+  reply = request.compute(() => moves_report.report(building))
+  prove reply.is_safe(building)
+  reply
 }
 
 fn show_cart_use(principal: Principal, request: http.Request, range: Range) -> CartReport {
