@@ -257,7 +257,7 @@ pub fn BuildingRecords.whole_history(self) -> History {
   history
 }
 
-proof fn wants_the_same(floor_day: FloorDay, lessons: [Logged], date: Date, floor_id: Int) {
+pub proof fn wants_the_same(floor_day: FloorDay, lessons: [Logged], date: Date, floor_id: Int) {
   require floor_day.lessons == lessons_in(lessons, date, floor_id)
   claim every minute: Int {
     floor_day.wanted_at(minute) == wanted_in(lessons, date, floor_id, minute)

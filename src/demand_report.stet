@@ -1,11 +1,16 @@
 // A building's peaks, shortages and spare laptops, overall and in each period of the rotation.
+part proofs/demand_report
+
 import format
 import json { Json }
-import ./clock { ClockTime, Span, whole_day }
-import ./history { History, Shortage, helped_by_sharing, missing_more, missing_on }
+import time { Date }
+import ./clock { ClockTime, Span, minutes_per_day, whole_day }
+import ./history {
+  History, Shortage, enough_if_never_short, helped_by_sharing, missing_more, missing_on,
+}
 import ./places { Floor }
-import ./building { BuildingRecords }
-import ./timetable
+import ./building { BuildingRecords, DayGroup, wanted_in, wants_the_same }
+import ./timetable { Slot }
 
 pub data DemandReport is Json { overall: Summary, periods: List<PeriodSummary> }
 
@@ -46,6 +51,24 @@ pub data FloorSummary is Json {
 }
 
 pub fn report(records: BuildingRecords) -> DemandReport {
+  claim result.overall == summarize(records.floors, records.whole_history(), whole_day)
+
+  // Each period has the figures of its own dates and times.
+  claim every row in result.periods {
+    any group in records.groups {
+      any slot in timetable.slots(group.periods) {
+        row.is_about(group, slot)
+          and row.summary.value == summarize(records.floors, records.history([group]), slot.span)
+      }
+    }
+  }
+
+  // Whenever a lesson was held, no floor wanted more than its peak, or lacked more than its worst
+  // shortage. So a floor that's shown with no shortage had none.
+  claim every position, floor in result.overall.floors {
+    floor.floor_id == records.floors[position].id.value and floor.hides_nothing(records)
+  }
+
   var periods = List<PeriodSummary>()
   for group in records.groups {
     history = records.history([group])
@@ -63,10 +86,48 @@ pub fn report(records: BuildingRecords) -> DemandReport {
     }
   }
 
-  DemandReport {
-    overall: summarize(records.floors, records.history(records.groups), whole_day),
-    periods,
+  DemandReport { overall: overall(records), periods }
+}
+
+spec fn PeriodSummary.is_about(self, group: DayGroup, slot: Slot) -> Bool {
+  @term_id == group.term_id
+    and @day == group.name
+    and @period == slot.period
+    and @starts.minute == slot.span.starts
+    and @ends.minute == slot.span.ends
+}
+
+spec fn FloorSummary.hides_nothing(self, records: BuildingRecords) -> Bool {
+  records.could_do_without(@floor_id, -@worst_shortage)
+    and (@shortages > 0 or @worst_shortage == 0)
+    and every group in records.groups {
+      every date in group.dates {
+        every minute in 0..minutes_per_day {
+          not records.has_logged(date)
+            or wanted_in(records.lessons, date, @floor_id, minute) <= @peak_demand
+        }
+      }
+    }
+}
+
+fn overall(records: BuildingRecords) -> Summary {
+  claim result == summarize(records.floors, records.whole_history(), whole_day)
+  claim every position, floor in result.floors {
+    floor.floor_id == records.floors[position].id.value and floor.hides_nothing(records)
   }
+
+  history = records.whole_history()
+  summary = summarize(records.floors, history, whole_day)
+  prove every position, floor in summary.floors { floor.hides_nothing(records) } by {
+    prove 0 <= floor.worst_shortage
+    prove history.times_short(position, floor.worst_shortage, whole_day) == 0
+    enough_if_never_short(history, position, floor.worst_shortage)
+    prove records.could_do_without(floor.floor_id, -floor.worst_shortage)
+    prove floor.peak_demand == history.peak_demand(whole_day).floors[position]
+    peak_is_no_lower(records, history, position, floor.peak_demand)
+  }
+
+  summary
 }
 
 // Whether these are the floor's shortages, and the fewest laptops that would have prevented them
@@ -145,7 +206,7 @@ fn summarize(floors: [Floor], history: History, window: Span) -> Summary {
   }
 }
 
-fn count_and_worst(shortages: [Shortage], floor: Size) -> (Int, Int) {
+fn count_and_worst(shortages: [Shortage], floor: Size) -> (Int, Size) {
   proved require every shortage in shortages { shortage.missing >= 1 }
   claim result.0 == missing_more(shortages, floor, 0)
   claim every extra: Size {
@@ -154,22 +215,4 @@ fn count_and_worst(shortages: [Shortage], floor: Size) -> (Int, Int) {
 
   missing = missing_on(shortages, floor)
   (missing.size, missing.max() else 0)
-}
-
-proof fn one_more_floor(shortages: [Shortage], floor: Int) {
-  require every shortage in shortages { shortage.missing >= 1 }
-  claim shortages.count(shortage => shortage.floor < floor + 1)
-    == shortages.count(shortage => shortage.floor < floor) + missing_more(shortages, floor, 0)
-}
-
-proof fn sharing_adds_up(history: History, window: Span, shortages: [Shortage], floor_count: Int) {
-  require floor_count >= 0
-  require every floor in 0..floor_count {
-    helped_by_sharing(shortages, floor) == history.times_sharing_helps(floor, window)
-  }
-
-  claim shortages.count(shortage => shortage.floor < floor_count and shortage.building_had_enough)
-    == range_list(0, floor_count).sum(floor => history.times_sharing_helps(floor, window))
-
-  if floor_count > 0 { sharing_adds_up(history, window, shortages, floor_count - 1) }
 }

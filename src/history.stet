@@ -340,6 +340,24 @@ pub proof fn no_short_minute_is_missed(day: Day, floor: Int, minute: Int, extra:
   }
 }
 
+pub proof fn enough_if_never_short(history: History, floor: Int, extra: Int) {
+  require 0 <= floor < history.floor_count and extra >= 0
+  require every day in history.days { cover_the_day(day.slots) }
+  require history.times_short(floor, extra, whole_day) == 0
+  claim history.could_do_without(floor, -extra, whole_day)
+
+  prove every day in history.days { day.times_short(floor, extra, whole_day) == 0 }
+  prove every day in history.days {
+    every minute in whole_day.starts..whole_day.ends {
+      day.floors[floor].wanted_at(minute) <= day.floors[floor].working + extra
+    }
+  } by {
+    if day.floors[floor].wanted_at(minute) > day.floors[floor].working + extra {
+      no_short_minute_is_missed(day, floor, minute, extra)
+    }
+  }
+}
+
 // Returns the floor's lessons that overlap the window.
 pub fn History.lessons(self, floor: Size, window: Span) -> List<Lesson> {
   require floor < @floor_count

@@ -1,0 +1,54 @@
+// The lemmas behind the demand report's claims.
+part of demand_report
+
+proof fn one_more_floor(shortages: [Shortage], floor: Int) {
+  require every shortage in shortages { shortage.missing >= 1 }
+  claim shortages.count(shortage => shortage.floor < floor + 1)
+    == shortages.count(shortage => shortage.floor < floor) + missing_more(shortages, floor, 0)
+}
+
+proof fn sharing_adds_up(history: History, window: Span, shortages: [Shortage], floor_count: Int) {
+  require floor_count >= 0
+  require every floor in 0..floor_count {
+    helped_by_sharing(shortages, floor) == history.times_sharing_helps(floor, window)
+  }
+
+  claim shortages.count(shortage => shortage.floor < floor_count and shortage.building_had_enough)
+    == range_list(0, floor_count).sum(floor => history.times_sharing_helps(floor, window))
+
+  if floor_count > 0 { sharing_adds_up(history, window, shortages, floor_count - 1) }
+}
+
+proof fn peak_is_no_lower(records: BuildingRecords, history: History, position: Int, peak: Int) {
+  require 0 <= position < records.floors.size == history.floor_count
+  require every group in records.groups {
+    every date in group.dates {
+      not records.has_logged(date) or any day in history.days { records.is_day(day, date) }
+    }
+  }
+
+  require every day in history.days {
+    every minute in 0..minutes_per_day { day.floors[position].wanted_at(minute) <= peak }
+  }
+
+  claim every group in records.groups {
+    every date in group.dates {
+      every minute in 0..minutes_per_day {
+        not records.has_logged(date)
+          or wanted_in(records.lessons, date, records.floors[position].id.value, minute) <= peak
+      }
+    }
+  }
+
+  prove every day in history.days {
+    every date: Date {
+      if records.is_day(day, date) {
+        every minute in 0..minutes_per_day {
+          wanted_in(records.lessons, date, records.floors[position].id.value, minute) <= peak
+        }
+      }
+    }
+  } by {
+    wants_the_same(day.floors[position], records.lessons, date, records.floors[position].id.value)
+  }
+}
