@@ -1,7 +1,7 @@
 // How much of each cart was ever in use at once, and how often it sat idle.
 import json { Json }
-import ./clock { whole_day }
-import ./history { Lesson }
+import ./clock { minutes_per_day, whole_day }
+import ./history { Lesson, used_at, wanted_at }
 import ./peaks { peak }
 
 // A cart on one date, with the lessons that asked for it, whichever floors they were on.
@@ -21,11 +21,33 @@ pub data CartSummary is Json {
   spare: Int,
 }
 
+// Whether no minute of any date had more than these peaks, and some minute had as much.
+spec fn CartSummary.has_peaks_of(self, days: [CartDay]) -> Bool {
+  (every day in days {
+    every minute in 0..minutes_per_day {
+      wanted_at(day.lessons, minute) <= @peak_demand and used_at(day.lessons, minute) <= @peak_use
+    }
+  })
+    and (@peak_demand == 0 or any day in days {
+      any minute in 0..minutes_per_day { wanted_at(day.lessons, minute) == @peak_demand }
+    })
+    and (@peak_use == 0 or any day in days {
+      any minute in 0..minutes_per_day { used_at(day.lessons, minute) == @peak_use }
+    })
+}
+
 pub fn report(carts: [CartRecords]) -> CartReport {
+  claim result.carts.size == carts.size
+  claim every i, summary in result.carts {
+    summary.cart_id == carts[i].id and summary.has_peaks_of(carts[i].days)
+  }
+
   CartReport { carts: carts.map(cart => summarize(cart)) }
 }
 
 fn summarize(cart: CartRecords) -> CartSummary {
+  claim result.cart_id == cart.id and result.has_peaks_of(cart.days)
+
   var peak_demand = 0, peak_use = 0, dates_used = 0, dates_idle = 0, unused = List<Int>()
   for day in cart.days {
     wanted = peak(history.demand(day.lessons), whole_day)

@@ -142,6 +142,7 @@ fn summarize(floors: [Floor], history: History, window: Span) -> Summary {
   require floors.size == history.floor_count
   claim result.peak_demand == history.peak_demand(window).building
   claim result.floors.map(floor => floor.peak_demand) == history.peak_demand(window).floors
+  claim result.floors.map(floor => floor.peak_use) == history.peak_use(window).floors
   claim result.peak_demand <= result.floors.sum(floor => floor.peak_demand)
   claim result.peak_use <= result.floors.sum(floor => floor.peak_use)
   claim result.sharing.sum_of_floor_peaks == result.floors.sum(floor => floor.peak_demand)

@@ -12,23 +12,38 @@ pub data History { floor_count: Size, days: List<Day> }
   where every day in days { day.floors.size == floor_count }
 
 // Demand is what the teachers wanted, whatever they got.
-pub spec fn FloorDay.wanted_at(self, minute: Int) -> Int {
-  @lessons.sum(lesson => if lesson.span.starts <= minute < lesson.span.ends {
+pub spec fn wanted_at(lessons: [Lesson], minute: Int) -> Int {
+  lessons.sum(lesson => if lesson.span.starts <= minute < lesson.span.ends {
     lesson.wanted
   } else {
     0
   })
 }
 
+pub spec fn FloorDay.wanted_at(self, minute: Int) -> Int { wanted_at(@lessons, minute) }
+
 pub spec fn Day.wanted_at(self, minute: Int) -> Int {
   @floors.sum(floor => floor.wanted_at(minute))
 }
 
+// Use is what they got.
+pub spec fn used_at(lessons: [Lesson], minute: Int) -> Int {
+  lessons.sum(lesson => if lesson.span.starts <= minute < lesson.span.ends {
+    lesson.got
+  } else {
+    0
+  })
+}
+
 pub fn demand(lessons: [Lesson]) -> List<Load> {
+  claim every minute: Int { needed_at(result, minute) == wanted_at(lessons, minute) }
+
   lessons.map(lesson => Load { span: lesson.span, laptops: lesson.wanted })
 }
 
 pub fn use(lessons: [Lesson]) -> List<Load> {
+  claim every minute: Int { needed_at(result, minute) == used_at(lessons, minute) }
+
   lessons.map(lesson => Load { span: lesson.span, laptops: lesson.got })
 }
 
@@ -85,14 +100,44 @@ pub fn History.peak_demand(self, window: Span) -> Peaks {
   most
 }
 
+fn Day.peak_use(self, window: Span) -> Peaks {
+  claim result.floors.size == @floors.size
+  claim every floor, floor_day in @floors {
+    every minute in window.starts..window.ends {
+      used_at(floor_day.lessons, minute) <= result.floors[floor]
+    }
+  }
+
+  claim every floor, floor_day in @floors {
+    any minute in window.starts..window.ends {
+      used_at(floor_day.lessons, minute) == result.floors[floor]
+    }
+  }
+
+  Peaks.of(@floors.map(floor => use(floor.lessons)), window)
+}
+
 // Returns the most that was in use at once in the window, on any of the dates.
 pub fn History.peak_use(self, window: Span) -> Peaks {
   claim result.floors.size == @floor_count
+  claim every day in @days {
+    every minute in window.starts..window.ends {
+      every floor in 0..@floor_count {
+        used_at(day.floors[floor].lessons, minute) <= result.floors[floor]
+      }
+    }
+  }
+
+  claim every floor in 0..@floor_count {
+    result.floors[floor] == 0 or any day in @days {
+      any minute in window.starts..window.ends {
+        used_at(day.floors[floor].lessons, minute) == result.floors[floor]
+      }
+    }
+  }
 
   var most = Peaks.zero(@floor_count)
-  for day in @days {
-    most.include(Peaks.of(day.floors.map(floor => use(floor.lessons)), window))
-  }
+  for day in @days { most.include(day.peak_use(window)) }
 
   most
 }
