@@ -67,3 +67,16 @@ test "a repair needs a technician, a cart, and dates in order" {
     expect principal().patch("/repairs/1", `{"back_on":"2027-01-31"}`).status() == 400
   })
 }
+
+test "a cart can't shrink while its laptops are being sent away" {
+  with_server(() => {
+    cart = cart_of_ten()
+    statuses = tasks.map_index(2, i => if i == 0 {
+      repair(cart, 6, "2027-02-01").status()
+    } else {
+      locate(cart, "2027-02-01", 1, 5).status()
+    })
+
+    expect (statuses[0], statuses[1], working_on("2027-02-01")) is (201, 409, 4) | (409, 200, 5)
+  })
+}
