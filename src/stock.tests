@@ -88,8 +88,7 @@ fn expect_same_laptops(model: Model, day: Int) {
   }
 }
 
-test "a floor has just the laptops of its carts that aren't away for repair" (steps: Steps) {
-  set_time_limit(120s)
+fn compare_with_model(steps: [Step]) {
   with_server(() => {
     // Each floor wants 100 on each date, so its shortage tells how many it had.
     building = add_building("Main")
@@ -115,4 +114,21 @@ test "a floor has just the laptops of its carts that aren't away for repair" (st
 
     for day in 1..=5 { expect_same_laptops(model, day) }
   })
+}
+
+test "a floor has just the laptops of its carts that aren't away for repair" (steps: Steps) {
+  set_time_limit(120s)
+  compare_with_model(steps)
+}
+
+// A quick run of the test above tries too few steps to be sure of a repair.
+test "a cart's repairs follow it to another floor, and into storage" {
+  compare_with_model([
+    :repair(Away { cart: 1, since: 1, days: none, laptops: 1 }),
+    :repair(Away { cart: 1, since: 2, days: 2, laptops: 2 }),
+    :locate(Place { cart: 1, since: 3, floor: 2, laptops: 4 }),
+    :locate(Place { cart: 2, since: 4, floor: 0, laptops: 3 }),
+    :extend_repair(3),
+    :locate(Place { cart: 1, since: 4, floor: 1, laptops: 2 }),
+  ])
 }
