@@ -98,8 +98,6 @@ fn positions_of(floors: [Floor]) -> Map<Int, Int> {
 
   var positions = Map<Int, Int>()
   for position, floor in floors {
-    invariant every i in 0..position { positions.get(floors[i].id.value) == i }
-
     if positions.put(floor.id.value, position) is not none { panic("two floors have the same id") }
   }
 
@@ -257,7 +255,7 @@ pub fn BuildingRecords.whole_history(self) -> History {
   history
 }
 
-pub proof fn wants_the_same(floor_day: FloorDay, lessons: [Logged], date: Date, floor_id: Int) {
+proof fn wants_the_same(floor_day: FloorDay, lessons: [Logged], date: Date, floor_id: Int) {
   require floor_day.lessons == lessons_in(lessons, date, floor_id)
   claim every minute: Int {
     floor_day.wanted_at(minute) == wanted_in(lessons, date, floor_id, minute)

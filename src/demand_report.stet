@@ -3,13 +3,12 @@ part proofs/demand_report
 
 import format
 import json { Json }
-import time { Date }
 import ./clock { ClockTime, Span, minutes_per_day, whole_day }
 import ./history {
   History, Shortage, enough_if_never_short, helped_by_sharing, missing_more, missing_on,
 }
 import ./places { Floor }
-import ./building { BuildingRecords, DayGroup, wanted_in, wants_the_same }
+import ./building { BuildingRecords, DayGroup, wanted_in }
 import ./timetable { Slot }
 
 pub data DemandReport is Json { overall: Summary, periods: List<PeriodSummary> }
@@ -120,10 +119,8 @@ fn overall(records: BuildingRecords) -> Summary {
   summary = summarize(records.floors, history, whole_day)
   prove every position, floor in summary.floors { floor.hides_nothing(records) } by {
     prove 0 <= floor.worst_shortage
-    prove history.times_short(position, floor.worst_shortage, whole_day) == 0
     enough_if_never_short(history, position, floor.worst_shortage)
     prove records.could_do_without(floor.floor_id, -floor.worst_shortage)
-    prove floor.peak_demand == history.peak_demand(whole_day).floors[position]
     peak_is_no_lower(records, history, position, floor.peak_demand)
   }
 

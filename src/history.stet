@@ -267,11 +267,6 @@ pub fn History.shortages(self, window: Span) -> List<Shortage> {
       }
     }
 
-    invariant every floor: Int {
-      helped_by_sharing(found, floor)
-        == @days[..done].sum(each => each.times_sharing_helps(floor, window))
-    }
-
     found.append(day.shortages(window))
   }
 
@@ -313,14 +308,6 @@ fn Day.shortages(self, window: Span) -> List<Shortage> {
       }
     }
 
-    invariant every floor: Int {
-      helped_by_sharing(found, floor) == @slots[..done].count(
-        each => window.starts <= each.span.starts < window.ends
-          and @is_short(floor, each, 0)
-          and @had_enough(each)
-      )
-    }
-
     if window.has(slot.span.starts) { found.append(@shortages_in(slot)) }
   }
 
@@ -355,9 +342,6 @@ fn Day.shortages_in(self, slot: Slot) -> List<Shortage> {
     }
 
     missing = wanted.floors[floor] - floor_day.working
-    prove every extra: Int {
-      floor_day.is_short(slot, extra) == (missing > extra and floor_day.counts(slot))
-    }
 
     if missing > 0 and floor_day.counts(slot) {
       found.push(Shortage { floor, missing, building_had_enough })
@@ -391,7 +375,6 @@ pub proof fn enough_if_never_short(history: History, floor: Int, extra: Int) {
   require history.times_short(floor, extra, whole_day) == 0
   claim history.could_do_without(floor, -extra, whole_day)
 
-  prove every day in history.days { day.times_short(floor, extra, whole_day) == 0 }
   prove every day in history.days {
     every minute in whole_day.starts..whole_day.ends {
       day.floors[floor].wanted_at(minute) <= day.floors[floor].working + extra

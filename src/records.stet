@@ -62,10 +62,6 @@ fn with_other_dates(groups: [DayGroup], range: Range) -> List<DayGroup> {
     }
   }
 
-  prove every date: Date {
-    if range.from <= date <= range.to { school_days.has(date) or dates.has(date) }
-  }
-
   groups + [DayGroup { term_id: none, name: none, periods: [], dates }]
 }
 

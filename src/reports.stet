@@ -32,10 +32,6 @@ fn show_moves(principal: Principal, request: http.Request, id: Int, range: Range
   }
 
   building = db.snapshot(tx => records.of_building(edit tx, principal, id, range))
-  prove any records.of_building(_, _, building_id, dates) returned found {
-    building_id == id and dates == range and identical(found, building)
-  }
-
   reply = request.compute(() => moves_report.report(building))
   prove reply.is_safe(building)
   reply

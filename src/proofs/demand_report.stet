@@ -39,16 +39,4 @@ proof fn peak_is_no_lower(records: BuildingRecords, history: History, position: 
       }
     }
   }
-
-  prove every day in history.days {
-    every date: Date {
-      if records.is_day(day, date) {
-        every minute in 0..minutes_per_day {
-          wanted_in(records.lessons, date, records.floors[position].id.value, minute) <= peak
-        }
-      }
-    }
-  } by {
-    wants_the_same(day.floors[position], records.lessons, date, records.floors[position].id.value)
-  }
 }

@@ -26,13 +26,9 @@ proof fn best_for_the_lessons(history: History, floors: [Shortfalls], spare: [Si
         <= count
     }
   } by {
-    if history.days.is_empty() {
-      prove every floor in 0..changes.size {
-        prevented_on(history, floor, max(changes[floor], 0)) == 0
-      }
-    } else {
+    // With no dates nothing counts as spare, but there are no shortages to prevent either.
+    if not history.days.is_empty() {
       extras = changes.map(change => max(change, 0))
-      prove every floor, change in changes { extras[floor] <= change + spare[floor] }
       sums_add(extras, changes, spare)
       prove is_within(extras, 5, spare.sum())
       prove every extra in extras { 0 <= extra <= spare.sum() }
