@@ -201,7 +201,8 @@ pub fn BuildingRecords.history(self, groups: [DayGroup]) -> History {
 
   claim every day in result.days {
     any group in groups {
-      any date in group.dates { @has_logged(date) and @is_day(day, date) }
+      day.slots == timetable.slots(group.periods)
+        and any date in group.dates { @has_logged(date) and @is_day(day, date) }
     }
   }
 

@@ -8,9 +8,8 @@ import ./building { BuildingRecords, DayGroup, FloorStock, Logged }
 import ./cart_report { CartDay, CartRecords }
 import ./carts { Cart }
 import ./fields { Name, SchoolDate }
-import ./history { Day, FloorDay, History, Lesson }
-import ./peaks { Laptops }
-import ./places { Floor }
+import ./history { Lesson }
+import ./places
 import ./terms { Term }
 
 // The dates that a report is about. Both ends are included, and `day` keeps only the dates that
