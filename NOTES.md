@@ -12,6 +12,8 @@ SPEC.md leaves these open. Each says what the service does until the owner decid
   inside a building.
 - **Whose demand is a borrowed cart?** Demand belongs to the lesson's floor, and laptops to the floor
   where the technicians recorded their cart. So a floor that gets by on borrowing shows as short.
+- **May a teacher learn that others logged something?** Yes. Lessons' ids are in sequence, so the
+  gaps between my own show how many lessons others sent, though not who sent them or what they said.
 
 ## Rules that must always hold
 1. Demand counts what I asked for, even if I was turned away.

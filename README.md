@@ -84,22 +84,46 @@ The moves in one list are safe to make together, and hold for all of the report'
 `?day=B` they're moves to make on B days only. Lists from different reports aren't safe to combine.
 
 ## What's proved, and what's tested
-Proved, for any lessons and any numbers of working laptops:
+The proofs start from the rows that SQL returns: a building's lessons, each floor's working laptops
+on each date, and the dates' timetables. They end at the report, before it's written as JSON.
+
+Proved, for any such rows:
+- Each floor's figures come from its own lessons and its own working laptops on each date. Without
+  `?day=`, no date of the range is left out, in a term or between terms.
 - A floor's or a building's peak demand is exactly the most that its lessons wanted in any one
-  minute, whatever they got. A lesson that starts as another ends shares no minute with it.
+  minute, whatever they got. A floor's peak use is exactly the most that they got.
+- A lesson that starts as another ends shares no minute with it, and a period's lessons are those
+  that share a minute with the period.
 - A building's peak is never more than the sum of its floors' peaks, overall or in any period.
-- With every suggested move made, a floor that gave up laptops still has enough in every minute of
-  every date in the report.
-- Given the shortages that were found, no other way to give the spare laptops to five floors or
-  fewer would have prevented more. Finding the shortages is only tested.
+- `shortages`, `worst_shortage`, a floor's `spare` and what sharing saves and prevents are exact,
+  overall and in each period that's shown. A floor that lacked laptops in any minute, even outside
+  the periods, is shown with a shortage at least that deep.
+- With every move in the reply made, a floor that gave up laptops still has enough in every minute
+  of each of the report's dates on which a lesson was logged. The moves name only that building's
+  floors, and each one's sources add up to what arrives.
+- There are at most five moves, each to a different floor, and each prevents as many shortages as it
+  says. No other safe way to move laptops to five floors or fewer would have prevented more.
+- A cart's peak demand and peak use are exact for the lessons that were found for it. Finding those
+  is only tested.
 
-The database checks, on every write, that a lesson isn't logged twice, that terms don't overlap and
-that a cart's repairs fit in it.
+The database checks, on every write, that a lesson isn't logged twice, that it ends after it starts
+and got no more than it wanted, that terms don't overlap and that a cart's repairs fit in it.
 
-Only tested: reading lessons, locations and repairs into each floor's figures; the rotation's
-calendar; counting shortages and what sharing prevents; peak use and the carts' report; putting names
-on the moves; and who may call each route. test/school_year.py sends a year to two copies of the
-built server, and compares their reports with a plain model.
+Only tested:
+- The SQL that picks the lessons and terms, and that counts working laptops from locations and
+  repairs. So it's tested, and not proved, that a laptop in repair never counts as working.
+  src/stock.tests compares that with a model, over generated repairs and moves.
+- The rotation's calendar, which dates `?day=` keeps, and which periods get a row.
+- The counts of dates, lessons and those turned away, a building's exact peak use, and a cart's idle
+  dates and spare laptops.
+- That the moves are in order, and that a tie goes to the list that moves fewer laptops.
+- That the demand and carts' routes send the report for what was asked.
+- Who may call each route, and that no reply to another teacher or a technician depends on a
+  teacher's log, apart from the gaps in lessons' ids.
+
+test/school_year.py sends a year of three terms and two buildings to two copies of the built server.
+It compares every figure of their reports with a plain model, also for part of the year and for one
+day of the rotation.
 
 On four cores, a report on a year of 100,000 lessons takes under a second, and one on 500,000 takes
 about three, with 170 MB of memory.
