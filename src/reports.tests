@@ -1,4 +1,3 @@
-import arrays
 import keys
 import server/scenarios { Reply }
 import ./school { Entry, add_building, add_cart, add_floor, hire, log, principal, with_server }
@@ -62,10 +61,9 @@ test "the principal sees each floor's shortages and spare laptops, and what shar
 }
 
 // Ground's lessons in a period, how many of them were turned away, and by how many laptops.
-fn turned_away(report: Reply, period: Int) -> [Int; 3] {
-  arrays.map(
-    ["lessons", "lessons_turned_away", "laptops_turned_away"],
-    name => report.int_at("periods.{period}.floors.0.{name}"),
+fn turned_away(report: Reply, period: Int) -> List<Int> {
+  ["lessons", "lessons_turned_away", "laptops_turned_away"].map(
+    name => report.int_at("periods.{period}.floors.0.{name}")
   )
 }
 
