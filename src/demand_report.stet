@@ -118,9 +118,19 @@ fn overall(records: BuildingRecords) -> Summary {
   history = records.whole_history()
   summary = summarize(records.floors, history, whole_day)
   prove every position, floor in summary.floors { floor.hides_nothing(records) } by {
+    // With as many more laptops as its worst shortage, the floor has no shortage left.
     prove 0 <= floor.worst_shortage
+      and history.times_short(position, floor.worst_shortage, whole_day) == 0
     enough_if_never_short(history, position, floor.worst_shortage)
     prove records.could_do_without(floor.floor_id, -floor.worst_shortage)
+
+    // So a floor with no shortage has no worst one either.
+    prove floor.shortages > 0 or floor.worst_shortage == 0 by {
+      prove history.times_short(position, 0, whole_day) >= 0
+    }
+
+    // The history's peak is no lower than any minute of the rows.
+    prove floor.peak_demand == history.peak_demand(whole_day).floors[position]
     peak_is_no_lower(records, history, position, floor.peak_demand)
   }
 
