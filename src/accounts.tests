@@ -1,5 +1,7 @@
 import keys
-import server/scenarios { anonymous }
+import tasks
+import server/scenarios { Reply, TestClient, anonymous }
+import server/test_db
 import ./school { hire, principal, with_server, with_token }
 
 with scenarios
@@ -32,5 +34,26 @@ test "a token stops working once it's replaced or withdrawn" {
     expect principal().delete("/accounts/2/token").status() == 204
     expect after.get("/accounts").status() == 401
     expect principal().post("/accounts/9/token", "").status() == 404
+  })
+}
+
+// The token is withdrawn after the request has signed in, and before its body has arrived.
+fn overtaken(client: TestClient, account: Int, method: Str, path: Str, body: Str) -> Reply {
+  replies = tasks.map_index(2, i => if i == 0 {
+    client.with_slow_body(1s).call(method, path, body)
+  } else {
+    _ = tasks.sleep(200ms)
+    principal().delete("/accounts/{account}/token")
+  })
+
+  expect replies[1].status() == 204
+  replies[0]
+}
+
+test "a principal who is being removed can't hand themselves a new token" {
+  with_server(() => {
+    pat = hire("pat", "principal")
+    expect overtaken(pat, 2, "POST", "/accounts/2/token", "\{      }").status() == 401
+    expect test_db.rows("select id from account where token_hash is not null").is_empty()
   })
 }
