@@ -1,8 +1,9 @@
+import json
 import keys
 import tasks
 import server/scenarios { Reply, TestClient, anonymous }
 import server/test_db
-import ./school { hire, principal, with_server, with_token }
+import ./school { Entry, add_building, add_floor, hire, principal, with_server, with_token }
 
 with scenarios
 with Keys, keys.KeyChecks = school.test_keys()
@@ -55,5 +56,24 @@ test "a principal who is being removed can't hand themselves a new token" {
     pat = hire("pat", "principal")
     expect overtaken(pat, 2, "POST", "/accounts/2/token", "\{      }").status() == 401
     expect test_db.rows("select id from account where token_hash is not null").is_empty()
+  })
+}
+
+test "no role's write is saved once its token has been withdrawn" {
+  with_server(() => {
+    floor_id = add_floor(add_building("Main"), "Ground")
+    (role, path, body) = each(
+      ("teacher", "/lessons", json.encode(Entry { floor_id, wanted: 5 })),
+      ("technician", "/carts", Text(`{"name":"Red"}`)),
+      ("principal", "/accounts", Text(`{"name":"friend","role":"principal"}`)),
+    )
+
+    client = hire("pat", role)
+    before = principal().get(path).body
+    expect overtaken(client, 2, "POST", path, body).status() == 401
+    expect principal().get(path).body == before
+
+    // It wasn't refused for being slow.
+    expect hire("sam", role).with_slow_body(1s).post(path, body).status() == 201
   })
 }
