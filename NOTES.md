@@ -23,6 +23,8 @@ SPEC.md leaves these open. Each says what the service does until the owner decid
 5. No other short list of safe moves would have prevented more shortages.
 6. A laptop that's away for repair never counts as working.
 7. No other teacher sees or changes my log, and a lesson that I send twice counts once.
+8. Once my token has been withdrawn or replaced, it can't start a change, even in a request that had
+   already signed in.
 
 ## Other rules
 - A report counts only the dates on which a lesson was logged in that building, or for carts, in the

@@ -4,16 +4,16 @@ import json { Json }
 import sql { Row }
 import time { Date }
 import server/db { Page, Tx }
-import server/http { Created, SignedIn }
+import server/http { Created }
 import server/row
 import server/row_ids { Id }
 import server/verbs { Verbs }
-import ./access { Carts, Technician }
+import ./access { Carts, Teacher, Technician, User }
 import ./fields { Name, Paging, SchoolDate }
 import ./peaks { Laptops }
 import ./places
 
-pub fn add_routes(edit router: http.Router<Text>) {
+pub fn add_routes(edit router: http.Router<User>) {
   router.read("GET /carts", list_carts)
   router.change("POST /carts", add_cart)
   router.query("GET /carts/:id/locations", list_locations)
@@ -71,7 +71,7 @@ pub fn stock(dates: [Date]) -> sql.Rows<Stock> {
 
 data OnDate is http.Query { on: SchoolDate? = none }
 
-fn list_carts(_: SignedIn<Text>, asked: OnDate, paging: Paging) -> Page<Stock> {
+fn list_carts(_: Teacher, asked: OnDate, paging: Paging) -> Page<Stock> {
   db.page<Stock>(stock([asked.on else time.date(Clock.now())]), "id", paging.page())
 }
 
@@ -79,7 +79,7 @@ fn list_carts(_: SignedIn<Text>, asked: OnDate, paging: Paging) -> Page<Stock> {
 data Location is Row { since: Date, floor_id: Int?, laptops: Int }
 Location is Json { writes_null = true }
 
-fn list_locations(_: SignedIn<Text>, edit tx: Tx, id: Int, paging: Paging) -> Page<Location> {
+fn list_locations(_: Teacher, edit tx: Tx, id: Int, paging: Paging) -> Page<Location> {
   _ = error.found(tx.find<Cart>(access.carts(), id))
   tx.page<Location>(access.locations().where("cart_id = {id}"), "since", paging.page())
 }

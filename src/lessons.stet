@@ -4,16 +4,16 @@ import json { Json }
 import sql { Row }
 import time { Date }
 import server/db { Page, Tx }
-import server/http { Created, MaybeStaff, SignedIn }
+import server/http { Created }
 import server/verbs { Verbs }
-import ./access
+import ./access { Teacher, User }
 import ./carts
 import ./clock { ClockTime }
 import ./fields { Paging, SchoolDate }
 import ./peaks { Laptops }
 import ./places
 
-pub fn add_routes(edit router: http.Router<Text>) {
+pub fn add_routes(edit router: http.Router<User>) {
   router.read("GET /lessons", list_lessons)
   router.change("POST /lessons", log_lesson)
   router.change("DELETE /lessons/:id", remove_lesson)
@@ -35,8 +35,8 @@ Lesson is Json { writes_null = true }
 
 data Filter is http.Query { date: SchoolDate? = none, floor_id: Int? = none }
 
-fn list_lessons(user: MaybeStaff<Text>, filter: Filter, paging: Paging) -> Page<Lesson> {
-  var rows = access.visible_lessons(user)
+fn list_lessons(teacher: Teacher, filter: Filter, paging: Paging) -> Page<Lesson> {
+  var rows = access.visible_lessons(teacher)
   if filter.date is some(date) { rows = rows.where("date = {date}") }
   if filter.floor_id is some(floor_id) { rows = rows.where("floor_id = {floor_id}") }
   db.page<Lesson>(rows, "id", paging.page())
@@ -72,7 +72,7 @@ fn NewLesson.check(self, now: Moment) {
   }
 }
 
-fn log_lesson(teacher: SignedIn<Text>, edit tx: Tx, new: NewLesson) -> Created<Lesson> {
+fn log_lesson(teacher: Teacher, edit tx: Tx, new: NewLesson) -> Created<Lesson> {
   new.check(Clock.now())
   places.check_floor(edit tx, new.floor_id)
   if new.cart_id is some(cart_id) { carts.check_cart(edit tx, cart_id) }
@@ -88,10 +88,10 @@ fn log_lesson(teacher: SignedIn<Text>, edit tx: Tx, new: NewLesson) -> Created<L
 }
 
 // Another teacher's lesson gets 404, as if it didn't exist.
-fn remove_lesson(user: MaybeStaff<Text>, edit tx: Tx, id: Int) {
-  if user.staff is some(principal) {
+fn remove_lesson(teacher: Teacher, edit tx: Tx, id: Int) {
+  if teacher.as_principal() is some(principal) {
     tx.must_change("delete from {access.all_lessons(principal)} where id = {id}")
   } else {
-    tx.must_change("delete from {access.own_lessons(user.caller)} where id = {id}")
+    tx.must_change("delete from {access.own_lessons(teacher)} where id = {id}")
   }
 }

@@ -8,7 +8,7 @@ import system
 import server/config
 import server/db { Db }
 import server/http
-import ./access { Role }
+import ./access { Role, User }
 import ./accounts
 import ./carts
 import ./database
@@ -18,7 +18,7 @@ import ./repairs
 import ./reports
 import ./terms
 
-fn add_routes(edit router: http.Router<Text>) {
+fn add_routes(edit router: http.Router<User>) {
   accounts.add_routes(edit router)
   places.add_routes(edit router)
   carts.add_routes(edit router)

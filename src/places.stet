@@ -3,13 +3,13 @@ import error
 import json { Json }
 import sql { Row }
 import server/db { Page, Tx }
-import server/http { Created, SignedIn }
+import server/http { Created }
 import server/row_ids { Id }
 import server/verbs { Verbs }
-import ./access { Buildings, Floors, Principal }
+import ./access { Buildings, Floors, Principal, Teacher, User }
 import ./fields { Name, Paging }
 
-pub fn add_routes(edit router: http.Router<Text>) {
+pub fn add_routes(edit router: http.Router<User>) {
   router.read("GET /buildings", list_buildings)
   router.change("POST /buildings", add_building)
   router.query("GET /buildings/:id/floors", list_floors)
@@ -20,7 +20,7 @@ data Building is Json, Row { id: Id<Buildings>, name: Text }
 pub data Floor is Json, Row { id: Id<Floors>, name: Text }
 data Named is Json { name: Name }
 
-fn list_buildings(_: SignedIn<Text>, paging: Paging) -> Page<Building> {
+fn list_buildings(_: Teacher, paging: Paging) -> Page<Building> {
   db.page<Building>(access.buildings(), "id", paging.page())
 }
 
@@ -32,7 +32,7 @@ fn add_building(principal: Principal, edit tx: Tx, new: Named) -> Created<Buildi
   Created(added else fail fields.name_taken())
 }
 
-fn list_floors(_: SignedIn<Text>, edit tx: Tx, id: Int, paging: Paging) -> Page<Floor> {
+fn list_floors(_: Teacher, edit tx: Tx, id: Int, paging: Paging) -> Page<Floor> {
   _ = error.found(tx.find<Building>(access.buildings(), id))
   tx.page<Floor>(access.floors().where("building_id = {id}"), "id", paging.page())
 }

@@ -8,12 +8,12 @@ import server/http { Created }
 import server/row
 import server/row_ids { Id }
 import server/verbs { Verbs }
-import ./access { Repairs, Technician }
+import ./access { Repairs, Technician, User }
 import ./carts
 import ./fields { Paging, SchoolDate }
 import ./peaks { Laptops }
 
-pub fn add_routes(edit router: http.Router<Text>) {
+pub fn add_routes(edit router: http.Router<User>) {
   router.read("GET /repairs", list_repairs)
   router.change("POST /repairs", add_repair)
   router.change("PATCH /repairs/:id", change_repair)

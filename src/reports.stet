@@ -3,13 +3,13 @@
 import server/db
 import server/http
 import server/verbs { Verbs }
-import ./access { Principal }
+import ./access { Principal, User }
 import ./cart_report { CartReport }
 import ./demand_report { DemandReport }
 import ./moves_report { MovesReport }
 import ./records { Range }
 
-pub fn add_routes(edit router: http.Router<Text>) {
+pub fn add_routes(edit router: http.Router<User>) {
   // A very large school's year takes more than the usual limit to read and arrange.
   router.with(http.Options { cpu: 5s }, group => {
     group.read("GET /buildings/:id/demand", show_demand)

@@ -5,15 +5,15 @@ import json { Json }
 import sql { Row }
 import time { Date }
 import server/db { Page, Tx }
-import server/http { Created, SignedIn }
+import server/http { Created }
 import server/row
 import server/row_ids { Id }
 import server/verbs { Verbs }
-import ./access { Principal, Terms }
+import ./access { Principal, Teacher, Terms, User }
 import ./fields { Name, Paging, SchoolDate }
 import ./timetable { Timetable }
 
-pub fn add_routes(edit router: http.Router<Text>) {
+pub fn add_routes(edit router: http.Router<User>) {
   router.read("GET /terms", list_terms)
   router.read("GET /terms/:id/calendar", show_calendar)
   router.change("POST /terms", add_term)
@@ -32,14 +32,14 @@ pub data Term is Json, Row {
 // The timetable's text is part of the term's own row.
 Term is row_ids.Searchable { skip timetable }
 
-fn list_terms(_: SignedIn<Text>, paging: Paging) -> Page<Term> {
+fn list_terms(_: Teacher, paging: Paging) -> Page<Term> {
   db.page<Term>(access.terms(), "first_day, id", paging.page())
 }
 
 data SchoolDay is Json { date: Date, day: Text }
 data Calendar is Json { days: List<SchoolDay> }
 
-fn show_calendar(_: SignedIn<Text>, id: Int) -> Calendar {
+fn show_calendar(_: Teacher, id: Int) -> Calendar {
   term = error.found(db.find<Term>(access.terms(), id))
   timetable = term.timetable.value
   Calendar {
