@@ -38,6 +38,15 @@ test "a token stops working once it's replaced or withdrawn" {
   })
 }
 
+test "the admin's token is a setting, so no route says that it has replaced or withdrawn it" {
+  with_server(() => {
+    pat = hire("pat", "principal")
+    expect pat.delete("/accounts/1/token").status() == 409
+    expect pat.post("/accounts/1/token", "").status() == 409
+    expect principal().get("/accounts").status() == 200
+  })
+}
+
 // The token is withdrawn after the request has signed in, and before its body has arrived.
 fn overtaken(client: TestClient, account: Int, method: Str, path: Str, body: Str) -> Reply {
   replies = tasks.map_index(2, i => if i == 0 {
