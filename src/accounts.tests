@@ -47,6 +47,20 @@ test "the admin's token is a setting, so no route says that it has replaced or w
   })
 }
 
+test "any account's token stops working exactly when a route says that it has ended" {
+  with_server(() => {
+    people = [principal()] + ["teacher", "technician", "principal"].map(role => hire(role, role))
+    expect principal().get("/accounts").int_at("items.size") == people.size
+
+    position = each(0..4)
+    reply = principal().call(each("POST", "DELETE"), "/accounts/{position + 1}/token", "")
+    for other, client in people {
+      has_ended = other == position and reply.status() < 300
+      expect client.get("/buildings").status() == if has_ended { 401 } else { 200 }
+    }
+  })
+}
+
 // The token is withdrawn after the request has signed in, and before its body has arrived.
 fn overtaken(client: TestClient, account: Int, method: Str, path: Str, body: Str) -> Reply {
   replies = tasks.map_index(2, i => if i == 0 {
