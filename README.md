@@ -12,7 +12,8 @@ Postgres 14 or later has to be installed.
     stet run        # serves http://127.0.0.1:8080, on a development database
 
 `stet release` builds it for production, where it needs `DATABASE_URL` and `ADMIN_TOKEN`, and also
-reads `HOST`, `PORT` and `HOSTS`. `ADMIN_TOKEN` signs in as a principal. In a shell that has it:
+reads `HOST`, `PORT` and `HOSTS`. `ADMIN_TOKEN` signs in as account 1, a principal. To replace it,
+change the setting and restart. In a shell that has it:
 
 ```sh
 api() { path=$1; shift; curl -s "127.0.0.1:8080$path" -H "Authorization: Bearer $ADMIN_TOKEN" "$@"; echo; }
@@ -54,7 +55,7 @@ and a principal all that a technician may.
 | | `POST /repairs`, `PATCH`, `DELETE /repairs/:id` | `cart_id`, `laptops`, `since`, and optionally `back_on` and `note` |
 | | `GET /repairs` | `?cart_id=`, and `?open=true` for those with no `back_on` |
 | Principal | `GET`, `POST /accounts` | `name`, and `role`: `teacher`, `technician` or `principal` |
-| | `POST`, `DELETE /accounts/:id/token` | Hands out a new token, or withdraws it |
+| | `POST`, `DELETE /accounts/:id/token` | Hands out a new token, or withdraws it. Account 1 gets 409 |
 | | `POST /buildings`, `/buildings/:id/floors` | `name` |
 | | `POST /terms`, `PUT`, `DELETE /terms/:id` | As above |
 | | `GET /buildings/:id/demand`, `/buildings/:id/moves`, `/carts/use` | `?from=` and `?to=`, both included, and optionally `?day=` of the rotation |

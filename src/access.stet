@@ -20,7 +20,7 @@ pub Role is Json
 pub Role is Row
 
 // The first migration adds this account, which is a principal's.
-const admin_id = 1
+pub const admin_id = 1
 
 // Who signed in, and with which stored token. The admin's token isn't stored.
 pub type User { id: Int, token_hash: [u8; 32]? }

@@ -1,4 +1,5 @@
 // The principal adds accounts, and hands out and withdraws their tokens.
+import error
 import json { Json }
 import sql { Row }
 import server/auth
@@ -36,13 +37,19 @@ fn add_account(principal: Principal, edit tx: Tx, new: NewAccount) -> Created<Ad
 
 fn replace_token(principal: Principal, edit tx: Tx, id: Int) -> http.Response {
   token = auth.new_token()
-  tx.must_change(
-    "update {access.accounts(principal)} set token_hash = {token.hash} where id = {id}"
-  )
+  set_token(principal, edit tx, id, token.hash)
   http.json_with_token(201, "token", token)
 }
 
 // The account stays, so that a teacher's lessons still count after they've left.
 fn withdraw_token(principal: Principal, edit tx: Tx, id: Int) {
-  tx.must_change("update {access.accounts(principal)} set token_hash = null where id = {id}")
+  set_token(principal, edit tx, id, none)
+}
+
+fn set_token(principal: Principal, edit tx: Tx, id: Int, hash: [u8; 32]?) {
+  if id == access.admin_id {
+    fail error.conflict("change ADMIN_TOKEN and restart instead", code: "token_is_a_setting")
+  }
+
+  tx.must_change("update {access.accounts(principal)} set token_hash = {hash} where id = {id}")
 }

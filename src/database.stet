@@ -113,5 +113,14 @@ pub Migrations is db.Schema {
           constraint terms_apart exclude using gist (daterange(first_day, last_day, '[]') with &&))
         """,
     ),
+
+    // The admin signs in with ADMIN_TOKEN alone, and no route could withdraw a second token.
+    db.step(
+      "admin_has_no_stored_token",
+      """
+        update account set token_hash = null where id = 1;
+        alter table account add constraint admin_has_no_stored_token check (id <> 1 or token_hash is null)
+        """,
+    ).ignorable(),
   ]
 }

@@ -3,6 +3,7 @@ import keys
 import sql
 import server/scenarios
 import server/test_db
+import ./main
 import ./school { Entry, add_building, add_cart, add_floor, log, principal, with_server }
 
 with scenarios
@@ -41,5 +42,18 @@ test "the database refuses a row that a report couldn't trust, whoever writes it
 
     expect is_saved("update repair set laptops = 10")
     expect not is_saved("update repair set laptops = 11")
+  })
+}
+
+test "a token that was stored for the admin ends at the upgrade, and others' are kept" {
+  stored: List<Sql> = [
+    "insert into account (name, role) values ('ann', 'teacher')",
+    "update account set token_hash = sha256(convert_to(name || '-0123456789abcdef', 'UTF8'))",
+  ]
+  test_db.run(main.main, Migrations.steps[..9], inserts: stored, () => {
+    expect school.with_token("old", "admin-0123456789abcdef").get("/buildings").status() == 401
+    expect school.with_token("ann", "ann-0123456789abcdef").get("/buildings").status() == 200
+    expect principal().get("/buildings").status() == 200
+    expect not is_saved("update account set token_hash = 'another' where id = 1")
   })
 }
