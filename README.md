@@ -89,6 +89,8 @@ The proofs start from the rows that SQL returns: a building's lessons, each floo
 on each date, and the dates' timetables. They end at the report, before it's written as JSON.
 
 Proved, for any such rows:
+- A report's route that succeeds sends the whole report on the rows that were read for the building
+  and dates that were asked for.
 - Each floor's figures come from its own lessons and its own working laptops on each date. Without
   `?day=`, no date of the range is left out, in a term or between terms.
 - A floor's or a building's peak demand is exactly the most that its lessons wanted in any one
@@ -118,7 +120,6 @@ Only tested:
 - The counts of dates, lessons and those turned away, a building's exact peak use, and a cart's idle
   dates and spare laptops.
 - That the moves are in order, and that a tie goes to the list that moves fewer laptops.
-- That the demand and carts' routes send the report for what was asked.
 - Who may call each route, and that no reply to another teacher or a technician depends on a
   teacher's log, apart from the gaps in lessons' ids.
 - That a write is refused if its token is withdrawn while it's on the way.

@@ -19,15 +19,27 @@ pub fn add_routes(edit router: http.Router<User>) {
 }
 
 fn show_demand(principal: Principal, request: http.Request, id: Int, range: Range) -> DemandReport {
+  claim if succeeds {
+    any records.of_building(_, _, building_id, dates) returned found {
+      building_id == id and dates == range and result == demand_report.report(found)
+    }
+  }
+
   building = db.snapshot(tx => records.of_building(edit tx, principal, id, range))
-  request.compute(() => demand_report.report(building))
+  reply = request.compute(() => demand_report.report(building))
+  prove reply == demand_report.report(building)
+  reply
 }
 
 fn show_moves(principal: Principal, request: http.Request, id: Int, range: Range) -> MovesReport {
-  // The reply is safe for the building and the dates that were asked for.
+  // The reply is safe for the building and the dates that were asked for. An empty list would be
+  // safe too, so it also has to be their whole report.
   claim if succeeds {
     any records.of_building(_, _, building_id, dates) returned found {
-      building_id == id and dates == range and result.is_safe(found)
+      building_id == id
+        and dates == range
+        and result.is_safe(found)
+        and result == moves_report.report(found)
     }
   }
 
@@ -38,6 +50,14 @@ fn show_moves(principal: Principal, request: http.Request, id: Int, range: Range
 }
 
 fn show_cart_use(principal: Principal, request: http.Request, range: Range) -> CartReport {
+  claim if succeeds {
+    any records.of_carts(_, _, dates) returned found {
+      dates == range and result == cart_report.report(found)
+    }
+  }
+
   carts = db.snapshot(tx => records.of_carts(edit tx, principal, range))
-  request.compute(() => cart_report.report(carts))
+  reply = request.compute(() => cart_report.report(carts))
+  prove reply == cart_report.report(carts)
+  reply
 }
