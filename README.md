@@ -122,7 +122,7 @@ Only tested:
 - That the moves are in order, and that a tie goes to the list that moves fewer laptops.
 - Who may call each route, and that no reply to another teacher or a technician depends on a
   teacher's log, apart from the gaps in lessons' ids.
-- That a write is refused if its token is withdrawn while it's on the way.
+- That a write is refused if its token is withdrawn or replaced while it's on the way.
 
 test/school_year.py sends a year of three terms and two buildings to two copies of the built server.
 It compares every figure of their reports with a plain model, also for part of the year and for one

@@ -61,28 +61,29 @@ test "any account's token stops working exactly when a route says that it has en
   })
 }
 
-// The token is withdrawn after the request has signed in, and before its body has arrived.
-fn overtaken(client: TestClient, account: Int, method: Str, path: Str, body: Str) -> Reply {
+// Account 2's token is withdrawn or replaced after this request has signed in, and before its body
+// has arrived.
+fn post_too_late(client: TestClient, path: Str, body: Str, ended_by: Str = "DELETE") -> Reply {
   replies = tasks.map_index(2, i => if i == 0 {
-    client.with_slow_body(1s).call(method, path, body)
+    client.with_slow_body(1s).post(path, body)
   } else {
     _ = tasks.sleep(200ms)
-    principal().delete("/accounts/{account}/token")
+    principal().call(ended_by, "/accounts/2/token", "")
   })
 
-  expect replies[1].status() == 204
+  expect replies[1].status() == if ended_by == "DELETE" { 204 } else { 201 }
   replies[0]
 }
 
 test "a principal who is being removed can't hand themselves a new token" {
   with_server(() => {
     pat = hire("pat", "principal")
-    expect overtaken(pat, 2, "POST", "/accounts/2/token", "\{      }").status() == 401
+    expect post_too_late(pat, "/accounts/2/token", "\{      }").status() == 401
     expect test_db.rows("select id from account where token_hash is not null").is_empty()
   })
 }
 
-test "no role's write is saved once its token has been withdrawn" {
+test "no role's write is saved once its token has been withdrawn or replaced" {
   with_server(() => {
     floor_id = add_floor(add_building("Main"), "Ground")
     (role, path, body) = each(
@@ -93,7 +94,7 @@ test "no role's write is saved once its token has been withdrawn" {
 
     client = hire("pat", role)
     before = principal().get(path).body
-    expect overtaken(client, 2, "POST", path, body).status() == 401
+    expect post_too_late(client, path, body, ended_by: each("DELETE", "POST")).status() == 401
     expect principal().get(path).body == before
 
     // It wasn't refused for being slow.

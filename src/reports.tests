@@ -52,6 +52,7 @@ test "the principal sees each floor's shortages and spare laptops, and what shar
       == `{"floor_id":1,"name":"Ground","peak_demand":45,"peak_use":30,"shortages":2,`
         + `"worst_shortage":15,"spare":0,"lessons":4,"lessons_turned_away":2,"laptops_turned_away":22}`
     expect report.int_at("overall.floors.1.spare") == 32 and report.int_at("overall.dates") == 3
+    expect report.int_at("overall.peak_demand") == 45 and report.int_at("overall.peak_use") == 30
     expect report.json_at("overall.sharing")
       == `{"sum_of_floor_peaks":73,"laptops_saved":28,"shortages_prevented":2}`
     expect period_peaks(report)
