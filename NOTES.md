@@ -7,13 +7,30 @@ SPEC.md leaves these open. Each says what the service does until the owner decid
   more laptops than were working there. A teacher who was turned away while the floor had enough is
   reported too, but isn't a shortage, since no move would have helped.
 - **Is a deeper shortage a new one?** Yes. A floor that ran short even once in the report's dates
-  gives up nothing.
+  gives up nothing, even if that would have prevented twenty shortages elsewhere. The alternative is
+  to let a shortage that happened anyway get deeper.
 - **Do carts move, or laptops?** Laptops, so that a floor can give up part of a cart. Moves stay
   inside a building.
 - **Whose demand is a borrowed cart?** Demand belongs to the lesson's floor, and laptops to the floor
-  where the technicians recorded their cart. So a floor that gets by on borrowing shows as short.
+  where the technicians recorded their cart. So a floor that gets by on borrowing shows as short,
+  and the floor that lends shows those laptops as spare. A move can then take a cart that was in full
+  use in another building. The alternative is to hold back what a floor's carts lent elsewhere.
+- **Must a floor have had the laptops on every date?** Yes, on every date with a lesson in the
+  building, even one on which the floor had none. So one summer lesson, with the carts in storage,
+  leaves a year's report with nothing spare and no moves. The alternative is moves that hold only
+  while the laptops are there.
+- **Does sharing prevent a shortage if the building was short too?** No. With two floors short by 5
+  and 50, and 10 spare, sharing is shown to prevent none, though a move prevents one. The alternative
+  is to count those that the spare laptops could have covered, which means choosing who goes without.
+- **Is asking a second cart new demand?** Yes. A teacher who logs 30 turned away, and then 30 from
+  another cart at the same time, counts as wanting 60. The alternative is to log a lesson once, with
+  a list of its carts.
+- **What is spare in a cart that was away?** A date on which it had no working laptops and lent none
+  is left out. So an unused cart of 30 has 1 spare if 29 were once in repair, and 30 if all were. The
+  alternative is to count every date, as a floor does.
 - **May a teacher learn that others logged something?** Yes. Lessons' ids are in sequence, so the
   gaps between my own show how many lessons others sent, though not who sent them or what they said.
+  The alternative is random ids.
 
 ## Rules that must always hold
 1. Demand counts what I asked for, even if I was turned away.
@@ -41,6 +58,7 @@ SPEC.md leaves these open. Each says what the service does until the owner decid
 - A repair or a location gets 409 if a cart would then have more laptops in repair than it holds.
 - Terms can't share a date. Replacing one changes the reports on its dates.
 - Buildings, floors, carts and accounts are never renamed or deleted. A cart is retired by a
-  location with no floor, and an account by withdrawing its token.
+  location with no floor and no laptops, and an account by withdrawing its token. A cart in storage
+  that still has working laptops counts as idle.
 - A term or a report has at most 366 days, a day 48 periods, a cart or a lesson 1,000 laptops, a name
   100 characters and a repair's note 2,000.

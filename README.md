@@ -78,8 +78,8 @@ The demand report has the same figures `overall` and for each of the rotation's 
 | `spare` | Working laptops that weren't needed even on the tightest date |
 | `lessons_turned_away`, `laptops_turned_away` | Lessons that got fewer than they wanted, and by how many in all |
 | `sharing.laptops_saved` | The sum of the floors' peaks, less the building's peak |
-| `sharing.shortages_prevented` | Shortages at times when the building as a whole had enough |
-| A cart's `dates_idle` | Dates on which it had working laptops and lent none. Its `spare` is what it never lent |
+| `sharing.shortages_prevented` | Shortages in a period all through which the building as a whole had enough. Moves can prevent others too |
+| A cart's `dates_idle` | Dates on which it had working laptops and lent none. Its `spare` is the fewest working laptops that it had left over, on a date when it had or lent any |
 
 The moves in one list are safe to make together, and hold for all of the report's dates. With
 `?day=B` they're moves to make on B days only. Lists from different reports aren't safe to combine.
@@ -105,7 +105,8 @@ Proved, for any such rows:
   of each of the report's dates on which a lesson was logged. The moves name only that building's
   floors, and each one's sources add up to what arrives.
 - There are at most five moves, each to a different floor, and each prevents as many shortages as it
-  says. No other safe way to move laptops to five floors or fewer would have prevented more.
+  says. No other safe way to move laptops to five floors or fewer would have prevented more, where
+  safe means that a floor which gives has those laptops to spare on every one of those dates.
 - A cart's peak demand and peak use are exact for the lessons that were found for it. Finding those
   is only tested.
 
@@ -116,7 +117,8 @@ Only tested:
 - The SQL that picks the lessons and terms, and that counts working laptops from locations and
   repairs. So it's tested, and not proved, that a laptop in repair never counts as working.
   src/stock.tests compares that with a model, over generated repairs and moves.
-- The rotation's calendar, which dates `?day=` keeps, and which periods get a row.
+- The rotation's calendar, which dates `?day=` keeps, and which periods get a row. Also that no date
+  is counted twice, or comes from outside the range.
 - The counts of dates, lessons and those turned away, a building's exact peak use, and a cart's idle
   dates and spare laptops.
 - That the moves are in order, and that a tie goes to the list that moves fewer laptops.
