@@ -42,10 +42,9 @@ pub fn locate(cart: Int, since: Str, floor: Int, laptops: Int) -> Reply {
   principal().put("/carts/{cart}/locations/{since}", body)
 }
 
-// Adds a cart that has been on the floor since the start of 2027.
-pub fn add_cart(name: Str, floor: Int, laptops: Int) -> Int {
+pub fn add_cart(name: Str, floor: Int, laptops: Int, since: Str = "2027-01-01") -> Int {
   cart = principal().post("/carts", named(name)).int_at("id")
-  expect locate(cart, "2027-01-01", floor, laptops).status() == 200
+  expect locate(cart, since, floor, laptops).status() == 200
   cart
 }
 
