@@ -151,12 +151,27 @@ def on(date, floors):
     return [lesson for lesson in by_date[date] if lesson.floor in floors]
 
 
-in_cart, working = {}, collections.Counter()
+in_cart, stood_on, working = {}, {}, collections.Counter()
 for date, cart in itertools.product(dates, homes):
     _, floor, laptops = max(each[1:] for each in locations if each[0] == cart and each[1] <= date)
     away = sum(n for id, n, since, back in repairs if id == cart and since <= date and (not back or date < back))
     in_cart[date, cart] = laptops - away
+    stood_on[date, cart] = floor
     working[date, floor] += laptops - away
+
+
+def loans(date, floors):
+    """What the floors' carts lent to other buildings. Each is shaped as a lesson that wants just that."""
+    building = next(all_floors for all_floors in BUILDINGS.values() if floors[0] in all_floors)
+    return [
+        lesson._replace(wanted=lesson.got)
+        for lesson in by_date[date]
+        if lesson.got and lesson.floor not in building and stood_on[date, lesson.cart] in floors
+    ]
+
+
+def left(date, floors, window):
+    return sum(working[date, floor] for floor in floors) - peak(on(date, floors) + loans(date, floors), window)
 
 
 def windows(periods):
@@ -179,7 +194,7 @@ def shortages(date, floor):
 
 
 def spare(floor, days, window=WHOLE_DAY):
-    return max(0, min(working[date, floor] - peak(on(date, [floor]), window) for date in days))
+    return max(0, min(left(date, [floor], window) for date in days))
 
 
 def summary(floors, days, window):
@@ -215,10 +230,7 @@ def summary(floors, days, window):
     sharing = {
         "sum_of_floor_peaks": sum_of_peaks,
         "laptops_saved": sum_of_peaks - building["peak_demand"],
-        "shortages_prevented": sum(
-            peak(on(date, floors), slot) <= sum(working[date, floor] for floor in floors)
-            for _, date, slot, _ in short
-        ),
+        "shortages_prevented": sum(left(date, floors, slot) >= 0 for _, date, slot, _ in short),
     }
     return building | {"dates": len(days), "sharing": sharing, "floors": each_floor}
 
@@ -290,7 +302,7 @@ def check_range(first, last, day=None):
     query = f"from={first}&to={last}" + (f"&day={day}" if day else "")
     asked = [date for date in dates if first <= date <= last and day in (None, day_of.get(date, (None, None))[1])]
     for building, floors in BUILDINGS.items():
-        days = [date for date in asked if on(date, floors)]
+        days = [date for date in asked if on(date, floors) or loans(date, floors)]
         report = call("GET", f"/buildings/{building}/demand?{query}", copy=1)
         check_same([report["overall"]], [summary(floors, days, WHOLE_DAY)])
         check_same(report["periods"], period_summaries(floors, days))
