@@ -11,10 +11,6 @@ SPEC.md leaves these open. Each says what the service does until the owner decid
   to let a shortage that happened anyway get deeper.
 - **Do carts move, or laptops?** Laptops, so that a floor can give up part of a cart. Moves stay
   inside a building.
-- **Whose demand is a borrowed cart?** Demand belongs to the lesson's floor, and laptops to the floor
-  where the technicians recorded their cart. So a floor that gets by on borrowing shows as short,
-  and the floor that lends shows those laptops as spare. A move can then take a cart that was in full
-  use in another building. The alternative is to hold back what a floor's carts lent elsewhere.
 - **Must a floor have had the laptops on every date?** Yes, on every date with a lesson in the
   building, even one on which the floor had none. So one summer lesson, with the carts in storage,
   leaves a year's report with nothing spare and no moves. The alternative is moves that hold only
@@ -36,18 +32,23 @@ SPEC.md leaves these open. Each says what the service does until the owner decid
 1. Demand counts what I asked for, even if I was turned away.
 2. A lesson that starts as mine ends never counts as overlapping it.
 3. A building's peak is never more than the sum of its floors' peaks.
-4. No suggested move would have left my floor short, even if every move on the list were made.
-5. No other short list of safe moves would have prevented more shortages.
+4. With every suggested move made, a floor that gave up laptops still had enough, in every minute,
+   for its own lessons and for what it lent to other buildings.
+5. No other short list of moves that's safe in that way would have prevented more shortages.
 6. A laptop that's away for repair never counts as working.
 7. No other teacher sees or changes my log, and a lesson that I send twice counts once.
 8. Once my token has been withdrawn or replaced, it can't start a change, even in a request that had
    already signed in.
 
 ## Other rules
-- A report counts only the dates on which a lesson was logged in that building, or for carts, in the
-  school. With no such date, nothing is spare.
+- Demand belongs to the lesson's floor, and laptops to the floor where their cart stood. So a floor
+  that gets by on borrowing shows as short. What it borrows inside its building stays spare on the
+  lender's floor, since moving those laptops is often just the advice that's wanted.
+- A building's reports count only the dates with a lesson in it or a loan from it, and the carts'
+  report those with a lesson anywhere in the school. With no such date, nothing is spare.
 - The time before, between and after periods is reported as a period with no name, and so is the
   whole of a date that isn't a school day. It counts for a floor only if a lesson there starts in it.
+  So a loan alone gives that time no row, though it lowers the overall `spare`.
 - A lesson that spans two periods is in both, and once in the overall figures.
 - Locations and repairs hold for whole dates. Dates and times are the school's own, with no time
   zone, and a lesson can't run past midnight.

@@ -75,23 +75,27 @@ The demand report has the same figures `overall` and for each of the rotation's 
 | `peak_demand`, `peak_use` | The most laptops that were wanted, or got, at once on any date |
 | `shortages` | How often a floor wanted more than were working there, counted once for each date and period |
 | `worst_shortage` | The most laptops that were missing in one of those |
-| `spare` | Working laptops that weren't needed even on the tightest date |
+| `spare` | The fewest working laptops that a floor had left in any minute, after what its lessons wanted and its loans. It's never below 0 |
 | `lessons_turned_away`, `laptops_turned_away` | Lessons that got fewer than they wanted, and by how many in all |
 | `sharing.laptops_saved` | The sum of the floors' peaks, less the building's peak |
-| `sharing.shortages_prevented` | Shortages in a period all through which the building as a whole had enough. Moves can prevent others too |
+| `sharing.shortages_prevented` | Shortages in a period all through which the building as a whole had enough, for its lessons and its loans. Moves can prevent others too |
 | A cart's `dates_idle` | Dates on which it had working laptops and lent none. Its `spare` is the fewest working laptops that it had left over, on a date when it had or lent any |
+
+A loan is what a lesson got from a cart that stood, on that date, on a floor of another building.
+It's that floor's loan for the lesson's minutes, and adds nothing to its demand, use, lessons or
+shortages. A cart in storage lends from no floor.
 
 The moves in one list are safe to make together, and hold for all of the report's dates. With
 `?day=B` they're moves to make on B days only. Lists from different reports aren't safe to combine.
 
 ## What's proved, and what's tested
-The proofs start from the rows that SQL returns: a building's lessons, each floor's working laptops
-on each date, and the dates' timetables. They end at the report, before it's written as JSON.
+The proofs start from the rows that SQL returns: a building's lessons and loans, each floor's working
+laptops on each date, and the dates' timetables. They end at the report, before it's written as JSON.
 
 Proved, for any such rows:
 - A report's route that succeeds sends the whole report on the rows that were read for the building
   and dates that were asked for.
-- Each floor's figures come from its own lessons and its own working laptops on each date. Without
+- Each floor's figures come from its own lessons, loans and working laptops on each date. Without
   `?day=`, no date of the range is left out, in a term or between terms.
 - A floor's or a building's peak demand is exactly the most that its lessons wanted in any one
   minute, whatever they got. A floor's peak use is exactly the most that they got.
@@ -101,9 +105,9 @@ Proved, for any such rows:
 - `shortages`, `worst_shortage`, a floor's `spare` and what sharing saves and prevents are exact,
   overall and in each period that's shown. A floor that lacked laptops in any minute, even outside
   the periods, is shown with a shortage at least that deep.
-- With every move in the reply made, a floor that gave up laptops still has enough in every minute
-  of each of the report's dates on which a lesson was logged. The moves name only that building's
-  floors, and each one's sources add up to what arrives.
+- With every move in the reply made, a floor that gave up laptops still has enough for its lessons
+  and its loans, in every minute of each of the report's dates that has either. The moves name only
+  that building's floors, and each one's sources add up to what arrives.
 - There are at most five moves, each to a different floor, and each prevents as many shortages as it
   says. No other safe way to move laptops to five floors or fewer would have prevented more, where
   safe means that a floor which gives has those laptops to spare on every one of those dates.
@@ -117,6 +121,8 @@ Only tested:
 - The SQL that picks the lessons and terms, and that counts working laptops from locations and
   repairs. So it's tested, and not proved, that a laptop in repair never counts as working.
   src/stock.tests compares that with a model, over generated repairs and moves.
+- The SQL that finds the loans. src/loans.tests compares that with a model, over generated lessons
+  and carts' locations in two buildings.
 - The rotation's calendar, which dates `?day=` keeps, and which periods get a row. Also that no date
   is counted twice, or comes from outside the range.
 - The counts of dates, lessons and those turned away, a building's exact peak use, and a cart's idle

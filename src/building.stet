@@ -4,7 +4,7 @@ import sql { Row }
 import time { Date }
 import ./clock { ClockTime, Span, minutes_per_day, whole_day }
 import ./history { Day, FloorDay, History, Lesson }
-import ./peaks { Laptops }
+import ./peaks { Laptops, Load }
 import ./places { Floor }
 import ./timetable { Periods, cover_the_day }
 
@@ -29,6 +29,17 @@ pub fn Logged.lesson(self) -> Lesson {
   Lesson { span: Span { starts: @starts.minute, ends: @ends.minute }, wanted: @wanted, got: @got }
 }
 
+// What a lesson in another building got from a cart. The floor is the one where the cart stood.
+pub data Loan is Row { date: Date, floor_id: Int, starts: ClockTime, ends: ClockTime, got: Laptops }
+  where starts.minute < ends.minute
+
+fn Loan.load(self) -> Load {
+  claim result.span.starts == @starts.minute and result.span.ends == @ends.minute
+  claim result.laptops == @got
+
+  Load { span: Span { starts: @starts.minute, ends: @ends.minute }, laptops: @got }
+}
+
 pub data FloorStock is Row { date: Date, floor_id: Int, working: Size }
 
 // What the lessons on one floor wanted in one minute of one date.
@@ -44,12 +55,29 @@ pub spec fn wanted_in(lessons: [Logged], date: Date, floor_id: Int, minute: Int)
   )
 }
 
+// What one floor had out on loan in one minute of one date.
+pub spec fn lent_in(loans: [Loan], date: Date, floor_id: Int, minute: Int) -> Int {
+  loans.sum(
+    row => if row.date == date
+        and row.floor_id == floor_id
+        and row.starts.minute <= minute < row.ends.minute {
+      row.got
+    } else {
+      0
+    }
+  )
+}
+
 pub spec fn working_in(stock: [FloorStock], date: Date, floor_id: Int) -> Int {
   stock.sum(row => if row.date == date and row.floor_id == floor_id { row.working } else { 0 })
 }
 
 spec fn lessons_in(lessons: [Logged], date: Date, floor_id: Int) -> [Lesson] {
   lessons.filter(row => row.date == date and row.floor_id == floor_id).map(row => row.lesson())
+}
+
+spec fn loans_in(loans: [Loan], date: Date, floor_id: Int) -> [Load] {
+  loans.filter(row => row.date == date and row.floor_id == floor_id).map(row => row.load())
 }
 
 pub spec fn have_own_ids(floors: [Floor]) -> Bool {
@@ -64,30 +92,36 @@ pub spec fn is_arranged(
   date: Date,
   floors: [Floor],
   lessons: [Logged],
+  loans: [Loan],
   stock: [FloorStock],
 ) -> Bool {
   day.size == floors.size and every position, floor_day in day {
     floor_day.working == working_in(stock, date, floors[position].id.value)
       and floor_day.lessons == lessons_in(lessons, date, floors[position].id.value)
+      and floor_day.loans == loans_in(loans, date, floors[position].id.value)
   }
+}
+
+pub spec fn has_row_on(lessons: [Logged], loans: [Loan], date: Date) -> Bool {
+  (any row in lessons { row.date == date }) or any row in loans { row.date == date }
 }
 
 pub type BuildingRecords {
   pub readonly floors: List<Floor>,
   pub readonly groups: List<DayGroup>,
   pub readonly lessons: ProofOnly<List<Logged>>,
+  pub readonly loans: ProofOnly<List<Loan>>,
   pub readonly stock: ProofOnly<List<FloorStock>>,
 
-  // Has only the dates on which a lesson in the building was logged. The others say nothing about
-  // demand, and may be from before the carts were recorded.
+  // Has only the dates with a lesson in the building or a loan from it. The others say nothing
+  // about what was needed, and may be from before the carts were recorded.
   by_date: Map<Date, List<FloorDay>>,
 }
   claim have_own_ids(@floors)
   claim every row in @lessons { @by_date.has(row.date) }
-  claim every date, _ in @by_date {
-    any row in @lessons { row.date == date }
-  }
-  claim every date, day in @by_date { is_arranged(day, date, @floors, @lessons, @stock) }
+  claim every row in @loans { @by_date.has(row.date) }
+  claim every date, _ in @by_date { has_row_on(@lessons, @loans, date) }
+  claim every date, day in @by_date { is_arranged(day, date, @floors, @lessons, @loans, @stock) }
 
 // Maps each floor's id to its position.
 fn positions_of(floors: [Floor]) -> Map<Int, Int> {
@@ -104,14 +138,18 @@ fn positions_of(floors: [Floor]) -> Map<Int, Int> {
   positions
 }
 
-// No floor has any working laptops until `add_stock` is called.
+fn empty_day(floors: [Floor]) -> List<FloorDay> {
+  floors.map(_ => FloorDay { working: 0, lessons: [] })
+}
+
+// It has no loans until `add_loans` is called, and no working laptops until `add_stock` is.
 pub fn BuildingRecords.new(
   take floors: List<Floor>,
   take groups: List<DayGroup>,
   lessons: [Logged],
 ) -> BuildingRecords {
   claim result.floors == old floors and result.groups == old groups
-  claim result.lessons == lessons and result.stock.is_empty()
+  claim result.lessons == lessons and result.loans.is_empty() and result.stock.is_empty()
 
   positions = positions_of(floors)
   var by_date = Map<Date, List<FloorDay>>()
@@ -121,13 +159,9 @@ pub fn BuildingRecords.new(
       any row in lessons[..done] { row.date == date }
     }
 
-    invariant every date, day in by_date { is_arranged(day, date, floors, lessons[..done], []) }
+    invariant every date, day in by_date { is_arranged(day, date, floors, lessons[..done], [], []) }
 
-    edit day = by_date.get_or_insert_by(logged.date, () => floors.map(_ => FloorDay {
-      working: 0,
-      lessons: [],
-    }))
-
+    edit day = by_date.get_or_insert_by(logged.date, () => empty_day(floors))
     position = positions[logged.floor_id]
     proof one_more_lesson(lessons, done)
     prove every other, floor in floors {
@@ -137,20 +171,55 @@ pub fn BuildingRecords.new(
     day[position].lessons.push(logged.lesson())
   }
 
-  BuildingRecords { floors, groups, lessons: proof_only(lessons), stock: proof_only([]), by_date }
+  BuildingRecords {
+    floors,
+    groups,
+    lessons: proof_only(lessons),
+    loans: proof_only([]),
+    stock: proof_only([]),
+    by_date,
+  }
+}
+
+// A loan can add a date, so this comes before the stock for the dates is read.
+pub fn BuildingRecords.add_loans(edit self, loans: [Loan]) {
+  proved require @loans.is_empty() and @stock.is_empty()
+  claim @loans == loans and @stock.is_empty()
+  claim @floors == old @floors and @groups == old @groups and @lessons == old @lessons
+
+  positions = positions_of(@floors)
+  for done, loan in loans {
+    invariant every row in @lessons { @by_date.has(row.date) }
+    invariant every row in loans[..done] { @by_date.has(row.date) }
+    invariant every date, _ in @by_date { has_row_on(@lessons, loans[..done], date) }
+    invariant every date, day in @by_date {
+      is_arranged(day, date, @floors, @lessons, loans[..done], [])
+    }
+
+    proof nothing_without_a_row(@lessons, loans[..done], loan.date)
+    edit day = @by_date.get_or_insert_by(loan.date, () => empty_day(@floors))
+    position = positions[loan.floor_id]
+    proof one_more_loan(loans, done)
+    prove every other, floor in @floors { (floor.id.value == loan.floor_id) == (other == position) }
+    prove is_arranged(day, loan.date, @floors, @lessons, loans[..done], [])
+    day[position].loans.push(loan.load())
+    prove is_arranged(day, loan.date, @floors, @lessons, loans[..done + 1], [])
+  }
+
+  @loans = proof_only(loans)
 }
 
 pub fn BuildingRecords.logged_dates(self) -> List<Date> { @by_date.keys() }
 
 pub fn BuildingRecords.add_stock(edit self, stock: [FloorStock]) {
-  claim @stock == old @stock + stock
+  claim @stock == old @stock + stock and @loans == old @loans
   claim @floors == old @floors and @groups == old @groups and @lessons == old @lessons
 
   positions = positions_of(@floors)
   for done, held in stock {
     invariant every date: Date { @by_date.has(date) == (old @by_date).has(date) }
     invariant every date, day in @by_date {
-      is_arranged(day, date, @floors, @lessons, @stock + stock[..done])
+      is_arranged(day, date, @floors, @lessons, @loans, @stock + stock[..done])
     }
 
     position = positions[held.floor_id]
@@ -162,36 +231,38 @@ pub fn BuildingRecords.add_stock(edit self, stock: [FloorStock]) {
   @stock = proof_only(@stock + stock)
 }
 
-pub spec fn BuildingRecords.has_logged(self, date: Date) -> Bool {
-  any row in @lessons { row.date == date }
+pub spec fn BuildingRecords.has_date(self, date: Date) -> Bool {
+  has_row_on(@lessons, @loans, date)
 }
 
-// Whether the floor would have had enough in every minute of the date, with `fewer` laptops.
+// Whether the floor would have had enough for its lessons and its loans, in every minute of the
+// date, with `fewer` laptops.
 pub spec fn BuildingRecords.had_enough(self, floor_id: Int, date: Date, fewer: Int) -> Bool {
   every minute in 0..minutes_per_day {
-    wanted_in(@lessons, date, floor_id, minute) <= working_in(@stock, date, floor_id) - fewer
+    wanted_in(@lessons, date, floor_id, minute) + lent_in(@loans, date, floor_id, minute)
+      <= working_in(@stock, date, floor_id) - fewer
   }
 }
 
-// The same, on each of the report's dates. One with no lessons can't be short of laptops.
+// The same, on each of the report's dates. One with no lessons or loans can't be short of laptops.
 pub spec fn BuildingRecords.could_do_without(self, floor_id: Int, fewer: Int) -> Bool {
   every group in @groups {
-    every date in group.dates { not @has_logged(date) or @had_enough(floor_id, date, fewer) }
+    every date in group.dates { not @has_date(date) or @had_enough(floor_id, date, fewer) }
   }
 }
 
 pub spec fn BuildingRecords.is_day(self, day: Day, date: Date) -> Bool {
-  is_arranged(day.floors, date, @floors, @lessons, @stock)
+  is_arranged(day.floors, date, @floors, @lessons, @loans, @stock)
 }
 
 pub fn BuildingRecords.history(self, groups: [DayGroup]) -> History {
   claim result.floor_count == @floors.size
 
-  // It has a day for each of the groups' dates on which a lesson was logged, and no others.
-  claim result.days.size == groups.sum(group => group.dates.count(date => @has_logged(date)))
+  // It has a day for each of the groups' dates with a lesson or a loan, and no others.
+  claim result.days.size == groups.sum(group => group.dates.count(date => @has_date(date)))
   claim every group in groups {
     every date in group.dates {
-      if @has_logged(date) {
+      if @has_date(date) {
         any day in result.days {
           @is_day(day, date) and day.slots == timetable.slots(group.periods)
         }
@@ -202,7 +273,7 @@ pub fn BuildingRecords.history(self, groups: [DayGroup]) -> History {
   claim every day in result.days {
     any group in groups {
       day.slots == timetable.slots(group.periods)
-        and any date in group.dates { @has_logged(date) and @is_day(day, date) }
+        and any date in group.dates { @has_date(date) and @is_day(day, date) }
     }
   }
 
@@ -243,13 +314,14 @@ pub fn BuildingRecords.whole_history(self) -> History {
         every day in history.days {
           if @is_day(day, date) {
             (every minute in 0..minutes_per_day {
-              day.floors[position].wanted_at(minute) <= day.floors[position].working - fewer
+              day.floors[position].needed_at(minute) <= day.floors[position].working - fewer
             }) == @had_enough(floor.id.value, date, fewer)
           }
         }
       }
     } by {
       wants_the_same(day.floors[position], @lessons, date, floor.id.value)
+      lends_the_same(day.floors[position], @loans, date, floor.id.value)
     }
   }
 
@@ -263,6 +335,19 @@ proof fn wants_the_same(floor_day: FloorDay, lessons: [Logged], date: Date, floo
   }
 }
 
+proof fn lends_the_same(floor_day: FloorDay, loans: [Loan], date: Date, floor_id: Int) {
+  require floor_day.loans == loans_in(loans, date, floor_id)
+  claim every minute: Int {
+    peaks.needed_at(floor_day.loans, minute) == lent_in(loans, date, floor_id, minute)
+  }
+}
+
+proof fn nothing_without_a_row(lessons: [Logged], loans: [Loan], date: Date) {
+  claim has_row_on(lessons, loans, date) or every floor_id: Int {
+    lessons_in(lessons, date, floor_id) == [] and loans_in(loans, date, floor_id) == []
+  }
+}
+
 proof fn one_more_lesson(lessons: [Logged], done: Int) {
   require 0 <= done < lessons.size
   claim every date: Date {
@@ -272,6 +357,20 @@ proof fn one_more_lesson(lessons: [Logged], done: Int) {
           lessons_in(lessons[..done], date, floor_id) + [lessons[done].lesson()]
         } else {
           lessons_in(lessons[..done], date, floor_id)
+        }
+    }
+  }
+}
+
+proof fn one_more_loan(loans: [Loan], done: Int) {
+  require 0 <= done < loans.size
+  claim every date: Date {
+    every floor_id: Int {
+      loans_in(loans[..done + 1], date, floor_id)
+        == if loans[done].date == date and loans[done].floor_id == floor_id {
+          loans_in(loans[..done], date, floor_id) + [loans[done].load()]
+        } else {
+          loans_in(loans[..done], date, floor_id)
         }
     }
   }

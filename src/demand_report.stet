@@ -8,7 +8,7 @@ import ./history {
   History, Shortage, enough_if_never_short, helped_by_sharing, missing_more, missing_on,
 }
 import ./places { Floor }
-import ./building { BuildingRecords, DayGroup, wanted_in }
+import ./building { BuildingRecords, DayGroup, wanted_in, working_in }
 import ./timetable { Slot }
 
 pub data DemandReport is Json { overall: Summary, periods: List<PeriodSummary> }
@@ -97,16 +97,15 @@ spec fn PeriodSummary.is_about(self, group: DayGroup, slot: Slot) -> Bool {
 }
 
 spec fn FloorSummary.hides_nothing(self, records: BuildingRecords) -> Bool {
-  records.could_do_without(@floor_id, -@worst_shortage)
-    and (@shortages > 0 or @worst_shortage == 0)
-    and every group in records.groups {
-      every date in group.dates {
-        every minute in 0..minutes_per_day {
-          not records.has_logged(date)
-            or wanted_in(records.lessons, date, @floor_id, minute) <= @peak_demand
-        }
+  (@shortages > 0 or @worst_shortage == 0) and every group in records.groups {
+    every date in group.dates {
+      every minute in 0..minutes_per_day {
+        not records.has_date(date)
+          or wanted_in(records.lessons, date, @floor_id, minute)
+            <= min(@peak_demand, working_in(records.stock, date, @floor_id) + @worst_shortage)
       }
     }
+  }
 }
 
 fn overall(records: BuildingRecords) -> Summary {
@@ -122,16 +121,15 @@ fn overall(records: BuildingRecords) -> Summary {
     prove 0 <= floor.worst_shortage
       and history.times_short(position, floor.worst_shortage, whole_day) == 0
     enough_if_never_short(history, position, floor.worst_shortage)
-    prove records.could_do_without(floor.floor_id, -floor.worst_shortage)
 
     // So a floor with no shortage has no worst one either.
     prove floor.shortages > 0 or floor.worst_shortage == 0 by {
       prove history.times_short(position, 0, whole_day) >= 0
     }
 
-    // The history's peak is no lower than any minute of the rows.
+    // What holds for each minute of the history holds for each minute of the rows.
     prove floor.peak_demand == history.peak_demand(whole_day).floors[position]
-    peak_is_no_lower(records, history, position, floor.peak_demand)
+    rows_want_no_more(records, history, position, floor.peak_demand, floor.worst_shortage)
   }
 
   summary

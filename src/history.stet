@@ -5,7 +5,9 @@ import ./peaks { Laptops, Load, Peaks, needed_at, peak }
 import ./timetable { Slot, cover_the_day }
 
 pub data Lesson { span: Span, wanted: Laptops, got: Laptops }
-pub data FloorDay { working: Size, lessons: List<Lesson> }
+
+// The loans are what lessons in other buildings got from this floor's carts.
+pub data FloorDay { working: Size, lessons: List<Lesson>, loans: List<Load> = [] }
 pub data Day { slots: List<Slot>, floors: List<FloorDay> }
 
 pub data History { floor_count: Size, days: List<Day> }
@@ -26,7 +28,16 @@ pub spec fn Day.wanted_at(self, minute: Int) -> Int {
   @floors.sum(floor => floor.wanted_at(minute))
 }
 
-// Use is what they got.
+// A loan isn't the floor's demand, but the floor needs those laptops all the same.
+pub spec fn FloorDay.needed_at(self, minute: Int) -> Int {
+  @wanted_at(minute) + needed_at(@loans, minute)
+}
+
+pub spec fn Day.needed_at(self, minute: Int) -> Int {
+  @floors.sum(floor => floor.needed_at(minute))
+}
+
+// Use is what the teachers got.
 pub spec fn used_at(lessons: [Lesson], minute: Int) -> Int {
   lessons.sum(lesson => if lesson.span.starts <= minute < lesson.span.ends {
     lesson.got
@@ -51,6 +62,27 @@ fn FloorDay.demand(self) -> List<Load> {
   claim every minute: Int { needed_at(result, minute) == @wanted_at(minute) }
 
   demand(@lessons)
+}
+
+fn FloorDay.needs(self) -> List<Load> {
+  claim every minute: Int { needed_at(result, minute) == @needed_at(minute) }
+
+  @demand() + @loans
+}
+
+fn Day.needs(self) -> List<Load> {
+  claim every minute: Int { needed_at(result, minute) == @needed_at(minute) }
+
+  var all = List<Load>()
+  for done, floor in @floors {
+    invariant every minute: Int {
+      needed_at(all, minute) == @floors[..done].sum(each => each.needed_at(minute))
+    }
+
+    all.append(floor.needs())
+  }
+
+  all
 }
 
 fn Day.peak_demand(self, window: Span) -> Peaks {
@@ -142,11 +174,12 @@ pub fn History.peak_use(self, window: Span) -> Peaks {
   most
 }
 
-// Whether the floor would have had enough in the window on every date, with `fewer` laptops.
+// Whether the floor would have had enough for its lessons and its loans, in the window on every
+// date, with `fewer` laptops.
 pub spec fn History.could_do_without(self, floor: Int, fewer: Int, window: Span) -> Bool {
   0 <= floor < @floor_count and every day in @days {
     every minute in window.starts..window.ends {
-      day.floors[floor].wanted_at(minute) <= day.floors[floor].working - fewer
+      day.floors[floor].needed_at(minute) <= day.floors[floor].working - fewer
     }
   }
 }
@@ -162,7 +195,7 @@ pub fn History.spare(self, floor: Size, window: Span) -> Size {
     not @could_do_without(floor, result + 1, window)
   }
 
-  margins = @days.map(day => day.floors[floor].working - peak(day.floors[floor].demand(), window))
+  margins = @days.map(day => day.floors[floor].working - peak(day.floors[floor].needs(), window))
   max(margins.min() else 0, 0)
 }
 
@@ -174,10 +207,11 @@ pub spec fn FloorDay.is_short(self, slot: Slot, extra: Int) -> Bool {
     and any minute in slot.span.starts..slot.span.ends { @wanted_at(minute) > @working + extra }
 }
 
-// Whether the floors would have had enough all through the slot, if they'd pooled their laptops.
+// Whether the floors would have had enough for their lessons and their loans all through the slot,
+// if they'd pooled their laptops.
 pub spec fn Day.had_enough(self, slot: Slot) -> Bool {
   every minute in slot.span.starts..slot.span.ends {
-    @wanted_at(minute) <= @floors.sum(floor => floor.working)
+    @needed_at(minute) <= @floors.sum(floor => floor.working)
   }
 }
 
@@ -327,7 +361,7 @@ fn Day.shortages_in(self, slot: Slot) -> List<Shortage> {
   }
 
   wanted = @peak_demand(slot.span)
-  building_had_enough = wanted.building <= @floors.sum(floor => floor.working)
+  building_had_enough = peak(@needs(), slot.span) <= @floors.sum(floor => floor.working)
   var found = List<Shortage>()
   for floor, floor_day in @floors {
     invariant every other: Int {
@@ -373,9 +407,7 @@ pub proof fn enough_if_never_short(history: History, floor: Int, extra: Int) {
   require 0 <= floor < history.floor_count and extra >= 0
   require every day in history.days { cover_the_day(day.slots) }
   require history.times_short(floor, extra, whole_day) == 0
-  claim history.could_do_without(floor, -extra, whole_day)
-
-  prove every day in history.days {
+  claim every day in history.days {
     every minute in whole_day.starts..whole_day.ends {
       day.floors[floor].wanted_at(minute) <= day.floors[floor].working + extra
     }

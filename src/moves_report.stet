@@ -29,7 +29,7 @@ spec fn MovesReport.takes_from(self, floor_id: Int) -> Int {
   @moves.sum(move => move.takes_from(floor_id))
 }
 
-// With every move made, a floor that gave up laptops has enough for the lessons that were logged.
+// With every move made, a floor that gave up laptops has enough for its lessons and its loans.
 pub spec fn MovesReport.is_safe(self, records: BuildingRecords) -> Bool {
   opaque
 

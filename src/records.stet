@@ -4,7 +4,7 @@ import time { Date }
 import server/db { Tx }
 import server/http
 import ./access { Principal }
-import ./building { BuildingRecords, DayGroup, FloorStock, Logged }
+import ./building { BuildingRecords, DayGroup, FloorStock, Loan, Logged }
 import ./cart_report { CartDay, CartRecords }
 import ./carts { Cart }
 import ./fields { Name, SchoolDate }
@@ -94,6 +94,10 @@ pub fn of_building(
   }
 
   claim if succeeds {
+    any Tx.all<Loan>(_, _) returned rows { rows == result.loans }
+  }
+
+  claim if succeeds {
     any Tx.all<FloorStock>(_, _) returned rows { rows == result.stock }
   }
 
@@ -107,6 +111,11 @@ pub fn of_building(
     where date = any({dates}::date[]) and floor_id = any({floor_ids})
     """)
   var records = BuildingRecords(floors, groups, lessons)
+  records.add_loans(tx.all<Loan>("""
+    select lesson.date, lender.floor_id, starts, ends, got from {access.all_lessons(principal)}
+    join {carts.stock(dates)} lender on lender.id = lesson.cart_id and lender.date = lesson.date
+    where got > 0 and lender.floor_id = any({floor_ids}) and lesson.floor_id <> all({floor_ids})
+    """))
   records.add_stock(tx.all<FloorStock>("""
     select date, floor_id, sum(working)::bigint as working from {carts.stock(records.logged_dates())}
     where floor_id = any({floor_ids}) group by date, floor_id

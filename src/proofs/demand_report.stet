@@ -19,23 +19,32 @@ proof fn sharing_adds_up(history: History, window: Span, shortages: [Shortage], 
   if floor_count > 0 { sharing_adds_up(history, window, shortages, floor_count - 1) }
 }
 
-proof fn peak_is_no_lower(records: BuildingRecords, history: History, position: Int, peak: Int) {
+proof fn rows_want_no_more(
+  records: BuildingRecords,
+  history: History,
+  position: Int,
+  peak: Int,
+  extra: Int,
+) {
   require 0 <= position < records.floors.size == history.floor_count
   require every group in records.groups {
     every date in group.dates {
-      not records.has_logged(date) or any day in history.days { records.is_day(day, date) }
+      not records.has_date(date) or any day in history.days { records.is_day(day, date) }
     }
   }
 
   require every day in history.days {
-    every minute in 0..minutes_per_day { day.floors[position].wanted_at(minute) <= peak }
+    every minute in 0..minutes_per_day {
+      day.floors[position].wanted_at(minute) <= min(peak, day.floors[position].working + extra)
+    }
   }
 
   claim every group in records.groups {
     every date in group.dates {
       every minute in 0..minutes_per_day {
-        not records.has_logged(date)
-          or wanted_in(records.lessons, date, records.floors[position].id.value, minute) <= peak
+        not records.has_date(date)
+          or wanted_in(records.lessons, date, records.floors[position].id.value, minute)
+            <= min(peak, working_in(records.stock, date, records.floors[position].id.value) + extra)
       }
     }
   }
