@@ -1,4 +1,4 @@
-// Laptops that were out on loan aren't spare.
+// Laptops that were out on loan or in repair aren't spare.
 import keys
 import server/scenarios { Reply }
 import ./school { Entry, add_building, add_cart, add_floor, log, principal, with_server }
@@ -127,5 +127,39 @@ test "borrowing inside a building is no loan" {
     hold(served(ground, monday, 10))
     expect demand().int_at("overall.floors.0.shortages") == 1 and spare_on_first() == [30, 30, 30]
     expect moves().json_at("moves") == ten_to_ground
+  })
+}
+
+// Ground is short on Tuesday too, so that the carts' report has both dates.
+fn with_two_dates(scene: fn()) {
+  with_ground_short(() => {
+    hold(Entry { floor_id: ground, date: tuesday, wanted: 10 })
+    scene()
+  })
+}
+
+fn spare_and_idle(cart: Int) -> (Int, Int) {
+  report = principal().get("/carts/use?{both_days}")
+  (report.int_at("carts.{cart - 1}.spare"), report.int_at("carts.{cart - 1}.dates_idle"))
+}
+
+test "a cart has none spare if all of its laptops were once in repair" {
+  with_two_dates(() => {
+    expect school.repair(red, 29, tuesday).status() == 201
+    expect spare_and_idle(red) == (1, 2)
+    expect school.repair(red, 1, tuesday).status() == 201
+    expect spare_and_idle(red) == (0, 1)
+  })
+}
+
+test "a cart's spare leaves out dates before it came or after it was retired, unless it lent some" {
+  with_two_dates(() => {
+    blue = add_cart("Blue", first, 20, since: tuesday)
+    retired = `{"floor_id":null,"laptops":0}`
+    expect principal().put("/carts/{red}/locations/{tuesday}", retired).status() == 200
+    expect spare_and_idle(red) == (30, 1) and spare_and_idle(blue) == (20, 1)
+
+    hold(served(first, tuesday, 1))
+    expect spare_and_idle(red) == (0, 1)
   })
 }
