@@ -70,3 +70,16 @@ fn summarize(cart: CartRecords) -> CartSummary {
     spare: max(unused.min() else 0, 0),
   }
 }
+
+// Whether `repaired` is the same cart on the same dates, with no more laptops working on any.
+spec fn has_more_in_repair(repaired: [CartDay], days: [CartDay]) -> Bool {
+  repaired.size == days.size and every i, day in days {
+    repaired[i].working <= day.working
+      and repaired[i] == CartDay { ..day, working: repaired[i].working }
+  }
+}
+
+pub proof fn repairs_never_raise_spare(cart: CartRecords, repaired: CartRecords) {
+  require has_more_in_repair(repaired.days, cart.days)
+  claim summarize(repaired).spare <= summarize(cart).spare
+}

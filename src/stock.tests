@@ -113,6 +113,13 @@ fn compare_with_model(steps: [Step]) {
     }
 
     for day in 1..=5 { expect_same_laptops(model, day) }
+
+    // No lesson got any, so a cart can spare what it had on its worst date.
+    use = principal().get("/carts/use?from={date(1)}&to={date(5)}")
+    for cart in 1..=2 {
+      fewest = [1, 2, 3, 4, 5].map(day => model.working(cart, day)).min()
+      expect use.int_at("carts.{cart - 1}.spare") == fewest
+    }
   })
 }
 
