@@ -21,9 +21,6 @@ SPEC.md leaves these open. Each says what the service does until the owner decid
 - **Is asking a second cart new demand?** Yes. A teacher who logs 30 turned away, and then 30 from
   another cart at the same time, counts as wanting 60. The alternative is to log a lesson once, with
   a list of its carts.
-- **What is spare in a cart that was away?** A date on which it had no working laptops and lent none
-  is left out. So an unused cart of 30 has 1 spare if 29 were once in repair, and 30 if all were. The
-  alternative is to count every date, as a floor does.
 - **May a teacher learn that others logged something?** Yes. Lessons' ids are in sequence, so the
   gaps between my own show how many lessons others sent, though not who sent them or what they said.
   The alternative is random ids.
@@ -39,6 +36,7 @@ SPEC.md leaves these open. Each says what the service does until the owner decid
 7. No other teacher sees or changes my log, and a lesson that I send twice counts once.
 8. Once my token has been withdrawn or replaced, it can't start a change, even in a request that had
    already signed in.
+9. Sending more of a cart's laptops for repair never raises its spare.
 
 ## Other rules
 - Demand belongs to the lesson's floor, and laptops to the floor where their cart stood. So a floor

@@ -79,7 +79,7 @@ The demand report has the same figures `overall` and for each of the rotation's 
 | `lessons_turned_away`, `laptops_turned_away` | Lessons that got fewer than they wanted, and by how many in all |
 | `sharing.laptops_saved` | The sum of the floors' peaks, less the building's peak |
 | `sharing.shortages_prevented` | Shortages in a period all through which the building as a whole had enough, for its lessons and its loans. Moves can prevent others too |
-| A cart's `dates_idle` | Dates on which it had working laptops and lent none. Its `spare` is the fewest working laptops that it had left over, on a date when it had or lent any |
+| A cart's `dates_idle` | Dates on which it had working laptops and lent none. Its `spare` is the fewest working laptops that it had left over, on a date when it held any, working or not, or lent any |
 
 A loan is what a lesson got from a cart that stood, on that date, on a floor of another building.
 It's that floor's loan for the lesson's minutes, and adds nothing to its demand, use, lessons or
@@ -111,8 +111,9 @@ Proved, for any such rows:
 - There are at most five moves, each to a different floor, and each prevents as many shortages as it
   says. No other safe way to move laptops to five floors or fewer would have prevented more, where
   safe means that a floor which gives has those laptops to spare on every one of those dates.
-- A cart's peak demand and peak use are exact for the lessons that were found for it. Finding those
-  is only tested.
+- A cart's peak demand, peak use and spare are exact for the lessons and laptops that were found for
+  it. Having fewer of its laptops working, with all else the same, never raises its spare. Finding
+  those lessons and laptops is only tested.
 
 The database checks, on every write, that a lesson isn't logged twice, that it ends after it starts
 and got no more than it wanted, that terms don't overlap and that a cart's repairs fit in it.
@@ -126,7 +127,7 @@ Only tested:
 - The rotation's calendar, which dates `?day=` keeps, and which periods get a row. Also that no date
   is counted twice, or comes from outside the range.
 - The counts of dates, lessons and those turned away, a building's exact peak use, and a cart's idle
-  dates and spare laptops.
+  dates.
 - That the moves are in order, and that a tie goes to the list that moves fewer laptops.
 - Who may call each route, and that no reply to another teacher or a technician depends on a
   teacher's log, apart from the gaps in lessons' ids.

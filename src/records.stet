@@ -123,7 +123,7 @@ pub fn of_building(
   records
 }
 
-data CartStock is Row { id: Int, date: Date, working: Size }
+data CartStock is Row { id: Int, date: Date, laptops: Size, working: Size }
 
 // Returns every cart, with the dates on which a lesson anywhere in the school was logged.
 pub fn of_carts(edit tx: Tx, principal: Principal, range: Range) -> List<CartRecords> {
@@ -145,15 +145,16 @@ pub fn of_carts(edit tx: Tx, principal: Principal, range: Range) -> List<CartRec
     all,
     cart => (cart.id.value, CartRecords { id: cart.id.value, name: cart.name, days: [] }),
   )
-  for held in tx.all<CartStock>(
-    "select id, date, working from {carts.stock(logged_dates.keys())}"
+  for stock in tx.all<CartStock>(
+    "select id, date, laptops, working from {carts.stock(logged_dates.keys())}"
   ) {
     day = CartDay {
-      working: held.working,
-      lessons: asked.swap_remove((held.id, held.date)) else [],
+      held: stock.laptops,
+      working: stock.working,
+      lessons: asked.swap_remove((stock.id, stock.date)) else [],
     }
 
-    by_id[held.id].days.push(day)
+    by_id[stock.id].days.push(day)
   }
 
   by_id.values()

@@ -205,7 +205,7 @@ test "the principal sees each cart's peak, and which carts sat idle" {
         + `"lessons":2,"dates_used":1,"dates_idle":2,"spare":1}`
     expect report.json_at("carts.2")
       == `{"cart_id":3,"name":"Green","peak_demand":0,"peak_use":0,`
-        + `"lessons":0,"dates_used":0,"dates_idle":2,"spare":30}`
+        + `"lessons":0,"dates_used":0,"dates_idle":2,"spare":0}`
     expect cy.get("/carts/use?{february}").status() == 403
   })
 }

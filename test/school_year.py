@@ -151,10 +151,11 @@ def on(date, floors):
     return [lesson for lesson in by_date[date] if lesson.floor in floors]
 
 
-in_cart, stood_on, working = {}, {}, collections.Counter()
+held, in_cart, stood_on, working = {}, {}, {}, collections.Counter()
 for date, cart in itertools.product(dates, homes):
     _, floor, laptops = max(each[1:] for each in locations if each[0] == cart and each[1] <= date)
     away = sum(n for id, n, since, back in repairs if id == cart and since <= date and (not back or date < back))
+    held[date, cart] = laptops
     in_cart[date, cart] = laptops - away
     stood_on[date, cart] = floor
     working[date, floor] += laptops - away
@@ -254,7 +255,7 @@ def period_summaries(floors, days):
 def cart_summary(cart, days):
     asked = {date: [x for x in by_date[date] if x.cart == cart] for date in days}
     used = {date: peak(some, field="got") for date, some in asked.items()}
-    unused = [in_cart[date, cart] - used[date] for date in days if used[date] or in_cart[date, cart]]
+    unused = [in_cart[date, cart] - used[date] for date in days if used[date] or held[date, cart]]
     return {
         "cart_id": cart,
         "name": f"Cart {cart}",
