@@ -1,29 +1,7 @@
 # Notes
 
 ## Open questions
-SPEC.md leaves these open. Each says what the service does until the owner decides otherwise.
-
-- **What is one shortage?** One floor, on one date, in one period, when its lessons together wanted
-  more laptops than were working there. A teacher who was turned away while the floor had enough is
-  reported too, but isn't a shortage, since no move would have helped.
-- **Is a deeper shortage a new one?** Yes. A floor that ran short even once in the report's dates
-  gives up nothing, even if that would have prevented twenty shortages elsewhere. The alternative is
-  to let a shortage that happened anyway get deeper.
-- **Do carts move, or laptops?** Laptops, so that a floor can give up part of a cart. Moves stay
-  inside a building.
-- **Must a floor have had the laptops on every date?** Yes, on every date with a lesson in the
-  building, even one on which the floor had none. So one summer lesson, with the carts in storage,
-  leaves a year's report with nothing spare and no moves. The alternative is moves that hold only
-  while the laptops are there.
-- **Does sharing prevent a shortage if the building was short too?** No. With two floors short by 5
-  and 50, and 10 spare, sharing is shown to prevent none, though a move prevents one. The alternative
-  is to count those that the spare laptops could have covered, which means choosing who goes without.
-- **Is asking a second cart new demand?** Yes. A teacher who logs 30 turned away, and then 30 from
-  another cart at the same time, counts as wanting 60. The alternative is to log a lesson once, with
-  a list of its carts.
-- **May a teacher learn that others logged something?** Yes. Lessons' ids are in sequence, so the
-  gaps between my own show how many lessons others sent, though not who sent them or what they said.
-  The alternative is random ids.
+None.
 
 ## Rules that must always hold
 1. Demand counts what I asked for, even if I was turned away.
@@ -39,6 +17,15 @@ SPEC.md leaves these open. Each says what the service does until the owner decid
 9. Sending more of a cart's laptops for repair never raises its spare.
 
 ## Other rules
+- Each logged lesson is demand. A teacher who logs 30 turned away, and then 30 from another cart at
+  the same time, counts as wanting 60.
+- A teacher who was turned away while the floor had enough is reported, but isn't a shortage, since
+  no move would have helped.
+- A deeper shortage is a new one. So a floor that ran short even once in the report's dates gives up
+  nothing, however many shortages that would have prevented elsewhere.
+- Moves are of laptops, so a floor can give up part of a cart. They stay inside one building.
+- A floor can only spare laptops that it had on every date of the report, even one on which it had
+  no cart.
 - Demand belongs to the lesson's floor, and laptops to the floor where their cart stood. So a floor
   that gets by on borrowing shows as short. What it borrows inside its building stays spare on the
   lender's floor, since moving those laptops is often just the advice that's wanted.
@@ -54,6 +41,8 @@ SPEC.md leaves these open. Each says what the service does until the owner decid
 - `got` can't be more than `wanted`, and a lesson's date can't be later than tomorrow in UTC. A
   lesson isn't refused for disagreeing with its cart's records.
 - The same teacher, date, start and cart is the same lesson, and gets 409 the second time.
+- Lessons' ids are in sequence. So the gaps between my own show how many lessons others sent, though
+  not who sent them or what they said.
 - A repair or a location gets 409 if a cart would then have more laptops in repair than it holds.
 - Terms can't share a date. Replacing one changes the reports on its dates.
 - Buildings, floors, carts and accounts are never renamed or deleted. A cart is retired by a

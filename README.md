@@ -3,7 +3,7 @@
 An HTTP service on Postgres that finds where a school's laptops run short. Teachers log how many
 they wanted and got, and technicians record repairs and where the carts are. The principal sees peak
 demand by cart, floor and period, spare machines, what sharing would save, and up to five moves that
-would have prevented the most shortages. NOTES.md has the rules and the open questions.
+would have prevented the most shortages. NOTES.md has the rules.
 
 ## Running it
 Postgres 14 or later has to be installed.
@@ -61,8 +61,9 @@ and a principal all that a technician may.
 | | `GET /buildings/:id/demand`, `/buildings/:id/moves`, `/carts/use` | `?from=` and `?to=`, both included, and optionally `?day=` of the rotation |
 
 A list takes `limit`, and `after` with the last page's `next`. A write may have an `Idempotency-Key`.
-Log a lesson that drew on two carts as two, and split `wanted` between them. To correct a lesson,
-delete it and log it again.
+Log a lesson that drew on two carts as two, and split `wanted` between them. If one cart
+refused you and another served you, log the lesson once, with the cart that served, or its demand
+counts twice. To correct a lesson, delete it and log it again.
 
 A rotation steps on each of its `weekdays` (1 to 5 by default, from Monday). It waits over
 `holidays`, and loses a day on `cancelled` dates.
@@ -87,6 +88,10 @@ shortages. A cart in storage lends from no floor.
 
 The moves in one list are safe to make together, and hold for all of the report's dates. With
 `?day=B` they're moves to make on B days only. Lists from different reports aren't safe to combine.
+
+Choose `from` and `to` to leave out dates when the carts were in storage. A floor has to have had its
+spare laptops on every date of the report, so one summer lesson can leave a year's report with nothing
+spare and no moves.
 
 ## What's proved, and what's tested
 The proofs start from the rows that SQL returns: a building's lessons and loans, each floor's working
