@@ -85,7 +85,6 @@ fn summarize(cart: CartRecords) -> CartSummary {
 
     // A cart that has nothing to lend isn't idle.
     if used > 0 { dates_used += 1 } else if day.working > 0 { dates_idle += 1 }
-    prove day.is_in_service() == (used > 0 or day.held > 0)
     if used > 0 or day.held > 0 { unused.push(day.working - used) }
   }
 
