@@ -129,6 +129,7 @@ fn overall(records: BuildingRecords) -> Summary {
 
     // What holds for each minute of the history holds for each minute of the rows.
     prove floor.peak_demand == history.peak_demand(whole_day).floors[position]
+      and floor.floor_id == records.floors[position].id.value
     rows_want_no_more(records, history, position, floor.peak_demand, floor.worst_shortage)
   }
 
