@@ -108,8 +108,8 @@ Proved, for any such rows:
   that share a minute with the period.
 - A building's peak is never more than the sum of its floors' peaks, overall or in any period.
 - `shortages`, `worst_shortage`, a floor's `spare` and what sharing saves and prevents are exact,
-  overall and in each period that's shown. A floor that lacked laptops in any minute, even outside
-  the periods, is shown with a shortage at least that deep.
+  overall and in each period that's shown. A floor whose lessons wanted more than were working
+  there in any minute, even outside the periods, is shown with a shortage at least that deep.
 - With every move in the reply made, a floor that gave up laptops still has enough for its lessons
   and its loans, in every minute of each of the report's dates that has either. The moves name only
   that building's floors, and each one's sources add up to what arrives.
@@ -143,4 +143,4 @@ It compares every figure of their reports with a plain model, also for part of t
 day of the rotation.
 
 On four cores, a report on a year of 100,000 lessons takes under a second, and one on 500,000 takes
-about three, with 170 MB of memory.
+under three, with about 210 MB of memory.
