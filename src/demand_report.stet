@@ -96,16 +96,22 @@ spec fn PeriodSummary.is_about(self, group: DayGroup, slot: Slot) -> Bool {
     and @ends.minute == slot.span.ends
 }
 
-spec fn FloorSummary.hides_nothing(self, records: BuildingRecords) -> Bool {
-  (@shortages > 0 or @worst_shortage == 0) and every group in records.groups {
+// Whether the floor's lessons never wanted more than `peak`, or lacked more than `extra`.
+spec fn stayed_within(records: BuildingRecords, floor_id: Int, peak: Int, extra: Int) -> Bool {
+  every group in records.groups {
     every date in group.dates {
       every minute in 0..minutes_per_day {
         not records.has_date(date)
-          or wanted_in(records.lessons, date, @floor_id, minute)
-            <= min(@peak_demand, working_in(records.stock, date, @floor_id) + @worst_shortage)
+          or wanted_in(records.lessons, date, floor_id, minute)
+            <= min(peak, working_in(records.stock, date, floor_id) + extra)
       }
     }
   }
+}
+
+spec fn FloorSummary.hides_nothing(self, records: BuildingRecords) -> Bool {
+  (@shortages > 0 or @worst_shortage == 0)
+    and stayed_within(records, @floor_id, @peak_demand, @worst_shortage)
 }
 
 fn overall(records: BuildingRecords) -> Summary {
@@ -130,7 +136,9 @@ fn overall(records: BuildingRecords) -> Summary {
     // What holds for each minute of the history holds for each minute of the rows.
     prove floor.peak_demand == history.peak_demand(whole_day).floors[position]
       and floor.floor_id == records.floors[position].id.value
-    rows_want_no_more(records, history, position, floor.peak_demand, floor.worst_shortage)
+    prove stayed_within(records, floor.floor_id, floor.peak_demand, floor.worst_shortage) by {
+      rows_want_no_more(records, history, position, floor.peak_demand, floor.worst_shortage)
+    }
   }
 
   summary

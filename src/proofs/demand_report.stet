@@ -39,13 +39,5 @@ proof fn rows_want_no_more(
     }
   }
 
-  claim every group in records.groups {
-    every date in group.dates {
-      every minute in 0..minutes_per_day {
-        not records.has_date(date)
-          or wanted_in(records.lessons, date, records.floors[position].id.value, minute)
-            <= min(peak, working_in(records.stock, date, records.floors[position].id.value) + extra)
-      }
-    }
-  }
+  claim stayed_within(records, records.floors[position].id.value, peak, extra)
 }
