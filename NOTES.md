@@ -15,6 +15,10 @@ None.
 8. Once my token has been withdrawn or replaced, it can't start a change, even in a request that had
    already signed in.
 9. Sending more of a cart's laptops for repair never raises its spare.
+10. With the whole rota followed, no cart is in two places at once, and a floor that sent carts still
+    had enough laptops, and a cart, for each of its lessons and loans.
+11. No other way to send a period's offered carts, within the limit, would have prevented more
+    shortages.
 
 ## Other rules
 - Each logged lesson is demand. A teacher who logs 30 turned away, and then 30 from another cart at
@@ -22,10 +26,11 @@ None.
 - A teacher who was turned away while the floor had enough is reported, but isn't a shortage, since
   no move would have helped.
 - A deeper shortage is a new one. So a floor that ran short even once in the report's dates gives up
-  nothing, however many shortages that would have prevented elsewhere.
+  nothing to the moves, however many shortages that would have prevented elsewhere. In the rota, it
+  only sends nothing in the period in which it ran short.
 - Moves are of laptops, so a floor can give up part of a cart. They stay inside one building.
-- A floor can only spare laptops that it had on every date of the report, even one on which it had
-  no cart.
+- For the moves, a floor can only spare laptops that it had on every date of the report, even one
+  on which it had no cart.
 - Demand belongs to the lesson's floor, and laptops to the floor where their cart stood. So a floor
   that gets by on borrowing shows as short. What it borrows inside its building stays spare on the
   lender's floor, since moving those laptops is often just the advice that's wanted.
@@ -38,6 +43,19 @@ None.
 - Locations and repairs hold for whole dates. Dates and times are the school's own, with no time
   zone, and a lesson can't run past midnight.
 - Of two lists of moves that prevent as many shortages, the one that moves fewer laptops is chosen.
+- The rota considers a cart for a period if it stood on one floor, with a working laptop, on all of
+  the row's dates, and wasn't itself on loan in any minute of that period on any of them.
+- Those carts are taken in order: most `laptops` first, then lowest id. Each is offered if its floor
+  could have done without it and the ones already offered. One that's passed over doesn't stop later
+  ones, and borrowing inside the building holds none back.
+- What a floor kept is counted on each date as it was, even in carts that weren't considered. In each
+  minute it needs enough working laptops in all, and a cart with at least one working laptop for each
+  lesson and loan. The carts that it keeps aren't matched to the classes by size.
+- A floor that receives carts only needs their `laptops` to add up to what was missing, however many
+  classes it had.
+- Of two ways to send carts that prevent as many shortages, the rota takes the one with fewer carts,
+  then the one whose carts are earliest in the order. Then the first cart goes to the lowest floor id
+  that it can, then the second, and so on.
 - `got` can't be more than `wanted`, and a lesson's date can't be later than tomorrow in UTC. A
   lesson isn't refused for disagreeing with its cart's records.
 - The same teacher, date, start and cart is the same lesson, and gets 409 the second time.
