@@ -3,7 +3,7 @@
 import sql { Row }
 import time { Date }
 import ./clock { ClockTime, Span, minutes_per_day, whole_day }
-import ./history { Day, FloorDay, History, Lesson }
+import ./history { Day, FloorDay, History, Lent, Lesson, Parked }
 import ./peaks { Laptops, Load }
 import ./places { Floor }
 import ./timetable { Periods, cover_the_day }
@@ -30,17 +30,27 @@ pub fn Logged.lesson(self) -> Lesson {
 }
 
 // What a lesson in another building got from a cart. The floor is the one where the cart stood.
-pub data Loan is Row { date: Date, floor_id: Int, starts: ClockTime, ends: ClockTime, got: Laptops }
-  where starts.minute < ends.minute
+pub data Loan is Row {
+  date: Date,
+  floor_id: Int,
+  cart_id: Int,
+  starts: ClockTime,
+  ends: ClockTime,
+  got: Laptops,
+} where starts.minute < ends.minute
 
-fn Loan.load(self) -> Load {
-  claim result.span.starts == @starts.minute and result.span.ends == @ends.minute
-  claim result.laptops == @got
+fn Loan.lent(self) -> Lent {
+  claim result.load.span.starts == @starts.minute and result.load.span.ends == @ends.minute
+  claim result.cart_id == @cart_id and result.load.laptops == @got
 
-  Load { span: Span { starts: @starts.minute, ends: @ends.minute }, laptops: @got }
+  span = Span { starts: @starts.minute, ends: @ends.minute }
+  Lent { cart_id: @cart_id, load: Load { span, laptops: @got } }
 }
 
-pub data FloorStock is Row { date: Date, floor_id: Int, working: Size }
+// The working laptops of one cart, and the floor where it stood on that date.
+pub data FloorStock is Row { date: Date, floor_id: Int, cart_id: Int, working: Size }
+
+fn FloorStock.parked(self) -> Parked { Parked { cart_id: @cart_id, working: @working } }
 
 // What the lessons on one floor wanted in one minute of one date.
 pub spec fn wanted_in(lessons: [Logged], date: Date, floor_id: Int, minute: Int) -> Int {
@@ -76,8 +86,12 @@ spec fn lessons_in(lessons: [Logged], date: Date, floor_id: Int) -> [Lesson] {
   lessons.filter(row => row.date == date and row.floor_id == floor_id).map(row => row.lesson())
 }
 
-spec fn loans_in(loans: [Loan], date: Date, floor_id: Int) -> [Load] {
-  loans.filter(row => row.date == date and row.floor_id == floor_id).map(row => row.load())
+spec fn loans_in(loans: [Loan], date: Date, floor_id: Int) -> [Lent] {
+  loans.filter(row => row.date == date and row.floor_id == floor_id).map(row => row.lent())
+}
+
+spec fn carts_in(stock: [FloorStock], date: Date, floor_id: Int) -> [Parked] {
+  stock.filter(row => row.date == date and row.floor_id == floor_id).map(row => row.parked())
 }
 
 pub spec fn have_own_ids(floors: [Floor]) -> Bool {
@@ -99,6 +113,7 @@ pub spec fn is_arranged(
     floor_day.working == working_in(stock, date, floors[position].id.value)
       and floor_day.lessons == lessons_in(lessons, date, floors[position].id.value)
       and floor_day.loans == loans_in(loans, date, floors[position].id.value)
+      and floor_day.carts == carts_in(stock, date, floors[position].id.value)
   }
 }
 
@@ -202,7 +217,7 @@ pub fn BuildingRecords.add_loans(edit self, loans: [Loan]) {
     proof one_more_loan(loans, done)
     prove every other, floor in @floors { (floor.id.value == loan.floor_id) == (other == position) }
     prove is_arranged(day, loan.date, @floors, @lessons, loans[..done], [])
-    day[position].loans.push(loan.load())
+    day[position].loans.push(loan.lent())
     prove is_arranged(day, loan.date, @floors, @lessons, loans[..done + 1], [])
   }
 
@@ -225,7 +240,9 @@ pub fn BuildingRecords.add_stock(edit self, stock: [FloorStock]) {
     position = positions[held.floor_id]
     proof one_more_row(@stock, stock, done)
     prove every other, floor in @floors { (floor.id.value == held.floor_id) == (other == position) }
-    @by_date[held.date][position].working += held.working
+    edit floor_day = @by_date[held.date][position]
+    floor_day.working += held.working
+    floor_day.carts.push(held.parked())
   }
 
   @stock = proof_only(@stock + stock)
@@ -338,7 +355,7 @@ proof fn wants_the_same(floor_day: FloorDay, lessons: [Logged], date: Date, floo
 proof fn lends_the_same(floor_day: FloorDay, loans: [Loan], date: Date, floor_id: Int) {
   require floor_day.loans == loans_in(loans, date, floor_id)
   claim every minute: Int {
-    peaks.needed_at(floor_day.loans, minute) == lent_in(loans, date, floor_id, minute)
+    floor_day.lent_at(minute) == lent_in(loans, date, floor_id, minute)
   }
 }
 
@@ -368,7 +385,7 @@ proof fn one_more_loan(loans: [Loan], done: Int) {
     every floor_id: Int {
       loans_in(loans[..done + 1], date, floor_id)
         == if loans[done].date == date and loans[done].floor_id == floor_id {
-          loans_in(loans[..done], date, floor_id) + [loans[done].load()]
+          loans_in(loans[..done], date, floor_id) + [loans[done].lent()]
         } else {
           loans_in(loans[..done], date, floor_id)
         }

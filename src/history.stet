@@ -6,8 +6,20 @@ import ./timetable { Slot, cover_the_day }
 
 pub data Lesson { span: Span, wanted: Laptops, got: Laptops }
 
-// The loans are what lessons in other buildings got from this floor's carts.
-pub data FloorDay { working: Size, lessons: List<Lesson>, loans: List<Load> = [] }
+// What a lesson in another building got from one of a floor's carts.
+pub data Lent { cart_id: Int, load: Load }
+
+// A cart that stood on a floor, and its working laptops.
+pub data Parked { cart_id: Int, working: Size }
+
+// `working` counts the laptops of all of the floor's carts.
+pub data FloorDay {
+  working: Size,
+  lessons: List<Lesson>,
+  loans: List<Lent> = [],
+  carts: List<Parked> = [],
+}
+
 pub data Day { slots: List<Slot>, floors: List<FloorDay> }
 
 pub data History { floor_count: Size, days: List<Day> }
@@ -28,10 +40,12 @@ pub spec fn Day.wanted_at(self, minute: Int) -> Int {
   @floors.sum(floor => floor.wanted_at(minute))
 }
 
-// A loan isn't the floor's demand, but the floor needs those laptops all the same.
-pub spec fn FloorDay.needed_at(self, minute: Int) -> Int {
-  @wanted_at(minute) + needed_at(@loans, minute)
+pub spec fn FloorDay.lent_at(self, minute: Int) -> Int {
+  needed_at(@loans.map(loan => loan.load), minute)
 }
+
+// A loan isn't the floor's demand, but the floor needs those laptops all the same.
+pub spec fn FloorDay.needed_at(self, minute: Int) -> Int { @wanted_at(minute) + @lent_at(minute) }
 
 pub spec fn Day.needed_at(self, minute: Int) -> Int {
   @floors.sum(floor => floor.needed_at(minute))
@@ -67,7 +81,7 @@ fn FloorDay.demand(self) -> List<Load> {
 fn FloorDay.needs(self) -> List<Load> {
   claim every minute: Int { needed_at(result, minute) == @needed_at(minute) }
 
-  @demand() + @loans
+  @demand() + @loans.map(loan => loan.load)
 }
 
 fn Day.needs(self) -> List<Load> {

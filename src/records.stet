@@ -112,13 +112,14 @@ pub fn of_building(
     """)
   var records = BuildingRecords(floors, groups, lessons)
   records.add_loans(tx.all<Loan>("""
-    select lesson.date, lender.floor_id, starts, ends, got from {access.all_lessons(principal)}
+    select lesson.date, lender.floor_id, lender.id as cart_id, starts, ends, got
+    from {access.all_lessons(principal)}
     join {carts.stock(dates)} lender on lender.id = lesson.cart_id and lender.date = lesson.date
     where got > 0 and lender.floor_id = any({floor_ids}) and lesson.floor_id <> all({floor_ids})
     """))
   records.add_stock(tx.all<FloorStock>("""
-    select date, floor_id, sum(working)::bigint as working from {carts.stock(records.logged_dates())}
-    where floor_id = any({floor_ids}) group by date, floor_id
+    select date, floor_id, id as cart_id, working from {carts.stock(records.logged_dates())}
+    where floor_id = any({floor_ids})
     """))
   records
 }
