@@ -78,7 +78,7 @@ fn FloorDay.demand(self) -> List<Load> {
   demand(@lessons)
 }
 
-fn FloorDay.needs(self) -> List<Load> {
+pub fn FloorDay.needs(self) -> List<Load> {
   claim every minute: Int { needed_at(result, minute) == @needed_at(minute) }
 
   @demand() + @loans.map(loan => loan.load)
