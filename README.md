@@ -2,8 +2,9 @@
 
 An HTTP service on Postgres that finds where a school's laptops run short. Teachers log how many
 they wanted and got, and technicians record repairs and where the carts are. The principal sees peak
-demand by cart, floor and period, spare machines, what sharing would save, and up to five moves that
-would have prevented the most shortages. NOTES.md has the rules.
+demand by cart, floor and period, spare machines, what sharing would save, up to five moves that
+would have prevented the most shortages, and a rota that sends whole carts where each period needs
+them. NOTES.md has the rules.
 
 ## Running it
 Postgres 14 or later has to be installed.
@@ -37,6 +38,7 @@ api /lessons --json '{"floor_id": 1, "cart_id": 1, "date": "2026-09-07",
 
 api '/buildings/1/demand?from=2026-09-07&to=2026-12-18'
 api '/buildings/1/moves?from=2026-09-07&to=2026-12-18'   # 10 laptops from First to Ground
+api '/buildings/1/rota?from=2026-09-07&to=2026-12-18'    # Blue to Ground, in day A's P1
 api '/carts/use?from=2026-09-07&to=2026-12-18'
 ```
 
@@ -59,6 +61,7 @@ and a principal all that a technician may.
 | | `POST /buildings`, `/buildings/:id/floors` | `name` |
 | | `POST /terms`, `PUT`, `DELETE /terms/:id` | As above |
 | | `GET /buildings/:id/demand`, `/buildings/:id/moves`, `/carts/use` | `?from=` and `?to=`, both included, and optionally `?day=` of the rotation |
+| | `GET /buildings/:id/rota` | The same, and `?carts=`, the most to send in one period: 1 to 6, and 3 by default |
 
 A list takes `limit`, and `after` with the last page's `next`. A write may have an `Idempotency-Key`.
 Log a lesson that drew on two carts as two, and split `wanted` between them. If one cart
@@ -92,6 +95,33 @@ The moves in one list are safe to make together, and hold for all of the report'
 Choose `from` and `to` to leave out dates when the carts were in storage. A floor has to have had its
 spare laptops on every date of the report, so one summer lesson can leave a year's report with nothing
 spare and no moves.
+
+## Reading the rota
+This is the rota for the school above. It says: "On day A, in P1, wheel Blue from First to Ground,
+and bring it back afterwards."
+
+```json
+{"dates": 1, "shortages": 1, "shortages_prevented": 1, "trips": 1, "periods": [
+  {"term_id": 1, "day": "A", "period": "P1", "starts": "09:00", "ends": "10:00",
+   "dates": 1, "shortages": 1, "shortages_prevented": 1, "carts_offered": 1, "carts": [
+    {"cart_id": 2, "name": "Blue", "laptops": 30,
+     "from": {"floor_id": 2, "name": "First"}, "to": {"floor_id": 1, "name": "Ground"}}]}]}
+```
+
+There's a row for each named period in which the demand report shows a shortage, even if no cart can
+be sent. Each is worked out alone, from that period's dates, so a floor that's busy in one period can
+still send a cart in another. Time outside the periods gets no row, but its shortages are in the total.
+
+| Figure | Meaning |
+|-|-|
+| `carts_offered` | How many carts their floors could have done without, all together, whatever the limit |
+| `carts` | The offered carts that prevent the most shortages. Each goes whole, for the whole period |
+| A cart's `laptops` | The fewest that it had working on any of the row's dates |
+| `shortages_prevented` | Shortages in which no more were missing than the `laptops` sent to that floor |
+| `trips` | Each row's carts times its dates, added up |
+
+**The rota isn't safe to combine with the moves,** since both count on the same spare laptops. Follow
+one or the other.
 
 ## What's proved, and what's tested
 The proofs start from the rows that SQL returns: a building's lessons and loans, each floor's working

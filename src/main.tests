@@ -14,6 +14,7 @@ const principal_routes: List<Text> = [
   "POST /buildings/*",
   "/buildings/:id/demand",
   "/buildings/:id/moves",
+  "/buildings/:id/rota",
   "/carts/use",
   "POST PUT DELETE /terms/*",
 ]
@@ -70,7 +71,8 @@ fn set_up_roles(name: Str) -> Customer {
   _ = principal().put("/terms/{term}", school.term("2027-02-0{building}", "2027-02-0{building}"))
 
   log_lessons(teacher, floor_id, cart_id)
-  for report in ["/buildings/{building}/demand", "/buildings/{building}/moves", "/carts/use"] {
+  reports = ["demand", "moves", "rota"].map(kind => "/buildings/{building}/{kind}")
+  for report in reports + ["/carts/use"] {
     expect principal().get("{report}?from=2027-02-01&to=2027-02-28").status() == 200
   }
 

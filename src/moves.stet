@@ -4,7 +4,7 @@ part proofs/moves
 import ./allocation {
   Share, Shortfalls, are_true, is_within, none_prevents_more, prevented, prevented_in_all,
 }
-import ./clock { whole_day }
+import ./clock { Span, whole_day }
 import ./history { History, missing_more }
 
 pub const most_moves = 5
@@ -22,9 +22,9 @@ pub spec fn given_up(moves: [Move], floor: Int) -> Int {
   moves.sum(move => taken_from(move.from, floor))
 }
 
-// How many of the floor's shortages wouldn't have happened with `extra` more laptops.
-pub spec fn prevented_on(history: History, floor: Int, extra: Int) -> Int {
-  history.times_short(floor, 0, whole_day) - history.times_short(floor, extra, whole_day)
+// How many of the floor's shortages in the window wouldn't have happened with `extra` more laptops.
+pub spec fn prevented_on(history: History, floor: Int, extra: Int, window: Span) -> Int {
+  history.times_short(floor, 0, window) - history.times_short(floor, extra, window)
 }
 
 // `changes` has the laptops that each floor gains, which is negative if it gives some up.
@@ -41,7 +41,8 @@ spec fn is_short_and_safe(changes: [Int], history: History) -> Bool {
 pub spec fn cant_be_beaten(history: History, count: Int) -> Bool {
   every changes: [Int] {
     if is_short_and_safe(changes, history) {
-      range_list(0, changes.size).sum(floor => prevented_on(history, floor, max(changes[floor], 0)))
+      range_list(0, changes.size)
+          .sum(floor => prevented_on(history, floor, max(changes[floor], 0), whole_day))
         <= count
     }
   }
@@ -68,9 +69,9 @@ pub fn suggest(history: History) -> List<Move> {
   // No floor's shortages are counted twice, and no other short list would have prevented more.
   claim result.size <= 5
   claim every floor: Int { result.count(move => move.to.floor == floor) <= 1 }
-  claim every move in result { are_true([move.to], shortfalls(history)) }
+  claim every move in result { are_true([move.to], shortfalls(history, whole_day)) }
   claim none_prevents_more(
-    shortfalls(history),
+    shortfalls(history, whole_day),
     most_moves,
     spares(history).sum(),
     result.sum(move => move.to.prevents),
@@ -79,12 +80,12 @@ pub fn suggest(history: History) -> List<Move> {
   // The same again, in terms of the lessons and not of the shortages that the code found.
   claim every move in result {
     move.to.floor < history.floor_count
-      and move.to.prevents == prevented_on(history, move.to.floor, move.to.laptops)
+      and move.to.prevents == prevented_on(history, move.to.floor, move.to.laptops, whole_day)
   }
 
   claim cant_be_beaten(history, result.sum(move => move.to.prevents))
 
-  (spare, floors) = (spares(history), shortfalls(history))
+  (spare, floors) = (spares(history), shortfalls(history, whole_day))
   shares = allocation.allocate(floors, most_moves, spare.sum())
   proof best_for_the_lessons(history, floors, spare, shares.sum(share => share.prevents))
   moves = find_sources(shares, spare)
@@ -101,10 +102,10 @@ spec fn are_spares(spare: [Size], history: History) -> Bool {
   }
 }
 
-spec fn are_shortfalls(floors: [Shortfalls], history: History) -> Bool {
+pub spec fn are_shortfalls(floors: [Shortfalls], history: History, window: Span) -> Bool {
   floors.size == history.floor_count and every floor, missing in floors {
     every extra: Size {
-      prevented(missing, extra) == prevented_on(history, floor, extra)
+      prevented(missing, extra) == prevented_on(history, floor, extra, window)
     }
   }
 }
@@ -116,10 +117,10 @@ pub fn spares(history: History) -> List<Size> {
   List.filled_by(history.floor_count, floor => history.spare(floor, whole_day))
 }
 
-fn shortfalls(history: History) -> List<Shortfalls> {
-  claim are_shortfalls(result, history)
+pub fn shortfalls(history: History, window: Span) -> List<Shortfalls> {
+  claim are_shortfalls(result, history, window)
 
-  shortages = history.shortages(whole_day)
+  shortages = history.shortages(window)
   var floors = List.filled(history.floor_count, Shortfalls())
   for done, shortage in shortages {
     invariant every floor, missing in floors {

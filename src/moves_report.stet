@@ -59,7 +59,7 @@ pub fn report(records: BuildingRecords) -> MovesReport {
     any position, floor in records.floors {
       move.to.is_on(floor)
         and move.shortages_prevented
-          == prevented_on(records.whole_history(), position, move.to.laptops)
+          == prevented_on(records.whole_history(), position, move.to.laptops, whole_day)
     }
   }
 

@@ -124,6 +124,11 @@ pub fn of_building(
   records
 }
 
+// Maps each cart's id to its name.
+pub fn cart_names(edit tx: Tx) -> Map<Int, Text> {
+  Map.of(tx.all<Cart>("select * from {access.carts()}"), cart => (cart.id.value, cart.name))
+}
+
 data CartStock is Row { id: Int, date: Date, laptops: Size, working: Size }
 
 // Returns every cart, with the dates on which a lesson anywhere in the school was logged.

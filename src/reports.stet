@@ -6,14 +6,17 @@ import server/verbs { Verbs }
 import ./access { Principal, User }
 import ./cart_report { CartReport }
 import ./demand_report { DemandReport }
+import ./dispatch { Limit }
 import ./moves_report { MovesReport }
 import ./records { Range }
+import ./rota_report { RotaReport }
 
 pub fn add_routes(edit router: http.Router<User>) {
   // A very large school's year takes more than the usual limit to read and arrange.
   router.with(http.Options { cpu: 5s }, group => {
     group.read("GET /buildings/:id/demand", show_demand)
     group.read("GET /buildings/:id/moves", show_moves)
+    group.read("GET /buildings/:id/rota", show_rota)
     group.read("GET /carts/use", show_cart_use)
   })
 }
@@ -47,6 +50,22 @@ fn show_moves(principal: Principal, request: http.Request, id: Int, range: Range
   reply = request.compute(() => moves_report.report(building))
   prove reply.is_safe(building)
   reply
+}
+
+// The most carts that may be sent in one period.
+data RotaOptions is http.Query { carts: Limit = 3 }
+
+fn show_rota(
+  principal: Principal,
+  request: http.Request,
+  id: Int,
+  range: Range,
+  options: RotaOptions,
+) -> RotaReport {
+  (building, cart_names) = db.snapshot(
+    tx => (records.of_building(edit tx, principal, id, range), records.cart_names(edit tx))
+  )
+  request.compute(() => rota_report.report(building, cart_names, options.carts))
 }
 
 fn show_cart_use(principal: Principal, request: http.Request, range: Range) -> CartReport {

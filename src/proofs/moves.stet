@@ -14,7 +14,7 @@ proof fn one_move_each(moves: [Move], floor: Int) {
 // A safe list takes no more from a floor than it has spare, so it's one of the ways that `allocate`
 // has weighed.
 proof fn best_for_the_lessons(history: History, floors: [Shortfalls], spare: [Size], count: Int) {
-  require are_shortfalls(floors, history) and are_spares(spare, history)
+  require are_shortfalls(floors, history, whole_day) and are_spares(spare, history)
   require none_prevents_more(floors, 5, spare.sum(), count)
     and count >= 0
     and spare.sum() <= 1 << 56
@@ -22,7 +22,8 @@ proof fn best_for_the_lessons(history: History, floors: [Shortfalls], spare: [Si
 
   prove every changes: [Int] {
     if is_short_and_safe(changes, history) {
-      range_list(0, changes.size).sum(floor => prevented_on(history, floor, max(changes[floor], 0)))
+      range_list(0, changes.size)
+          .sum(floor => prevented_on(history, floor, max(changes[floor], 0), whole_day))
         <= count
     }
   } by {
@@ -49,11 +50,11 @@ proof fn sums_add(extras: [Int], changes: [Int], spare: [Size]) {
 proof fn prevented_adds_up(history: History, floors: [Shortfalls], extras: [Int], done: Int) {
   require 0 <= done <= floors.size == extras.size
   require every floor, extra in extras {
-    prevented(floors[floor], extra) == prevented_on(history, floor, extra)
+    prevented(floors[floor], extra) == prevented_on(history, floor, extra, whole_day)
   }
 
   claim prevented_in_all(floors[..done], extras[..done])
-    == range_list(0, done).sum(floor => prevented_on(history, floor, extras[floor]))
+    == range_list(0, done).sum(floor => prevented_on(history, floor, extras[floor], whole_day))
 
   if done > 0 { prevented_adds_up(history, floors, extras, done - 1) }
 }

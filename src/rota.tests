@@ -1,0 +1,191 @@
+// The rota, as a principal asks for it.
+import keys
+import server/scenarios { Reply }
+import ./school { Entry, add_building, add_cart, add_floor, hire, log, principal, with_server }
+
+with scenarios
+with Keys, keys.KeyChecks = school.test_keys()
+
+// Monday and Wednesday are day A.
+const monday: Str = "2026-09-07"
+const tuesday: Str = "2026-09-08"
+const wednesday: Str = "2026-09-09"
+const four_days: Str = "from=2026-09-07&to=2026-09-10"
+const ground = 1
+const first = 2
+const second = 3
+const hall = 4
+const red = 1
+
+// Main has Ground, First and Second, and the Annex has Hall. Red's 30 and Blue's 20 are on First.
+fn with_school(lessons: [Entry], scene: fn()) {
+  with_server(() => {
+    main = add_building("Main")
+    for name in ["Ground", "First", "Second"] { _ = add_floor(main, name) }
+
+    expect add_floor(add_building("Annex"), "Hall") == hall
+    expect add_cart("Red", first, 30, since: "2026-09-01") == red
+    _ = add_cart("Blue", first, 20, since: "2026-09-01")
+    expect principal().post("/terms", school.term(monday, "2026-12-18")).status() == 201
+
+    for i, lesson in lessons { expect log(hire("teacher{i}"), lesson).status() == 201 }
+
+    scene()
+  })
+}
+
+fn in_p1(floor_id: Int, date: Str, wanted: Int) -> Entry { Entry { floor_id, date, wanted } }
+
+fn in_p2(floor_id: Int, date: Str, wanted: Int) -> Entry {
+  Entry { floor_id, date, wanted, starts: "10:00", ends: "11:00" }
+}
+
+fn rota(options: Str = "") -> Reply { principal().get("/buildings/1/rota?{four_days}{options}") }
+
+// The dates, the shortages, those prevented and the trips.
+fn totals(options: Str = "") -> List<Int> {
+  report = rota(options)
+  ["dates", "shortages", "shortages_prevented", "trips"].map(name => report.int_at(name))
+}
+
+// Each row, as in "A P1, 2 offered: Red 30 to Ground".
+fn rows(options: Str = "") -> List<Text> {
+  report = rota(options)
+  List.filled_by(report.int_at("periods.size"), i => {
+    row = "periods.{i}"
+    carts = List.filled_by(report.int_at("{row}.carts.size"), j => {
+      cart = "{row}.carts.{j}"
+      (name, to) = (report.text_at("{cart}.name"), report.text_at("{cart}.to.name"))
+      "{name} {report.int_at("{cart}.laptops")} to {to}"
+    })
+
+    (day, period) = (report.text_at("{row}.day"), report.text_at("{row}.period"))
+    "{day} {period}, {report.int_at("{row}.carts_offered")} offered: {carts.join(", ")}"
+  })
+}
+
+test "a floor that's busy in one period sends a cart in another" {
+  with_school([in_p1(ground, monday, 25), in_p2(first, monday, 50)], () => {
+    expect principal().get("/buildings/1/moves?{four_days}").json_at("moves") == "[]"
+    expect rota().body
+      == `{"dates":1,"shortages":1,"shortages_prevented":1,"trips":1,"periods":[{"term_id":1,`
+        + `"day":"A","period":"P1","starts":"09:00","ends":"10:00","dates":1,"shortages":1,`
+        + `"shortages_prevented":1,"carts_offered":2,"carts":[{"cart_id":1,"name":"Red",`
+        + `"laptops":30,"from":{"floor_id":2,"name":"First"},"to":{"floor_id":1,"name":"Ground"}}]}]}`
+  })
+}
+
+test "a lesson in the period's last minute keeps its carts, and the row is still shown" {
+  with_school(
+    [in_p1(ground, monday, 25), Entry { ..in_p2(first, monday, 50), starts: "09:59" }],
+    () => {
+      expect rows() == ["A P1, 0 offered: "] and totals() == [1, 1, 0, 0]
+    },
+  )
+}
+
+test "two carts go to one floor, if the limit allows" {
+  with_school([in_p1(ground, monday, 45), in_p1(ground, wednesday, 15)], () => {
+    expect rows() == ["A P1, 2 offered: Red 30 to Ground, Blue 20 to Ground"]
+    expect totals() == [2, 2, 2, 4]
+    expect rows("&carts=1") == ["A P1, 2 offered: Red 30 to Ground"]
+    expect totals("&carts=1") == [2, 2, 1, 2]
+  })
+}
+
+test "a cart that isn't needed stays" {
+  with_school([in_p1(ground, monday, 30), in_p1(ground, wednesday, 15)], () => {
+    expect rows() == ["A P1, 2 offered: Red 30 to Ground"] and totals() == [2, 2, 2, 2]
+  })
+}
+
+test "each cart goes where it's enough, and a tie goes to the lowest floor" {
+  with_school([in_p1(ground, monday, 15), in_p1(second, monday, 25)], () => {
+    expect rows() == ["A P1, 2 offered: Red 30 to Second, Blue 20 to Ground"]
+    expect totals() == [1, 2, 2, 2]
+    expect rows("&carts=1") == ["A P1, 2 offered: Red 30 to Ground"]
+  })
+}
+
+test "a floor keeps enough laptops for its lessons on every date" {
+  with_school([in_p1(ground, monday, 15), in_p1(first, wednesday, 25)], () => {
+    expect rows() == ["A P1, 1 offered: Blue 20 to Ground"] and totals() == [2, 1, 1, 2]
+  })
+}
+
+test "a floor keeps a cart for each of its lessons that are on at once" {
+  (short, small) = (in_p1(ground, monday, 15), in_p1(first, wednesday, 5))
+  with_school([short, small, small], () => { expect rows() == ["A P1, 0 offered: "] })
+}
+
+test "lessons that are back to back keep one cart between them" {
+  (short, small) = (in_p1(ground, monday, 15), in_p1(first, wednesday, 5))
+  with_school([short, Entry { ..small, ends: "09:30" }, Entry { ..small, starts: "09:30" }], () => {
+    expect rows() == ["A P1, 1 offered: Red 30 to Ground"]
+  })
+}
+
+test "a cart counts as the fewest laptops that it had working" {
+  with_school([in_p1(ground, monday, 25), in_p2(first, wednesday, 5)], () => {
+    expect school.repair(red, 12, wednesday).status() == 201
+    expect rows() == ["A P1, 2 offered: Blue 20 to Ground, Red 18 to Ground"]
+    expect totals() == [2, 1, 1, 4]
+  })
+}
+
+test "a cart that changed floors isn't offered" {
+  with_school([in_p1(ground, monday, 25), in_p2(first, wednesday, 5)], () => {
+    expect school.locate(red, wednesday, second, 30).status() == 200
+    expect rows() == ["A P1, 1 offered: "] and totals() == [2, 1, 0, 0]
+  })
+}
+
+fn from_red(lesson: Entry) -> Entry { Entry { ..lesson, got: lesson.wanted, cart_id: red } }
+
+test "a cart that was on loan in the period isn't offered" {
+  with_school([in_p1(ground, monday, 15), from_red(in_p1(hall, wednesday, 5))], () => {
+    expect rows() == ["A P1, 1 offered: Blue 20 to Ground"]
+    expect rota().int_at("periods.0.dates") == 2
+  })
+}
+
+test "a loan in another period holds no cart back, and nor does borrowing inside the building" {
+  other = each(in_p2(hall, wednesday, 5), in_p1(ground, wednesday, 5))
+  with_school([in_p1(ground, monday, 15), from_red(other)], () => {
+    expect rows() == ["A P1, 2 offered: Red 30 to Ground"]
+  })
+}
+
+test "each day has its own rows, and time outside the periods has none" {
+  at_lunch = Entry { ..in_p1(ground, monday, 10), starts: "12:00", ends: "13:00" }
+  with_school([in_p1(ground, monday, 25), at_lunch, in_p1(second, tuesday, 25)], () => {
+    (on_a, on_b) = ("A P1, 2 offered: Red 30 to Ground", "B P1, 2 offered: Red 30 to Second")
+    expect rows() == [on_a, on_b] and totals() == [2, 3, 2, 2]
+    expect rows("&day=B") == [on_b] and totals("&day=B") == [1, 1, 1, 1]
+  })
+}
+
+test "three carts are sent by default, and six at most" {
+  with_school(
+    [in_p1(ground, monday, 70), in_p1(second, monday, 60), in_p2(ground, monday, 71)],
+    () => {
+      for i in 0..5 { _ = add_cart("Cart {i}", first, 20, since: "2026-09-01") }
+
+      expect totals() == [1, 3, 1, 3] and totals("&carts=4") == [1, 3, 2, 7]
+      expect totals("&carts=6") == [1, 3, 3, 10]
+    },
+  )
+}
+
+test "with no lessons the rota is empty, and a bad request is refused" {
+  with_school([], () => {
+    expect rota().body == `{"dates":0,"shortages":0,"shortages_prevented":0,"trips":0,"periods":[]}`
+    for carts in ["0", "7", "x", "", "-1", "2.5"] { expect rota("&carts={carts}").status() == 400 }
+
+    expect rota("&day=C").text_at("field") == "day"
+    expect principal().get("/buildings/1/rota?from={tuesday}&to={monday}").text_at("field") == "to"
+    expect principal().get("/buildings/1/rota").status() == 400
+    expect hire("tom", "technician").get("/buildings/1/rota?{four_days}").status() == 403
+    expect principal().get("/buildings/3/rota?{four_days}").status() == 404
+  })
+}
