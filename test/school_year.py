@@ -299,7 +299,86 @@ def check_moves(plan, floors, days):
     assert plan["shortages_prevented"] == prevented([change[floor] for floor in floors]) == best
 
 
-def check_range(first, last, day=None):
+def could_do_without(floor, carts, days, window):
+    for date in days:
+        kept = [in_cart[date, cart] for cart in homes if stood_on[date, cart] == floor and cart not in carts]
+        classes = on(date, [floor]) + loans(date, [floor])
+        at_once = peak([each._replace(wanted=1) for each in classes], window)
+        if peak(classes, window) > sum(kept) or at_once > sum(laptops > 0 for laptops in kept):
+            return False
+    return True
+
+
+def offered_carts(floors, days, window):
+    """Maps each one to its laptops, in order."""
+    lent = {x.cart for date in days for x in loans(date, floors) if max(x.starts, window[0]) < min(x.ends, window[1])}
+    laptops = {cart: min(in_cart[date, cart] for date in days) for cart in homes}
+    offered = {}
+    for cart in sorted(homes, key=lambda cart: (-laptops[cart], cart)):
+        floor, *others = {stood_on[date, cart] for date in days}
+        if laptops[cart] and floor in floors and not others and cart not in lent:
+            if could_do_without(floor, [*offered, cart], days, window):
+                offered[cart] = laptops[cart]
+    return offered
+
+
+def best_way(offered, home, short, limit):
+    """Tries every way, in the order that settles a tie. A cart does nothing for a floor with no shortage."""
+    @functools.cache
+    def prevented_on(floor, laptops):
+        return sum(missing <= laptops for missing in short[floor])
+
+    def prevented(way):
+        return sum(prevented_on(floor, sum(offered[cart] for cart, to in way if to == floor)) for floor in short)
+
+    ways = (
+        list(zip(carts, places))
+        for count in range(limit + 1)
+        for carts in itertools.combinations(offered, count)
+        for places in itertools.product(*[[floor for floor in short if floor != home[cart]] for cart in carts])
+    )
+    way = max(ways, key=prevented)
+    return way, prevented(way)
+
+
+def rota_row(demand_row, floors, days, limit):
+    days = [date for date in days if date in day_of]
+    days = [date for date in days if (day_of[date][0].id, day_of[date][1]) == (demand_row["term_id"], demand_row["day"])]
+    [window] = [window for window in periods_on(days[0]) if clock(window[0]) == demand_row["starts"]]
+    missing = {floor: [shortages(date, floor).get(window) for date in days] for floor in floors}
+    short = {floor: list(filter(None, some)) for floor, some in missing.items() if any(some)}
+
+    offered = offered_carts(floors, days, window)
+    home = {cart: stood_on[days[0], cart] for cart in offered}
+    way, prevented = best_way(offered, home, short, limit)
+
+    def named(floor):
+        return {"floor_id": floor, "name": f"Floor {floor}"}
+
+    return {key: demand_row[key] for key in ["term_id", "day", "period", "starts", "ends", "dates", "shortages"]} | {
+        "shortages_prevented": prevented,
+        "carts_offered": len(offered),
+        "carts": [
+            {"cart_id": cart, "name": f"Cart {cart}", "laptops": offered[cart], "from": named(home[cart]), "to": named(to)}
+            for cart, to in way
+        ],
+    }
+
+
+def check_rota(rota, demand, floors, days, limit):
+    """The demand report has been checked already."""
+    rows = [rota_row(row, floors, days, limit) for row in demand["periods"] if row["period"] and row["shortages"]]
+    check_same(rota["periods"], rows)
+    assert rota == {
+        "dates": len(days),
+        "shortages": demand["overall"]["shortages"],
+        "shortages_prevented": sum(row["shortages_prevented"] for row in rows),
+        "trips": sum(len(row["carts"]) * row["dates"] for row in rows),
+        "periods": rows,
+    }
+
+
+def check_range(first, last, day=None, carts=3):
     query = f"from={first}&to={last}" + (f"&day={day}" if day else "")
     asked = [date for date in dates if first <= date <= last and day in (None, day_of.get(date, (None, None))[1])]
     for building, floors in BUILDINGS.items():
@@ -309,6 +388,7 @@ def check_range(first, last, day=None):
         check_same(report["periods"], period_summaries(floors, days))
         assert sum(row["shortages"] for row in report["periods"]) == report["overall"]["shortages"]
         check_moves(call("GET", f"/buildings/{building}/moves?{query}"), floors, days)
+        check_rota(call("GET", f"/buildings/{building}/rota?{query}&carts={carts}"), report, floors, days, carts)
 
     days = [date for date in asked if by_date[date]]
     check_same(call("GET", f"/carts/use?{query}")["carts"], [cart_summary(cart, days) for cart in homes])
@@ -316,14 +396,19 @@ def check_range(first, last, day=None):
 
 def check_reports():
     check_range(FIRST, LAST)
-    check_range(FIRST, LAST, "C")
+    check_range(FIRST, LAST, "C", carts=1)
     check_range(dates[80], dates[120])
-    check_range(dates[50], dates[270], "A")
+    check_range(dates[50], dates[270], "A", carts=4)
 
     # There has to be a choice to make, or this would show little.
     plan = call("GET", f"/buildings/1/moves?from={FIRST}&to={LAST}")
     assert 0 < plan["shortages_prevented"] < plan["shortages"] and len(plan["moves"]) > 1, plan
     print(f"{len(lessons)} lessons, {plan['shortages']} shortages, {plan['shortages_prevented']} prevented")
+
+    rota = call("GET", f"/buildings/1/rota?from={FIRST}&to={LAST}")
+    assert any(len({cart["to"]["floor_id"] for cart in row["carts"]}) > 1 for row in rota["periods"]), rota
+    assert any(row["carts_offered"] > 3 and row["shortages_prevented"] < row["shortages"] for row in rota["periods"])
+    print(f"the rota prevents {rota['shortages_prevented']} in {rota['trips']} trips")
 
 
 def wait_until_ready(copy):
