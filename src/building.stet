@@ -50,7 +50,11 @@ fn Loan.lent(self) -> Lent {
 // The working laptops of one cart, and the floor where it stood on that date.
 pub data FloorStock is Row { date: Date, floor_id: Int, cart_id: Int, working: Size }
 
-fn FloorStock.parked(self) -> Parked { Parked { cart_id: @cart_id, working: @working } }
+fn FloorStock.parked(self) -> Parked {
+  claim result.cart_id == @cart_id and result.working == @working
+
+  Parked { cart_id: @cart_id, working: @working }
+}
 
 // What the lessons on one floor wanted in one minute of one date.
 pub spec fn wanted_in(lessons: [Logged], date: Date, floor_id: Int, minute: Int) -> Int {
@@ -240,9 +244,11 @@ pub fn BuildingRecords.add_stock(edit self, stock: [FloorStock]) {
     position = positions[held.floor_id]
     proof one_more_row(@stock, stock, done)
     prove every other, floor in @floors { (floor.id.value == held.floor_id) == (other == position) }
-    edit floor_day = @by_date[held.date][position]
-    floor_day.working += held.working
-    floor_day.carts.push(held.parked())
+    edit day = @by_date[held.date]
+    prove is_arranged(day, held.date, @floors, @lessons, @loans, @stock + stock[..done])
+    day[position].working += held.working
+    day[position].carts.push(held.parked())
+    prove is_arranged(day, held.date, @floors, @lessons, @loans, @stock + stock[..done + 1])
   }
 
   @stock = proof_only(@stock + stock)
@@ -404,6 +410,17 @@ proof fn one_more_row(earlier: [FloorStock], stock: [FloorStock], done: Int) {
           } else {
             0
           }
+    }
+  }
+
+  claim every date: Date {
+    every floor_id: Int {
+      carts_in(earlier + stock[..done + 1], date, floor_id)
+        == if stock[done].date == date and stock[done].floor_id == floor_id {
+          carts_in(earlier + stock[..done], date, floor_id) + [stock[done].parked()]
+        } else {
+          carts_in(earlier + stock[..done], date, floor_id)
+        }
     }
   }
 }
