@@ -6,15 +6,30 @@ import ./peaks { Load, peak }
 // `laptops` is the fewest that the cart had working on any of the dates.
 pub data Offer { cart_id: Int, floor: Size, laptops: Size }
 
-// Returns the carts that could all have left together, most laptops first and then lowest id.
+// Most laptops first, and then lowest id.
+pub spec fn are_in_order(carts: [Offer]) -> Bool {
+  every i in 0..carts.size {
+    every j in i..carts.size {
+      carts[i].laptops > carts[j].laptops
+        or (carts[i].laptops == carts[j].laptops and carts[i].cart_id <= carts[j].cart_id)
+    }
+  }
+}
+
+// Returns the carts that could all have left together.
 pub fn offered(history: History, period: Span) -> List<Offer> {
+  claim are_in_order(result)
+
   var floors = List.filled_by(
     history.floor_count,
     floor => history.days.map(day => Slack.of(day.floors[floor], period)),
   )
 
+  carts = considered(history, floors)
   var offers = List<Offer>()
-  for cart in considered(history, floors) {
+  for done, cart in carts {
+    invariant are_in_order(offers) and every offer in offers { carts[..done].has(offer) }
+
     if floors[cart.floor].all(slack => slack.can_spare(cart.cart_id)) {
       for edit slack in floors[cart.floor] { slack.give_up(cart.cart_id) }
 
@@ -27,6 +42,8 @@ pub fn offered(history: History, period: Span) -> List<Offer> {
 
 // `floors` has each floor's slack on each date.
 fn considered(history: History, floors: [List<Slack>]) -> List<Offer> {
+  claim are_in_order(result)
+
   first_day = history.days.first() else return []
   var homes = Map<Int, Size>()
   for floor, floor_day in first_day.floors {
