@@ -51,6 +51,34 @@ pub spec fn Day.needed_at(self, minute: Int) -> Int {
   @floors.sum(floor => floor.needed_at(minute))
 }
 
+// A class takes a whole cart, whether it's one of the floor's lessons or one of its loans.
+pub spec fn FloorDay.classes_at(self, minute: Int) -> Int {
+  @lessons.count(lesson => lesson.span.starts <= minute < lesson.span.ends)
+    + @loans.count(loan => loan.load.span.starts <= minute < loan.load.span.ends)
+}
+
+// This is 0 for a cart that stood elsewhere.
+pub spec fn FloorDay.working_in(self, cart_id: Int) -> Int {
+  @carts.sum(cart => if cart.cart_id == cart_id { cart.working } else { 0 })
+}
+
+pub spec fn FloorDay.had_on_loan(self, cart_id: Int, window: Span) -> Bool {
+  any loan in @loans {
+    loan.cart_id == cart_id
+      and loan.load.span.starts < window.ends
+      and window.starts < loan.load.span.ends
+  }
+}
+
+// Whether the floor would have had enough laptops, and a cart for each class, all through the
+// window, with that many laptops gone in that many working carts.
+pub spec fn FloorDay.could_send(self, laptops: Int, carts: Int, window: Span) -> Bool {
+  every minute in window.starts..window.ends {
+    @needed_at(minute) <= @working - laptops
+      and @classes_at(minute) <= @carts.count(cart => cart.working >= 1) - carts
+  }
+}
+
 // Use is what the teachers got.
 pub spec fn used_at(lessons: [Lesson], minute: Int) -> Int {
   lessons.sum(lesson => if lesson.span.starts <= minute < lesson.span.ends {
@@ -82,6 +110,14 @@ pub fn FloorDay.needs(self) -> List<Load> {
   claim every minute: Int { needed_at(result, minute) == @needed_at(minute) }
 
   @demand() + @loans.map(loan => loan.load)
+}
+
+// Returns a load of 1 for each class.
+pub fn FloorDay.classes(self) -> List<Load> {
+  claim every minute: Int { needed_at(result, minute) == @classes_at(minute) }
+
+  @lessons.map(lesson => Load { span: lesson.span, laptops: 1 })
+    + @loans.map(loan => Load { ..loan.load, laptops: 1 })
 }
 
 fn Day.needs(self) -> List<Load> {

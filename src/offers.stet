@@ -1,38 +1,78 @@
 // Finds the whole carts that their floors could have done without in one period.
 import ./clock { Span }
 import ./history { FloorDay, History }
-import ./peaks { Load, peak }
+import ./peaks { Laptops, peak }
 
 // `laptops` is the fewest that the cart had working on any of the dates.
-pub data Offer { cart_id: Int, floor: Size, laptops: Size }
+pub data Offer { cart_id: Int, floor: Size, laptops: Laptops }
 
-// Most laptops first, and then lowest id.
+// Whether the cart stood on its floor on every date, with those laptops working and no loan of its
+// own in the period.
+pub spec fn Offer.was_free(self, history: History, period: Span) -> Bool {
+  @floor < history.floor_count
+    and @laptops >= 1
+    and (any day in history.days { day.floors[@floor].working_in(@cart_id) == @laptops })
+    and every day in history.days {
+      day.floors[@floor].working_in(@cart_id) >= @laptops
+        and not day.floors[@floor].had_on_loan(@cart_id, period)
+    }
+}
+
+// The laptops that leave a floor with the carts, which are all that they had working on that date.
+pub spec fn laptops_leaving(carts: [Offer], floor: Int, day: FloorDay) -> Int {
+  carts.sum(cart => if cart.floor == floor { day.working_in(cart.cart_id) } else { 0 })
+}
+
+pub spec fn carts_leaving(carts: [Offer], floor: Int) -> Int {
+  carts.count(cart => cart.floor == floor)
+}
+
+// Whether each floor that the carts are from could have done without all of them, on every date.
+pub spec fn can_all_leave(carts: [Offer], history: History, period: Span) -> Bool {
+  every floor in 0..history.floor_count {
+    carts_leaving(carts, floor) == 0 or every day in history.days {
+      day.floors[floor].could_send(
+        laptops_leaving(carts, floor, day.floors[floor]),
+        carts_leaving(carts, floor),
+        period,
+      )
+    }
+  }
+}
+
+// Most laptops first, and then lowest id. No cart is listed twice.
 pub spec fn are_in_order(carts: [Offer]) -> Bool {
   every i in 0..carts.size {
-    every j in i..carts.size {
-      carts[i].laptops > carts[j].laptops
-        or (carts[i].laptops == carts[j].laptops and carts[i].cart_id <= carts[j].cart_id)
+    every j in i + 1..carts.size {
+      carts[i].cart_id != carts[j].cart_id
+        and (carts[i].laptops > carts[j].laptops
+          or (carts[i].laptops == carts[j].laptops and carts[i].cart_id < carts[j].cart_id))
     }
   }
 }
 
 // Returns the carts that could all have left together.
 pub fn offered(history: History, period: Span) -> List<Offer> {
-  claim are_in_order(result)
+  claim are_in_order(result) and every cart in result { cart.was_free(history, period) }
+  claim can_all_leave(result, history, period)
 
   var floors = List.filled_by(
     history.floor_count,
     floor => history.days.map(day => Slack.of(day.floors[floor], period)),
   )
 
-  carts = considered(history, floors)
+  carts = considered(history, floors, proof_only(period))
   var offers = List<Offer>()
   for done, cart in carts {
     invariant are_in_order(offers) and every offer in offers { carts[..done].has(offer) }
+    invariant are_left_after(floors, offers, history, period)
+    invariant every floor, dates in floors {
+      carts_leaving(offers, floor) == 0
+        or every slack in dates { slack.laptops >= 0 and slack.carts >= 0 }
+    }
 
     if floors[cart.floor].all(slack => slack.can_spare(cart.cart_id)) {
-      for edit slack in floors[cart.floor] { slack.give_up(cart.cart_id) }
-
+      give_up(edit floors[cart.floor], cart.cart_id)
       offers.push(cart)
     }
   }
@@ -41,8 +81,9 @@ pub fn offered(history: History, period: Span) -> List<Offer> {
 }
 
 // `floors` has each floor's slack on each date.
-fn considered(history: History, floors: [List<Slack>]) -> List<Offer> {
-  claim are_in_order(result)
+fn considered(history: History, floors: [List<Slack>], period: ProofOnly<Span>) -> List<Offer> {
+  proved require are_left_after(floors, [], history, period)
+  claim are_in_order(result) and every cart in result { cart.was_free(history, period) }
 
   first_day = history.days.first() else return []
   var homes = Map<Int, Size>()
@@ -52,6 +93,14 @@ fn considered(history: History, floors: [List<Slack>]) -> List<Offer> {
 
   var carts = List<Offer>()
   for cart_id, floor in homes {
+    invariant every cart in carts {
+      cart.was_free(history, period) and not _rest.has(cart.cart_id)
+    }
+
+    invariant every i in 0..carts.size {
+      every j in i + 1..carts.size { carts[i].cart_id != carts[j].cart_id }
+    }
+
     if floors[floor].map(slack => slack.free_in(cart_id)).min() is some(laptops) and laptops >= 1 {
       carts.push(Offer { cart_id, floor, laptops })
     }
@@ -64,23 +113,62 @@ fn considered(history: History, floors: [List<Slack>]) -> List<Offer> {
 // laptops of each of its carts that wasn't on loan then.
 data Slack { laptops: Int, carts: Int, free: Map<Int, Size> }
 
-fn Slack.of(day: FloorDay, period: Span) -> Slack {
-  needs = day.needs()
+spec fn are_free(free: Map<Int, Size>, day: FloorDay, period: Span) -> Bool {
+  every cart_id: Int {
+    (free.get(cart_id) else 0)
+      == if day.had_on_loan(cart_id, period) { 0 } else { day.working_in(cart_id) }
+  }
+}
 
-  // A class takes a whole cart, however few laptops it needs.
-  classes = needs.map(load => Load { ..load, laptops: 1 })
+// Whether the floor could still send this much, after those laptops and carts.
+spec fn Slack.is_left_after(self, laptops: Int, carts: Int, day: FloorDay, period: Span) -> Bool {
+  are_free(@free, day, period) and day.could_send(laptops + @laptops, carts + @carts, period)
+}
+
+spec fn are_left_after(
+  floors: [List<Slack>],
+  carts: [Offer],
+  history: History,
+  period: Span,
+) -> Bool {
+  floors.size == history.floor_count and every floor, dates in floors {
+    dates.size == history.days.size and every date, slack in dates {
+      slack.is_left_after(
+        laptops_leaving(carts, floor, history.days[date].floors[floor]),
+        carts_leaving(carts, floor),
+        history.days[date].floors[floor],
+        period,
+      )
+    }
+  }
+}
+
+fn Slack.of(day: FloorDay, period: Span) -> Slack {
+  claim result.is_left_after(0, 0, day, period)
+
   Slack {
-    laptops: day.working - peak(needs, period),
-    carts: day.carts.count(cart => cart.working >= 1) - peak(classes, period),
+    laptops: day.working - peak(day.needs(), period),
+    carts: day.carts.count(cart => cart.working >= 1) - peak(day.classes(), period),
     free: free_carts(day, period),
   }
 }
 
 fn free_carts(day: FloorDay, period: Span) -> Map<Int, Size> {
-  var free = Map<Int, Size>()
-  for cart in day.carts { free.get_or_insert(cart.cart_id, 0) += cart.working }
+  claim are_free(result, day, period)
 
-  for loan in day.loans {
+  var free = Map<Int, Size>()
+  for done, cart in day.carts {
+    invariant every id: Int {
+      (free.get(id) else 0)
+        == day.carts[..done].sum(each => if each.cart_id == id { each.working } else { 0 })
+    }
+
+    free.get_or_insert(cart.cart_id, 0) += cart.working
+  }
+
+  for done, loan in day.loans {
+    invariant are_free(free, FloorDay { ..day, loans: day.loans[..done] }, period)
+
     if loan.load.span.overlaps(period) { _ = free.swap_remove(loan.cart_id) }
   }
 
@@ -92,7 +180,15 @@ fn Slack.free_in(self, cart_id: Int) -> Size { @free.get(cart_id) else 0 }
 
 fn Slack.can_spare(self, cart_id: Int) -> Bool { @carts >= 1 and @laptops >= @free_in(cart_id) }
 
-fn Slack.give_up(edit self, cart_id: Int) {
-  @laptops -= @free_in(cart_id)
-  @carts -= 1
+fn give_up(edit dates: List<Slack>, cart_id: Int) {
+  claim dates.size == (old dates).size and every date, slack in dates {
+    identical(slack.free, (old dates)[date].free)
+      and slack.laptops == (old dates)[date].laptops - slack.free_in(cart_id)
+      and slack.carts == (old dates)[date].carts - 1
+  }
+
+  for edit slack in dates {
+    slack.laptops -= slack.free_in(cart_id)
+    slack.carts -= 1
+  }
 }

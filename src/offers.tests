@@ -1,5 +1,5 @@
 import ./history { Day, Lent, Lesson, Parked }
-import ./peaks { Laptops }
+import ./peaks { Load }
 
 const period = Span { starts: 540, ends: 600 }
 const early = Span { starts: 540, ends: 570 }
