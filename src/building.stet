@@ -274,6 +274,63 @@ pub spec fn BuildingRecords.could_do_without(self, floor_id: Int, fewer: Int) ->
   }
 }
 
+pub spec fn BuildingRecords.working_in_cart(self, cart_id: Int, floor_id: Int, date: Date) -> Int {
+  @stock.sum(row => if row.date == date and row.floor_id == floor_id and row.cart_id == cart_id {
+    row.working
+  } else {
+    0
+  })
+}
+
+pub spec fn BuildingRecords.was_on_loan(
+  self,
+  cart_id: Int,
+  floor_id: Int,
+  date: Date,
+  window: Span,
+) -> Bool {
+  any row in @loans {
+    row.date == date
+      and row.floor_id == floor_id
+      and row.cart_id == cart_id
+      and row.starts.minute < window.ends
+      and window.starts < row.ends.minute
+  }
+}
+
+// How many lessons and loans one floor had going on in one minute of one date.
+pub spec fn BuildingRecords.classes_in(self, floor_id: Int, date: Date, minute: Int) -> Int {
+  @lessons.count(
+    row => row.date == date
+      and row.floor_id == floor_id
+      and row.starts.minute <= minute < row.ends.minute
+  )
+    + @loans.count(
+      row => row.date == date
+        and row.floor_id == floor_id
+        and row.starts.minute <= minute < row.ends.minute
+    )
+}
+
+// Whether the floor would have had enough laptops, and a cart for each class, all through the
+// window, with that many laptops gone in that many working carts.
+pub spec fn BuildingRecords.could_send(
+  self,
+  floor_id: Int,
+  date: Date,
+  laptops: Int,
+  carts: Int,
+  window: Span,
+) -> Bool {
+  every minute in window.starts..window.ends {
+    wanted_in(@lessons, date, floor_id, minute) + lent_in(@loans, date, floor_id, minute)
+        <= working_in(@stock, date, floor_id) - laptops
+      and @classes_in(floor_id, date, minute)
+        <= @stock.count(row => row.date == date and row.floor_id == floor_id and row.working >= 1)
+          - carts
+  }
+}
+
 pub spec fn BuildingRecords.is_day(self, day: Day, date: Date) -> Bool {
   is_arranged(day.floors, date, @floors, @lessons, @loans, @stock)
 }
@@ -349,6 +406,47 @@ pub fn BuildingRecords.whole_history(self) -> History {
   }
 
   history
+}
+
+// What a floor's day says about its carts is what the rows say.
+pub proof fn has_the_same_carts(
+  records: BuildingRecords,
+  day: Day,
+  date: Date,
+  position: Int,
+  cart_id: Int,
+  window: Span,
+) {
+  require records.is_day(day, date) and 0 <= position < records.floors.size
+  claim day.floors[position].working_in(cart_id)
+    == records.working_in_cart(cart_id, records.floors[position].id.value, date)
+  claim day.floors[position].had_on_loan(cart_id, window)
+    == records.was_on_loan(cart_id, records.floors[position].id.value, date, window)
+}
+
+pub proof fn could_send_the_same(
+  records: BuildingRecords,
+  day: Day,
+  date: Date,
+  position: Int,
+  laptops: Int,
+  carts: Int,
+  window: Span,
+) {
+  require records.is_day(day, date) and 0 <= position < records.floors.size
+  claim day.floors[position].could_send(laptops, carts, window)
+    == records.could_send(records.floors[position].id.value, date, laptops, carts, window)
+
+  (floor_day, floor_id) = (day.floors[position], records.floors[position].id.value)
+  wants_the_same(floor_day, records.lessons, date, floor_id)
+  lends_the_same(floor_day, records.loans, date, floor_id)
+  prove every minute: Int {
+    floor_day.classes_at(minute) == records.classes_in(floor_id, date, minute)
+  }
+
+  prove floor_day.carts.count(cart => cart.working >= 1) == records.stock.count(
+    row => row.date == date and row.floor_id == floor_id and row.working >= 1
+  )
 }
 
 proof fn wants_the_same(floor_day: FloorDay, lessons: [Logged], date: Date, floor_id: Int) {

@@ -10,6 +10,7 @@ import ./carts { Cart }
 import ./fields { Name, SchoolDate }
 import ./history { Lesson }
 import ./places
+import ./rota_report { RotaRecords }
 import ./terms { Term }
 
 // The dates that a report is about. Both ends are included, and `day` keeps only the dates that
@@ -124,9 +125,16 @@ pub fn of_building(
   records
 }
 
-// Maps each cart's id to its name.
-pub fn cart_names(edit tx: Tx) -> Map<Int, Text> {
-  Map.of(tx.all<Cart>("select * from {access.carts()}"), cart => (cart.id.value, cart.name))
+pub fn of_rota(edit tx: Tx, principal: Principal, building_id: Int, range: Range) -> RotaRecords {
+  claim if succeeds {
+    any of_building(_, _, id, dates) returned found {
+      id == building_id and dates == range and identical(found, result.building)
+    }
+  }
+
+  building = of_building(edit tx, principal, building_id, range)
+  all = tx.all<Cart>("select * from {access.carts()}")
+  RotaRecords { building, cart_names: Map.of(all, cart => (cart.id.value, cart.name)) }
 }
 
 data CartStock is Row { id: Int, date: Date, laptops: Size, working: Size }

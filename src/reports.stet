@@ -62,10 +62,21 @@ fn show_rota(
   range: Range,
   options: RotaOptions,
 ) -> RotaReport {
-  (building, cart_names) = db.snapshot(
-    tx => (records.of_building(edit tx, principal, id, range), records.cart_names(edit tx))
-  )
-  request.compute(() => rota_report.report(building, cart_names, options.carts))
+  claim if succeeds {
+    any records.of_rota(_, _, building_id, dates) returned found {
+      building_id == id and dates == range and result == rota_report.report(found, options.carts)
+    }
+  }
+
+  rota = db.snapshot(tx => records.of_rota(edit tx, principal, id, range))
+  reply = request.compute(() => rota_report.report(rota, options.carts))
+  spec whole = rota_report.report(rota, options.carts)
+  prove reply.dates == whole.dates
+  prove reply.trips == whole.trips
+  prove reply.periods.size == whole.periods.size
+  prove reply.periods == whole.periods
+  prove reply == whole
+  reply
 }
 
 fn show_cart_use(principal: Principal, request: http.Request, range: Range) -> CartReport {

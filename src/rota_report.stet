@@ -1,12 +1,21 @@
 // The whole carts to send in each period that had a shortage, with the carts' and floors' names.
+part proofs/rota_report
+
 import json { Json }
-import ./building { BuildingRecords, DayGroup }
-import ./clock { ClockTime, whole_day }
-import ./dispatch { Limit }
-import ./moves
-import ./offers { Offer }
+import time { Date }
+import ./allocation { Shortfalls, prevented }
+import ./building {
+  BuildingRecords, DayGroup, could_send_the_same, has_the_same_carts, have_own_ids,
+}
+import ./clock { ClockTime, Span, whole_day }
+import ./dispatch { Limit, Trip, arriving, is_way, prevented_by }
+import ./history { Day, FloorDay, History }
+import ./moves { are_shortfalls, prevented_on }
+import ./offers { Offer, are_in_order, can_all_leave, carts_leaving, laptops_leaving }
 import ./places { Floor }
-import ./timetable
+import ./timetable { Slot, are_apart }
+
+pub data RotaRecords { building: BuildingRecords, cart_names: Map<Int, Text> }
 
 pub data RotaReport is Json {
   dates: Int,
@@ -39,9 +48,127 @@ pub data SentCart is Json {
 
 pub data NamedFloor is Json { floor_id: Int, name: Text }
 
-pub fn report(records: BuildingRecords, cart_names: Map<Int, Text>, limit: Limit) -> RotaReport {
-  periods = records.groups.flat_map(group => rows_of(records, group, cart_names, limit))
-  history = records.whole_history()
+spec fn NamedFloor.is_of(self, floor: Floor) -> Bool {
+  @floor_id == floor.id.value and @name == floor.name
+}
+
+spec fn RotaRow.is_about(self, group: DayGroup, slot: Slot) -> Bool {
+  @term_id == group.term_id
+    and @day == group.name
+    and @period == slot.period
+    and @period is not none
+    and @starts.minute == slot.span.starts
+    and @ends.minute == slot.span.ends
+}
+
+// Whether each cart is listed once, and goes from one of the floors to another.
+spec fn RotaRow.sends_each_once(self, floors: [Floor]) -> Bool {
+  (every i in 0..@carts.size {
+    every j in i + 1..@carts.size { @carts[i].cart_id != @carts[j].cart_id }
+  })
+    and every cart in @carts {
+      cart.from.floor_id != cart.to.floor_id
+        and (any floor in floors { cart.from.is_of(floor) })
+        and any floor in floors { cart.to.is_of(floor) }
+    }
+}
+
+// Whether each cart was where the row takes it from, with those laptops working, and wasn't on
+// loan.
+spec fn RotaRow.sends_free_carts(self, records: BuildingRecords, date: Date, period: Span) -> Bool {
+  every cart in @carts {
+    records.working_in_cart(cart.cart_id, cart.from.floor_id, date) >= cart.laptops >= 1
+      and not records.was_on_loan(cart.cart_id, cart.from.floor_id, date, period)
+  }
+}
+
+spec fn RotaRow.carts_from(self, floor_id: Int) -> Int {
+  @carts.count(cart => cart.from.floor_id == floor_id)
+}
+
+// A cart takes with it all the laptops that it had working on that date.
+spec fn RotaRow.laptops_from(self, floor_id: Int, records: BuildingRecords, date: Date) -> Int {
+  @carts.sum(cart => if cart.from.floor_id == floor_id {
+    records.working_in_cart(cart.cart_id, floor_id, date)
+  } else {
+    0
+  })
+}
+
+// Whether each floor that sent carts kept enough laptops, and a cart, for each lesson and loan.
+spec fn RotaRow.leaves_enough(self, records: BuildingRecords, date: Date, period: Span) -> Bool {
+  every floor in records.floors {
+    @carts_from(floor.id.value) == 0
+      or records.could_send(
+        floor.id.value,
+        date,
+        @laptops_from(floor.id.value, records, date),
+        @carts_from(floor.id.value),
+        period,
+      )
+  }
+}
+
+spec fn RotaRow.is_safe(self, records: BuildingRecords, group: DayGroup, period: Span) -> Bool {
+  opaque
+
+  @sends_each_once(records.floors) and every date in group.dates {
+    not records.has_date(date)
+      or (@sends_free_carts(records, date, period) and @leaves_enough(records, date, period))
+  }
+}
+
+spec fn RotaRow.laptops_to(self, floor_id: Int) -> Int {
+  @carts.sum(cart => if cart.to.floor_id == floor_id { cart.laptops } else { 0 })
+}
+
+// Whether the row sends offered carts within the limit and prevents what it says, and no other way
+// to send them prevents more.
+spec fn RotaRow.is_best(
+  self,
+  offered: [Offer],
+  floors: [Floor],
+  history: History,
+  period: Span,
+  limit: Int,
+) -> Bool {
+  opaque
+
+  @carts.size <= limit
+    and @carts_offered == offered.size
+    and (every cart in @carts {
+      any offer in offered {
+        cart.cart_id == offer.cart_id and cart.laptops == offer.laptops
+      }
+    })
+    and @shortages_prevented == range_list(0, floors.size)
+      .sum(floor => prevented_on(history, floor, @laptops_to(floors[floor].id.value), period))
+    and every trips: [Trip] {
+      if is_way(trips, offered.size, limit) {
+        range_list(0, floors.size).sum(
+          floor => prevented_on(
+            history,
+            floor,
+            arriving(trips, offered.map(cart => Size(cart.laptops)), floor),
+            period,
+          )
+        ) <= @shortages_prevented
+      }
+    }
+}
+
+pub fn report(rota: RotaRecords, limit: Limit) -> RotaReport {
+  claim result.periods
+    == rota.building.groups.flat_map(group => rows_of(rota.building, group, rota.cart_names, limit))
+  claim result.shortages_prevented == result.periods.sum(row => row.shortages_prevented)
+  claim result.shortages == rota.building.whole_history().times_any_floor_was_short(whole_day)
+
+  var periods = List<RotaRow>()
+  for group in rota.building.groups {
+    periods.append(rows_of(rota.building, group, rota.cart_names, limit))
+  }
+
+  history = rota.building.whole_history()
   RotaReport {
     dates: history.days.size,
     shortages: history.shortages(whole_day).size,
@@ -58,17 +185,59 @@ fn rows_of(
   cart_names: Map<Int, Text>,
   limit: Limit,
 ) -> List<RotaRow> {
-  history = records.history([group])
+  claim every row in result {
+    any slot in timetable.slots(group.periods) {
+      row.is_about(group, slot)
+        and row.is_safe(records, group, slot.span)
+        and row.is_best(
+          offers.offered(records.history([group]), slot.span),
+          records.floors,
+          records.history([group]),
+          slot.span,
+          limit,
+        )
+    }
+  }
+
+  // No two rows share a minute, so they can't send a cart to two places, or take twice from a
+  // floor.
+  claim every i in 0..result.size {
+    every j in i + 1..result.size { result[i].ends.minute <= result[j].starts.minute }
+  }
+
+  (history, slots) = (records.history([group]), timetable.slots(group.periods))
   var rows = List<RotaRow>()
-  for slot in timetable.slots(group.periods) {
+  for done, slot in slots {
+    invariant every row in rows {
+      any earlier in slots[..done] {
+        row.is_about(group, earlier)
+          and row.is_safe(records, group, earlier.span)
+          and row.is_best(
+            offers.offered(history, earlier.span),
+            records.floors,
+            history,
+            earlier.span,
+            limit,
+          )
+      }
+    }
+
+    invariant every row in rows {
+      every later in slots[done..] { row.ends.minute <= later.span.starts }
+    }
+
+    invariant every i in 0..rows.size {
+      every j in i + 1..rows.size { rows[i].ends.minute <= rows[j].starts.minute }
+    }
+
     if slot.period is none { continue }
     shortfalls = moves.shortfalls(history, slot.span)
     shortages = shortfalls.sum(missing => missing.size)
     if shortages == 0 { continue }
 
     offered = offers.offered(history, slot.span)
-    chosen = dispatch.choose(offered.map(cart => cart.laptops), shortfalls, limit)
-    rows.push(RotaRow {
+    chosen = dispatch.choose(offered.map(cart => Size(cart.laptops)), shortfalls, limit)
+    row = RotaRow {
       term_id: group.term_id,
       day: group.name,
       period: slot.period,
@@ -78,23 +247,38 @@ fn rows_of(
       shortages,
       shortages_prevented: chosen.prevents,
       carts_offered: offered.size,
-      carts: chosen.trips.map(
-        trip => sent(offered[trip.cart], trip.to, records.floors, cart_names)
-      ),
-    })
+      carts: all_sent(chosen.trips, offered, records.floors, cart_names),
+    }
+
+    proof goes_elsewhere(chosen.trips, offered, shortfalls, history, slots, done)
+    proof row_is_safe(row, chosen.trips, offered, records, group, history, slot.span)
+    proof row_is_best(
+      row, chosen.trips, offered, shortfalls, records.floors, history, slot.span, limit,
+    )
+    rows.push(row)
   }
 
   rows
 }
 
-fn sent(cart: Offer, to: Size, floors: [Floor], cart_names: Map<Int, Text>) -> SentCart {
-  SentCart {
-    cart_id: cart.cart_id,
-    name: cart_names[cart.cart_id],
-    laptops: cart.laptops,
-    from: named(floors[cart.floor]),
-    to: named(floors[to]),
-  }
+fn all_sent(
+  trips: [Trip],
+  offered: [Offer],
+  floors: [Floor],
+  cart_names: Map<Int, Text>,
+) -> List<SentCart> {
+  claim are_sent(result, trips, offered, floors)
+
+  trips.map(trip => {
+    cart = offered[trip.cart]
+    SentCart {
+      cart_id: cart.cart_id,
+      name: cart_names[cart.cart_id],
+      laptops: cart.laptops,
+      from: named(floors[cart.floor]),
+      to: named(floors[trip.to]),
+    }
+  })
 }
 
 fn named(floor: Floor) -> NamedFloor { NamedFloor { floor_id: floor.id.value, name: floor.name } }

@@ -59,12 +59,18 @@ pub spec fn cover_the_day(slots: [Slot]) -> Bool {
   }
 }
 
+pub spec fn are_apart(slots: [Slot]) -> Bool {
+  every i in 0..slots.size {
+    every j in i + 1..slots.size { slots[i].span.ends <= slots[j].span.starts }
+  }
+}
+
 // Divides the whole day, so that a lesson outside the periods isn't lost from the reports.
 pub fn slots(periods: Periods) -> List<Slot> {
   claim result.size >= 1
   claim result[0].span.starts == 0 and result[result.size - 1].span.ends == minutes_per_day
   claim every i in 1..result.size { result[i - 1].span.ends == result[i].span.starts }
-  claim cover_the_day(result)
+  claim cover_the_day(result) and are_apart(result)
 
   // Each period has a slot with its own name and times, and no other slot has a name.
   claim every period in periods {
