@@ -57,11 +57,7 @@ pub fn choose(carts: [Size], floors: [Shortfalls], limit: Limit) -> Dispatch {
   for floor, shortfalls in floors {
     invariant are_best(plans, largest, floors[..floor])
 
-    if shortfalls.is_empty() {
-      proof nothing_to_prevent(plans, largest, floors[..floor + 1])
-    } else {
-      plans = with_floor(plans, largest, floors[..floor + 1])
-    }
+    if not shortfalls.is_empty() { plans = with_floor(plans, largest, floors[..floor + 1]) }
   }
 
   best = with_fewest_carts(plans, largest.size)
@@ -82,8 +78,6 @@ fn with_fewest_carts(plans: [Plan], cart_count: Size) -> Plan {
 
   var best = plans[0]
   for count in 1..cart_count + 1 {
-    invariant plans.has(best) and best.prevents >= plans[first_carts(count - 1)].prevents
-
     plan = plans[first_carts(count)]
     if plan.prevents > best.prevents { best = plan }
   }
@@ -104,8 +98,6 @@ fn laptops_of(set: CartSet, carts: [Size]) -> Int {
 
   var laptops = 0
   for cart, size in carts {
-    invariant laptops == laptops_in(set, carts[..cart])
-
     if has(set, cart) { laptops += size }
   }
 
@@ -137,8 +129,6 @@ fn Plan.trips(self) -> List<Trip> {
 
   var trips = List<Trip>()
   for cart, floor in @to {
-    invariant are_trips_of(trips, @to[..cart])
-
     if floor != stays { trips.push(Trip { cart, to: floor }) }
   }
 
@@ -179,8 +169,6 @@ fn best_plan(plans: [Plan], gains: [Int], set: CartSet, floor: Size) -> Plan {
 
   var best = plans[set]
   for sent in 0..set + 1 {
-    invariant best.is_a_step(plans, gains, set, floor) and best.beats_steps(plans, gains, set, sent)
-
     if not is_part_of(sent, set) or gains[sent] == 0 { continue }
     plan = plans[set - sent].plus(sent, floor, gains[sent])
     if plan.beats(best) { best = plan }

@@ -70,6 +70,8 @@ fn show_rota(
 
   rota = db.snapshot(tx => records.of_rota(edit tx, principal, id, range))
   reply = request.compute(() => rota_report.report(rota, options.carts))
+
+  // The prover only finds that they're equal if it's shown a field at a time.
   spec whole = rota_report.report(rota, options.carts)
   prove reply.dates == whole.dates
   prove reply.trips == whole.trips

@@ -226,10 +226,6 @@ fn rows_of(
       every later in slots[done..] { row.ends.minute <= later.span.starts }
     }
 
-    invariant every i in 0..rows.size {
-      every j in i + 1..rows.size { rows[i].ends.minute <= rows[j].starts.minute }
-    }
-
     if slot.period is none { continue }
     shortfalls = moves.shortfalls(history, slot.span)
     shortages = shortfalls.sum(missing => missing.size)

@@ -115,25 +115,7 @@ proof fn same_score(a: [Int], b: [Int], carts: [Size], floors: [Shortfalls]) {
 
   claim score(a, carts, floors) == score(b, carts, floors)
 
-  if floors.size > 0 {
-    same_score(a, b, carts, floors[..floors.size - 1])
-    prove brought(a, carts, floors.size - 1) == brought(b, carts, floors.size - 1)
-  }
-}
-
-proof fn nothing_to_prevent(plans: [Plan], carts: [Size], floors: [Shortfalls]) {
-  require floors.size >= 1 and are_best(plans, carts, floors[..floors.size - 1])
-  require floors[floors.size - 1].is_empty()
-  claim are_best(plans, carts, floors)
-
-  prove every set, plan in plans { plan.is_best(set, carts, floors) } by {
-    prove plan.is_best(set, carts, floors[..floors.size - 1])
-    prove every to: [Int] {
-      if sends_only(to, set, floors.size) { score(to, carts, floors) <= plan.prevents }
-    } by {
-      prove sends_only(to, set, floors.size - 1)
-    }
-  }
+  if floors.size > 0 { same_score(a, b, carts, floors[..floors.size - 1]) }
 }
 
 proof fn step_is_true(
@@ -156,10 +138,8 @@ proof fn step_is_true(
   claim plan.is_true(set, carts, floors)
 
   last = floors.size - 1
-  parts(sent, set)
   same_score(plan.to, rest.to, carts, floors[..last])
   prove every cart in 0..most_carts { (plan.to[cart] == last) == has(sent, cart) }
-  prove brought(plan.to, carts, last) == laptops_in(sent, carts)
 }
 
 proof fn step_is_best(
@@ -177,11 +157,8 @@ proof fn step_is_best(
   claim plan.is_best(set, carts, floors)
 
   last = floors.size - 1
-  prove plans[set].is_best(set, carts, floors[..last])
   prove plan.is_true(set, carts, floors) by {
-    if plan == plans[set] {
-      prove brought(plan.to, carts, last) == 0
-    } else {
+    if plan != plans[set] {
       prove every sent in 0..set + 1 {
         if is_part_of(sent, set)
             and gains[sent] != 0
@@ -189,7 +166,6 @@ proof fn step_is_best(
           plan.is_true(set, carts, floors)
         }
       } by {
-        prove plans[set - sent].is_best(set - sent, carts, floors[..last])
         step_is_true(plan, plans[set - sent], set, sent, carts, floors)
       }
     }
@@ -201,10 +177,8 @@ proof fn step_is_best(
   } by {
     sent = set_for(to, last)
     parts(sent, set)
-    prove is_part_of(sent, set)
     prove brought(to, carts, last) == laptops_in(sent, carts)
     prove sends_only(to, set, last) and sends_only(to, set - sent, last)
-    prove plans[set - sent].is_best(set - sent, carts, floors[..last])
   }
 }
 
@@ -229,11 +203,6 @@ proof fn scores_compare(
   if floors.size > 0 {
     last = floors.size - 1
     scores_compare(to, largest, trips, carts, floors[..last])
-    prove prevented(floors[last], arriving(trips, carts, last))
-      <= prevented(floors[last], brought(to, largest, last))
-    prove prevented_by(trips, carts, floors)
-      == prevented_by(trips, carts, floors[..last])
-        + prevented(floors[last], arriving(trips, carts, last))
   }
 }
 
@@ -330,8 +299,6 @@ proof fn largest_do_as_well(
 
   positions_rise(trips, carts.size, most_carts)
   to = range_list(0, most_carts).map(i => if i < trips.size { Int(trips[i].to) } else { stays })
-  prove every cart in 0..largest.size { has(first_carts(largest.size), cart) }
-  prove sends_only(to, first_carts(largest.size), floors.size)
   prove every floor in 0..floors.size {
     arriving(trips, carts, floor) <= brought(to, largest, floor)
   } by {

@@ -36,8 +36,6 @@ proof fn goes_elsewhere(
   claim every trip in trips { offered[trip.cart].floor != trip.to } by {
     period = slots[at].span
     prove prevented(shortfalls[trip.to], shortfalls[trip.to][0]) >= 1
-    prove history.times_short(trip.to, shortfalls[trip.to][0], period) >= 0
-    prove history.times_short(trip.to, 0, period) >= 1
     if offered[trip.cart].floor == trip.to {
       prove carts_leaving(offered, trip.to) >= 1
       prove every day in history.days { day.times_short(trip.to, 0, period) == 0 } by {
@@ -45,12 +43,6 @@ proof fn goes_elsewhere(
         prove laptops_leaving(offered, trip.to, floor_day) >= 0
         prove every minute in period.starts..period.ends {
           floor_day.wanted_at(minute) <= floor_day.working
-        } by {
-          prove floor_day.lent_at(minute) >= 0
-        }
-
-        prove every i, slot in slots {
-          i == at or not (period.starts <= slot.span.starts < period.ends)
         }
       }
     }
@@ -83,9 +75,7 @@ proof fn takes_no_more(
 
   if count > 0 {
     last = trips.size - 1
-    prove day.working_in(offered[count - 1].cart_id) >= 0
     if last >= 0 and trips[last].cart == count - 1 {
-      prove carts[last].is_of(trips[last], offered, floors)
       takes_no_more(carts[..last], trips[..last], offered, count - 1, floors, position, day)
     } else {
       takes_no_more(carts, trips, offered, count - 1, floors, position, day)
@@ -116,7 +106,6 @@ proof fn date_is_safe(
     records.working_in_cart(cart.cart_id, cart.from.floor_id, date) >= cart.laptops >= 1
       and not records.was_on_loan(cart.cart_id, cart.from.floor_id, date, period)
   } by {
-    prove offered[trips[i].cart].was_free(history, period)
     has_the_same_carts(records, day, date, offered[trips[i].cart].floor, cart.cart_id, period)
   }
 
@@ -139,8 +128,6 @@ proof fn date_is_safe(
       has_the_same_carts(records, day, date, position, cart.cart_id, period)
     }
 
-    prove laptops <= laptops_leaving(offered, position, floor_day)
-    prove carts == 0 or floor_day.could_send(laptops, carts, period)
     could_send_the_same(records, day, date, position, laptops, carts, period)
   }
 }
@@ -165,7 +152,6 @@ proof fn row_is_safe(
 
   claim row.is_safe(records, group, period)
 
-  prove row.sends_each_once(records.floors)
   prove every date in group.dates {
     every day in history.days {
       if records.is_day(day, date) {
@@ -218,7 +204,6 @@ proof fn arrive_the_same(
 
   last = trips.size - 1
   if last >= 0 {
-    prove carts[last].is_of(trips[last], offered, floors)
     arrive_the_same(carts[..last], trips[..last], offered, floors, floor)
   }
 }
