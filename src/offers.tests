@@ -1,3 +1,4 @@
+import random
 import ./history { Day, Lent, Lesson, Parked }
 import ./peaks { Load }
 
@@ -68,4 +69,75 @@ test "a loan in the period holds back its own cart, and needs laptops and a cart
   expect offered_by([floor.lending(3, late, 11)]) == [(1, 30)]
   expect offered_by([floor.lending(3, late, 1).lending(3, period, 1)]) == [(1, 30)]
   expect offered_by([floor.lending(1, before, 30).lending(2, after, 20)]).size == 3
+}
+
+// The proofs would allow offering nothing, so this model checks that no cart is held back. It tries
+// every minute of a short period, and the numbers are small so that floors often have just enough.
+const short_period = Span { starts: 2, ends: 5 }
+const cart_count = 6
+
+fn drawn_span(edit rng: random.Rng) -> Span {
+  starts = rng.below(7)
+  Span { starts, ends: starts + 1 + rng.below(3) }
+}
+
+// Odd carts mostly stand on one floor, and even carts on the other.
+fn drawn_day(edit rng: random.Rng) -> Day {
+  var floors = List.filled(2, floor_of([]))
+  for cart_id in 0..cart_count {
+    edit floor = floors[if rng.below(12) == 0 { 1 - cart_id % 2 } else { cart_id % 2 }]
+    working = rng.below(7)
+    floor.working += working
+    floor.carts.push(Parked { cart_id, working })
+
+    if rng.below(8) == 0 {
+      floor = floor.lending(cart_id, drawn_span(edit rng), 1 + rng.below(3))
+    }
+
+    if rng.below(2) == 0 {
+      floor.lessons.push(Lesson { span: drawn_span(edit rng), wanted: 1 + rng.below(4), got: 0 })
+    }
+  }
+
+  Day { slots: [], floors }
+}
+
+fn gets_by(floor: FloorDay, gone: [Int], minute: Int) -> Bool {
+  kept = floor.carts.filter(cart => cart.working > 0 and not gone.has(cart.cart_id))
+  classes = floor.lessons.filter(lesson => lesson.span.has(minute)).map(lesson => lesson.wanted)
+    + floor.loans.filter(loan => loan.load.span.has(minute)).map(loan => loan.load.laptops)
+  classes.size <= kept.size and classes.sum() <= kept.sum(cart => cart.working)
+}
+
+fn plainly_offered(days: [Day]) -> List<Offer> {
+  minutes = List.filled_by(short_period.ends - short_period.starts, i => short_period.starts + i)
+  var carts = List<Offer>()
+  for cart_id in 0..cart_count {
+    for floor in 0..2 {
+      dates = days.map(day => day.floors[floor])
+      found = dates.flat_map(date => date.carts.filter(cart => cart.cart_id == cart_id))
+      loans = dates.flat_map(date => date.loans.filter(loan => loan.cart_id == cart_id))
+      laptops = found.map(cart => cart.working).min() else continue
+      was_lent = loans.any(loan => minutes.any(minute => loan.load.span.has(minute)))
+      if found.size == days.size and laptops >= 1 and not was_lent {
+        carts.push(Offer { cart_id, floor, laptops })
+      }
+    }
+  }
+
+  var offers = List<Offer>()
+  for cart in carts.sorted_by(cart => -cart.laptops) {
+    gone = offers.map(offer => offer.cart_id) + [cart.cart_id]
+    if days.all(day => minutes.all(minute => gets_by(day.floors[cart.floor], gone, minute))) {
+      offers.push(cart)
+    }
+  }
+
+  offers
+}
+
+test "it offers just the carts that a plain model does" (seed: u64) {
+  var rng = random.new(seed)
+  days = List.filled_by(1 + rng.below(3), _ => drawn_day(edit rng))
+  expect offered(History { floor_count: 2, days }, short_period) == plainly_offered(days)
 }
