@@ -124,8 +124,9 @@ still send a cart in another. Time outside the periods gets no row, but its shor
 one or the other.
 
 ## What's proved, and what's tested
-The proofs start from the rows that SQL returns: a building's lessons and loans, each floor's working
-laptops on each date, and the dates' timetables. They end at the report, before it's written as JSON.
+The proofs start from the rows that SQL returns: a building's lessons and loans, each cart's floor and
+working laptops on each date, and the dates' timetables. They end at the report, before it's written
+as JSON.
 
 Proved, for any such rows:
 - A report's route that succeeds sends the whole report on the rows that were read for the building
@@ -146,6 +147,15 @@ Proved, for any such rows:
 - There are at most five moves, each to a different floor, and each prevents as many shortages as it
   says. No other safe way to move laptops to five floors or fewer would have prevented more, where
   safe means that a floor which gives has those laptops to spare on every one of those dates.
+- A row of the rota lists each cart once, and sends it from one of the building's floors to another.
+  On each of the row's dates, the cart stood on the first with at least its `laptops` working, and
+  wasn't on loan in the period. No two rows for one day of a term's rotation share a minute.
+- With all of a row's carts gone, a floor that sent any still has enough working laptops for its
+  lessons and its loans, and a cart with a working laptop for each. That holds in every minute of the
+  period, on each of the row's dates.
+- A row sends only offered carts, within the limit, and prevents as many shortages as it says. No other
+  way to send the offered carts within the limit would have prevented more. That every cart which
+  should be offered is offered is only tested.
 - A cart's peak demand, peak use and spare are exact for the lessons and laptops that were found for
   it. Having fewer of its laptops working, with all else the same, never raises its spare. Finding
   those lessons and laptops is only tested.
@@ -160,10 +170,14 @@ Only tested:
 - The SQL that finds the loans. src/loans.tests compares that with a model, over generated lessons
   and carts' locations in two buildings.
 - The rotation's calendar, which dates `?day=` keeps, and which periods get a row. Also that no date
-  is counted twice, or comes from outside the range.
+  is counted twice, or comes from outside the range, and that SQL finds each cart once on each date.
+  The rota relies on those to keep the rows of different days apart, and to count a floor's carts.
 - The counts of dates, lessons and those turned away, a building's exact peak use, and a cart's idle
   dates.
 - That the moves are in order, and that a tie goes to the list that moves fewer laptops.
+- That the rota offers just the carts that the rules say, how it settles a tie, its carts' names, its
+  `trips` and its rows' `shortages`. src/offers.tests and src/dispatch.tests compare the first two with
+  plain models, over generated floors and carts.
 - Who may call each route, and that no reply to another teacher or a technician depends on a
   teacher's log, apart from the gaps in lessons' ids.
 - That a write is refused if its token is withdrawn or replaced while it's on the way.
