@@ -47,14 +47,10 @@ fn Loan.lent(self) -> Lent {
   Lent { cart_id: @cart_id, load: Load { span, laptops: @got } }
 }
 
-// The working laptops of one cart, and the floor where it stood on that date.
-pub data FloorStock is Row { date: Date, floor_id: Int, cart_id: Int, working: Size }
+// The working laptops on a floor on one date: those of one cart, or with no cart, all of them.
+pub data FloorStock is Row { date: Date, floor_id: Int, cart_id: Int?, working: Size }
 
-fn FloorStock.parked(self) -> Parked {
-  claim result.cart_id == @cart_id and result.working == @working
-
-  Parked { cart_id: @cart_id, working: @working }
-}
+fn FloorStock.parked(self) -> Parked? { Parked { cart_id: try @cart_id, working: @working } }
 
 // What the lessons on one floor wanted in one minute of one date.
 pub spec fn wanted_in(lessons: [Logged], date: Date, floor_id: Int, minute: Int) -> Int {
@@ -95,7 +91,7 @@ spec fn loans_in(loans: [Loan], date: Date, floor_id: Int) -> [Lent] {
 }
 
 spec fn carts_in(stock: [FloorStock], date: Date, floor_id: Int) -> [Parked] {
-  stock.filter(row => row.date == date and row.floor_id == floor_id).map(row => row.parked())
+  stock.filter(row => row.date == date and row.floor_id == floor_id).filter_map(row => row.parked())
 }
 
 pub spec fn have_own_ids(floors: [Floor]) -> Bool {
@@ -247,7 +243,8 @@ pub fn BuildingRecords.add_stock(edit self, stock: [FloorStock]) {
     edit day = @by_date[held.date]
     prove is_arranged(day, held.date, @floors, @lessons, @loans, @stock + stock[..done])
     day[position].working += held.working
-    day[position].carts.push(held.parked())
+    if held.parked() is some(cart) { day[position].carts.push(cart) }
+
     prove is_arranged(day, held.date, @floors, @lessons, @loans, @stock + stock[..done + 1])
   }
 
@@ -326,8 +323,12 @@ pub spec fn BuildingRecords.could_send(
     wanted_in(@lessons, date, floor_id, minute) + lent_in(@loans, date, floor_id, minute)
         <= working_in(@stock, date, floor_id) - laptops
       and @classes_in(floor_id, date, minute)
-        <= @stock.count(row => row.date == date and row.floor_id == floor_id and row.working >= 1)
-          - carts
+        <= @stock.count(
+          row => row.date == date
+            and row.floor_id == floor_id
+            and row.cart_id is not none
+            and row.working >= 1
+        ) - carts
   }
 }
 
@@ -422,6 +423,8 @@ pub proof fn has_the_same_carts(
     == records.working_in_cart(cart_id, records.floors[position].id.value, date)
   claim day.floors[position].had_on_loan(cart_id, window)
     == records.was_on_loan(cart_id, records.floors[position].id.value, date, window)
+
+  lists_the_carts(records.stock, date, records.floors[position].id.value)
 }
 
 pub proof fn could_send_the_same(
@@ -444,9 +447,30 @@ pub proof fn could_send_the_same(
     floor_day.classes_at(minute) == records.classes_in(floor_id, date, minute)
   }
 
-  prove floor_day.carts.count(cart => cart.working >= 1) == records.stock.count(
-    row => row.date == date and row.floor_id == floor_id and row.working >= 1
+  lists_the_carts(records.stock, date, floor_id)
+}
+
+proof fn lists_the_carts(stock: [FloorStock], date: Date, floor_id: Int) {
+  claim carts_in(stock, date, floor_id).count(cart => cart.working >= 1) == stock.count(
+    row => row.date == date
+      and row.floor_id == floor_id
+      and row.cart_id is not none
+      and row.working >= 1
   )
+  claim every id: Int {
+    carts_in(stock, date, floor_id).sum(cart => if cart.cart_id == id { cart.working } else { 0 })
+      == stock.sum(row => if row.date == date and row.floor_id == floor_id and row.cart_id == id {
+        row.working
+      } else {
+        0
+      })
+  }
+
+  last = stock.size - 1
+  if last >= 0 {
+    lists_the_carts(stock[..last], date, floor_id)
+    one_more_row([], stock, last)
+  }
 }
 
 proof fn wants_the_same(floor_day: FloorDay, lessons: [Logged], date: Date, floor_id: Int) {
@@ -514,11 +538,13 @@ proof fn one_more_row(earlier: [FloorStock], stock: [FloorStock], done: Int) {
   claim every date: Date {
     every floor_id: Int {
       carts_in(earlier + stock[..done + 1], date, floor_id)
-        == if stock[done].date == date and stock[done].floor_id == floor_id {
-          carts_in(earlier + stock[..done], date, floor_id) + [stock[done].parked()]
-        } else {
-          carts_in(earlier + stock[..done], date, floor_id)
-        }
+        == if stock[done].date == date
+            and stock[done].floor_id == floor_id
+            and stock[done].parked() is some(cart) {
+              carts_in(earlier + stock[..done], date, floor_id) + [cart]
+            } else {
+              carts_in(earlier + stock[..done], date, floor_id)
+            }
     }
   }
 }

@@ -12,7 +12,7 @@ pub data Lent { cart_id: Int, load: Load }
 // A cart that stood on a floor, and its working laptops.
 pub data Parked { cart_id: Int, working: Size }
 
-// `working` counts the laptops of all of the floor's carts.
+// `working` counts the laptops of all of the floor's carts, which are only listed for the rota.
 pub data FloorDay {
   working: Size,
   lessons: List<Lesson>,

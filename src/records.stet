@@ -81,11 +81,13 @@ fn groups_of(term: Term, range: Range) -> List<DayGroup> {
   groups
 }
 
+// Listing the carts takes much more memory than each floor's total, so it has to be asked for.
 pub fn of_building(
   edit tx: Tx,
   principal: Principal,
   building_id: Int,
   range: Range,
+  lists_carts: Bool = false,
 ) -> BuildingRecords {
   claim if succeeds { covers(result.groups, range) }
 
@@ -119,20 +121,22 @@ pub fn of_building(
     where got > 0 and lender.floor_id = any({floor_ids}) and lesson.floor_id <> all({floor_ids})
     """))
   records.add_stock(tx.all<FloorStock>("""
-    select date, floor_id, id as cart_id, working from {carts.stock(records.logged_dates())}
-    where floor_id = any({floor_ids})
+    select date, floor_id, case when {lists_carts} then id end as cart_id,
+      sum(working)::bigint as working
+    from {carts.stock(records.logged_dates())}
+    where floor_id = any({floor_ids}) group by date, floor_id, cart_id
     """))
   records
 }
 
 pub fn of_rota(edit tx: Tx, principal: Principal, building_id: Int, range: Range) -> RotaRecords {
   claim if succeeds {
-    any of_building(_, _, id, dates) returned found {
+    any of_building(_, _, id, dates, _) returned found {
       id == building_id and dates == range and identical(found, result.building)
     }
   }
 
-  building = of_building(edit tx, principal, building_id, range)
+  building = of_building(edit tx, principal, building_id, range, lists_carts: true)
   all = tx.all<Cart>("select * from {access.carts()}")
   RotaRecords { building, cart_names: Map.of(all, cart => (cart.id.value, cart.name)) }
 }
