@@ -55,6 +55,7 @@ pub fn choose(carts: [Size], floors: [Shortfalls], limit: Limit) -> Dispatch {
   largest = carts.first_items(limit)
   var plans = List.filled(1 << largest.size, Plan { to: [stays; most_carts], prevents: 0 })
   for floor, shortfalls in floors {
+    // The plans are always the best for the floors so far.
     invariant are_best(plans, largest, floors[..floor])
 
     if not shortfalls.is_empty() { plans = with_floor(plans, largest, floors[..floor + 1]) }

@@ -40,7 +40,6 @@ proof fn goes_elsewhere(
       prove carts_leaving(offered, trip.to) >= 1
       prove every day in history.days { day.times_short(trip.to, 0, period) == 0 } by {
         floor_day = day.floors[trip.to]
-        prove laptops_leaving(offered, trip.to, floor_day) >= 0
         prove every minute in period.starts..period.ends {
           floor_day.wanted_at(minute) <= floor_day.working
         }
