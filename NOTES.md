@@ -1,7 +1,11 @@
 # Notes
 
 ## Open questions
-None.
+- Should a cart wait for the next row even when its own floor needs it in between? The ticket for
+  `stays` has it wait "through any break and any period that has no row". But if Ground wants Red in
+  P1 and P3, and First needs all of its laptops in P2, leaving Red would make First short, against
+  rule 10. So would a loan of Red in P2 put it in two places. For now rule 10 wins: in just those
+  cases `stays` is false, and the trip counts.
 
 ## Rules that must always hold
 1. Demand counts what I asked for, even if I was turned away.
@@ -16,9 +20,13 @@ None.
    already signed in.
 9. Sending more of a cart's laptops for repair never raises its spare.
 10. With the whole rota followed, no cart is in two places at once, and a floor that sent carts still
-    had enough laptops, and a cart, for each of its lessons and loans.
+    had enough laptops, and a cart, for each of its lessons and loans. That includes the time
+    that a cart waits between two rows.
 11. No other way to send a period's offered carts, within the limit, would have prevented more
     shortages.
+12. A cart is only ever left on a floor if the next row of that day has it there.
+13. Leaving carts never changes the rota's rows, which carts they send where, or how many shortages
+    they prevent.
 
 ## Other rules
 - Each logged lesson is demand. A teacher who logs 30 turned away, and then 30 from another cart at
@@ -56,6 +64,10 @@ None.
 - Of two ways to send carts that prevent as many shortages, the rota takes the one with fewer carts,
   then the one whose carts are earliest in the order. Then the first cart goes to the lowest floor id
   that it can, then the second, and so on.
+- The time between two rows is judged as a period is, on each of the rows' dates, but only for the
+  carts that both rows send to the same floor. They're taken in the row's order. Each stays if it
+  wasn't on loan then, and its floor could have done without it and the ones already staying. So a
+  floor that ran short in that time gets all of its carts back.
 - `got` can't be more than `wanted`, and a lesson's date can't be later than tomorrow in UTC. A
   lesson isn't refused for disagreeing with its cart's records.
 - The same teacher, date, start and cart is the same lesson, and gets 409 the second time.
