@@ -56,12 +56,40 @@ pub fn offered(history: History, period: Span) -> List<Offer> {
   claim are_in_order(result) and every cart in result { cart.was_free(history, period) }
   claim can_all_leave(result, history, period)
 
-  var floors = List.filled_by(
+  floors = slack_by_floor(history, period)
+  carts = considered(history, floors, proof_only(period))
+  spared(carts, floors, proof_only(history), proof_only(period))
+}
+
+// Returns those of a period's offered carts that could all have been away in another window too.
+pub fn still_offered(carts: [Offer], history: History, window: Span) -> List<Offer> {
+  floors = slack_by_floor(history, window)
+  free = carts.filter(cart => floors[cart.floor].all(slack => slack.free_in(cart.cart_id) >= 1))
+  spared(free, floors, proof_only(history), proof_only(window))
+}
+
+// Returns each floor's slack on each date.
+fn slack_by_floor(history: History, period: Span) -> List<List<Slack>> {
+  claim are_left_after(result, [], history, period)
+
+  List.filled_by(
     history.floor_count,
     floor => history.days.map(day => Slack.of(day.floors[floor], period)),
   )
+}
 
-  carts = considered(history, floors, proof_only(period))
+// Takes the carts in order, and keeps each that its floor could spare as well as the earlier ones.
+fn spared(
+  carts: [Offer],
+  take floors: List<List<Slack>>,
+  history: ProofOnly<History>,
+  period: ProofOnly<Span>,
+) -> List<Offer> {
+  proved require are_left_after(floors, [], history, period)
+  proved require are_in_order(carts) and every cart in carts { cart.was_free(history, period) }
+  claim are_in_order(result) and every cart in result { carts.has(cart) }
+  claim can_all_leave(result, history, period)
+
   var offers = List<Offer>()
   for done, cart in carts {
     invariant are_in_order(offers) and every offer in offers { carts[..done].has(offer) }
@@ -80,7 +108,6 @@ pub fn offered(history: History, period: Span) -> List<Offer> {
   offers
 }
 
-// `floors` has each floor's slack on each date.
 fn considered(history: History, floors: [List<Slack>], period: ProofOnly<Span>) -> List<Offer> {
   proved require are_left_after(floors, [], history, period)
   claim are_in_order(result) and every cart in result { cart.was_free(history, period) }

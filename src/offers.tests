@@ -71,6 +71,15 @@ test "a loan in the period holds back its own cart, and needs laptops and a cart
   expect offered_by([floor.lending(1, before, 30).lending(2, after, 20)]).size == 3
 }
 
+test "only the carts that are asked about use up what a floor can spare in another window" {
+  floor = floor_of([30, 20, 10], [(after, 30)])
+  history = History { floor_count: 1, days: [Day { slots: [], floors: [floor] }] }
+  carts = offered(history, period)
+  expect carts.size == 3 and still_offered(carts, history, before) == carts
+  expect still_offered(carts, history, after) == carts[..1]
+  expect still_offered(carts[1..], history, after) == carts[1..]
+}
+
 // The proofs would allow offering nothing, so this model checks that no cart is held back. It tries
 // every minute of a short period, and the numbers are small so that floors often have just enough.
 const short_period = Span { starts: 2, ends: 5 }
@@ -109,7 +118,7 @@ fn gets_by(floor: FloorDay, gone: [Int], minute: Int) -> Bool {
   classes.size <= kept.size and classes.sum() <= kept.sum(cart => cart.working)
 }
 
-fn plainly_offered(days: [Day]) -> List<Offer> {
+fn plainly_offered(days: [Day], among: fn(Offer) -> Bool) -> List<Offer> {
   minutes = List.filled_by(short_period.ends - short_period.starts, i => short_period.starts + i)
   var carts = List<Offer>()
   for cart_id in 0..cart_count {
@@ -126,7 +135,7 @@ fn plainly_offered(days: [Day]) -> List<Offer> {
   }
 
   var offers = List<Offer>()
-  for cart in carts.sorted_by(cart => -cart.laptops) {
+  for cart in carts.filter(among).sorted_by(cart => -cart.laptops) {
     gone = offers.map(offer => offer.cart_id) + [cart.cart_id]
     if days.all(day => minutes.all(minute => gets_by(day.floors[cart.floor], gone, minute))) {
       offers.push(cart)
@@ -139,5 +148,14 @@ fn plainly_offered(days: [Day]) -> List<Offer> {
 test "it offers just the carts that a plain model does" (seed: u64) {
   var rng = random.new(seed)
   days = List.filled_by(1 + rng.below(3), _ => drawn_day(edit rng))
-  expect offered(History { floor_count: 2, days }, short_period) == plainly_offered(days)
+  expect offered(History { floor_count: 2, days }, short_period) == plainly_offered(days, _ => true)
+}
+
+test "it still offers just the carts that the plain model does" (seed: u64) {
+  var rng = random.new(seed)
+  days = List.filled_by(1 + rng.below(3), _ => drawn_day(edit rng))
+  history = History { floor_count: 2, days }
+  carts = offered(history, Span { starts: 0, ends: 2 }).filter(_ => rng.below(4) > 0)
+  expect still_offered(carts, history, short_period)
+    == plainly_offered(days, cart => carts.has(cart))
 }
