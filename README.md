@@ -24,7 +24,8 @@ api /buildings/1/floors --json '{"name": "Ground"}'
 api /buildings/1/floors --json '{"name": "First"}'
 api /terms --json '{"name": "Autumn", "first_day": "2026-09-07", "last_day": "2026-12-18", "timetable": {
   "holidays": ["2026-10-26"], "rotation": [
-    {"name": "A", "periods": [{"name": "P1", "starts": "09:00", "ends": "10:00"}]},
+    {"name": "A", "periods": [{"name": "P1", "starts": "09:00", "ends": "10:00"},
+                              {"name": "P2", "starts": "10:20", "ends": "11:20"}]},
     {"name": "B", "periods": [{"name": "P1", "starts": "09:30", "ends": "10:30"}]}]}}'
 
 api /carts --json '{"name": "Red"}'
@@ -35,10 +36,12 @@ api /repairs --json '{"cart_id": 1, "laptops": 2, "since": "2026-09-04", "note":
 
 api /lessons --json '{"floor_id": 1, "cart_id": 1, "date": "2026-09-07",
   "starts": "09:00", "ends": "10:00", "wanted": 28, "got": 18}'
+api /lessons --json '{"floor_id": 1, "cart_id": 1, "date": "2026-09-07",
+  "starts": "10:20", "ends": "11:20", "wanted": 25, "got": 18}'
 
 api '/buildings/1/demand?from=2026-09-07&to=2026-12-18'
 api '/buildings/1/moves?from=2026-09-07&to=2026-12-18'   # 10 laptops from First to Ground
-api '/buildings/1/rota?from=2026-09-07&to=2026-12-18'    # Blue to Ground, in day A's P1
+api '/buildings/1/rota?from=2026-09-07&to=2026-12-18'    # Blue to Ground, in day A's P1 and P2
 api '/carts/use?from=2026-09-07&to=2026-12-18'
 ```
 
@@ -98,27 +101,42 @@ spare and no moves.
 
 ## Reading the rota
 This is the rota for the school above. It says: "On day A, in P1, wheel Blue from First to Ground,
-and bring it back afterwards."
+and leave it there until P2. Bring it back after that."
 
 ```json
-{"dates": 1, "shortages": 1, "shortages_prevented": 1, "trips": 1, "periods": [
+{"dates": 1, "shortages": 2, "shortages_prevented": 2, "trips": 1, "periods": [
   {"term_id": 1, "day": "A", "period": "P1", "starts": "09:00", "ends": "10:00",
    "dates": 1, "shortages": 1, "shortages_prevented": 1, "carts_offered": 1, "carts": [
     {"cart_id": 2, "name": "Blue", "laptops": 30,
-     "from": {"floor_id": 2, "name": "First"}, "to": {"floor_id": 1, "name": "Ground"}}]}]}
+     "from": {"floor_id": 2, "name": "First"}, "to": {"floor_id": 1, "name": "Ground"}, "stays": true}]},
+  {"term_id": 1, "day": "A", "period": "P2", "starts": "10:20", "ends": "11:20",
+   "dates": 1, "shortages": 1, "shortages_prevented": 1, "carts_offered": 1, "carts": [
+    {"cart_id": 2, "name": "Blue", "laptops": 30,
+     "from": {"floor_id": 2, "name": "First"}, "to": {"floor_id": 1, "name": "Ground"}, "stays": false}]}]}
 ```
 
 There's a row for each named period in which the demand report shows a shortage, even if no cart can
-be sent. Each is worked out alone, from that period's dates, so a floor that's busy in one period can
-still send a cart in another. Time outside the periods gets no row, but its shortages are in the total.
+be sent. Each row's carts are chosen alone, from that period's dates, so a floor that's busy in one
+period can still send a cart in another. Time outside the periods gets no row, but its shortages are in
+the total.
 
 | Figure | Meaning |
 |-|-|
 | `carts_offered` | How many carts their floors could have done without, all together, whatever the limit |
 | `carts` | The offered carts that prevent the most shortages. Each goes whole, for the whole period |
 | A cart's `laptops` | The fewest that it had working on any of the row's dates |
+| A cart's `stays` | `true` if it's left where it is for the next row, and `false` if it goes back after the period |
 | `shortages_prevented` | Shortages in which no more were missing than the `laptops` sent to that floor |
-| `trips` | Each row's carts times its dates, added up |
+| `trips` | Each row's carts times its dates, added up, less a row's dates for each cart in it that stays |
+
+A cart stays when the very next row of the same term and rotation day sends it to the same floor. It
+waits there through any break and any period that has no row, and prevents no shortage while it waits.
+It can stay several times running, and each row still lists it with its own floor as `from`. Nothing
+stays after a day's last row.
+
+**A cart that's needed in between goes back,** even if the next row sends it to the same floor again.
+That's when, on any of the row's dates, it was on loan between the two rows, or its own floor would
+have lacked laptops or a cart without it.
 
 **The rota isn't safe to combine with the moves,** since both count on the same spare laptops. Follow
 one or the other.

@@ -48,7 +48,7 @@ fn totals(options: Str = "") -> List<Int> {
   ["dates", "shortages", "shortages_prevented", "trips"].map(name => report.int_at(name))
 }
 
-// Each row, as in "A P1, 2 offered: Red 30 to Ground".
+// Each row, as in "A P1, 2 offered: Red 30 to Ground and stays, Blue 20 to Ground".
 fn rows(options: Str = "") -> List<Text> {
   report = rota(options)
   List.filled_by(report.int_at("periods.size"), i => {
@@ -56,7 +56,8 @@ fn rows(options: Str = "") -> List<Text> {
     carts = List.filled_by(report.int_at("{row}.carts.size"), j => {
       cart = "{row}.carts.{j}"
       (name, to) = (report.text_at("{cart}.name"), report.text_at("{cart}.to.name"))
-      "{name} {report.int_at("{cart}.laptops")} to {to}"
+      stays = if report.json_at("{cart}.stays") == "false" { "" } else { " and stays" }
+      "{name} {report.int_at("{cart}.laptops")} to {to}{stays}"
     })
 
     (day, period) = (report.text_at("{row}.day"), report.text_at("{row}.period"))
@@ -71,7 +72,8 @@ test "a floor that's busy in one period sends a cart in another" {
       == `{"dates":1,"shortages":1,"shortages_prevented":1,"trips":1,"periods":[{"term_id":1,`
         + `"day":"A","period":"P1","starts":"09:00","ends":"10:00","dates":1,"shortages":1,`
         + `"shortages_prevented":1,"carts_offered":2,"carts":[{"cart_id":1,"name":"Red",`
-        + `"laptops":30,"from":{"floor_id":2,"name":"First"},"to":{"floor_id":1,"name":"Ground"}}]}]}`
+        + `"laptops":30,"from":{"floor_id":2,"name":"First"},"to":{"floor_id":1,"name":"Ground"},`
+        + `"stays":false}]}]}`
   })
 }
 
@@ -171,8 +173,15 @@ test "three carts are sent by default, and six at most" {
     () => {
       for i in 0..5 { _ = add_cart("Cart {i}", first, 20, since: "2026-09-01") }
 
-      expect totals() == [1, 3, 1, 3] and totals("&carts=4") == [1, 3, 2, 7]
-      expect totals("&carts=6") == [1, 3, 3, 10]
+      expect totals() == [1, 3, 1, 3]
+
+      // Three of P1's carts stay on Ground for P2.
+      expect totals("&carts=4") == [1, 3, 2, 4] and totals("&carts=6") == [1, 3, 3, 7]
+      for (limit, sent) in [(4, 3), (6, 6)] {
+        report = rota("&carts={limit}")
+        expect report.int_at("periods.0.carts.size") == sent
+        expect report.int_at("periods.1.carts.size") == 4
+      }
     },
   )
 }
@@ -187,5 +196,132 @@ test "with no lessons the rota is empty, and a bad request is refused" {
     expect principal().get("/buildings/1/rota").status() == 400
     expect hire("tom", "technician").get("/buildings/1/rota?{four_days}").status() == 403
     expect principal().get("/buildings/3/rota?{four_days}").status() == 404
+  })
+}
+
+// The same school, but both days have P3 after a break from 11:00 to 11:20.
+fn with_break(lessons: [Entry], scene: fn()) {
+  periods = `[{"name":"P1","starts":"09:00","ends":"10:00"},`
+    + `{"name":"P2","starts":"10:00","ends":"11:00"},{"name":"P3","starts":"11:20","ends":"12:20"}]`
+  term = """
+    \{"name":"Autumn","first_day":"{monday}","last_day":"2026-12-18","timetable":\{"rotation":[
+      \{"name":"A","periods":{periods}}, \{"name":"B","periods":{periods}}]}}
+    """
+  with_school(lessons, () => {
+    expect principal().put("/terms/1", term).status() == 200
+    scene()
+  })
+}
+
+fn in_break(floor_id: Int, date: Str, wanted: Int) -> Entry {
+  Entry { floor_id, date, wanted, starts: "11:00", ends: "11:20" }
+}
+
+fn in_p3(floor_id: Int, date: Str, wanted: Int) -> Entry {
+  Entry { floor_id, date, wanted, starts: "11:20", ends: "12:20" }
+}
+
+const red_stays: Str = "2 offered: Red 30 to Ground and stays"
+const red_returns: Str = "2 offered: Red 30 to Ground"
+
+test "a cart stays where the next row wants it, even several times running" {
+  with_break([in_p1(ground, monday, 25), in_p2(ground, monday, 25)], () => {
+    expect rows() == ["A P1, {red_stays}", "A P2, {red_returns}"] and totals() == [1, 2, 2, 1]
+    expect rota().json_at("periods.0.carts.0.stays") == "true"
+
+    expect log(hire("tia"), in_p3(ground, monday, 25)).status() == 201
+    expect rows() == ["A P1, {red_stays}", "A P2, {red_stays}", "A P3, {red_returns}"]
+    expect totals() == [1, 3, 3, 1]
+    for row in 0..3 {
+      expect rota().text_at("periods.{row}.carts.0.from.name") == "First"
+    }
+  })
+}
+
+test "a cart that's wanted on another floor next goes back" {
+  with_break([in_p1(ground, monday, 25), in_p2(second, monday, 25)], () => {
+    expect rows() == ["A P1, {red_returns}", "A P2, 2 offered: Red 30 to Second"]
+    expect totals() == [1, 2, 2, 2]
+  })
+}
+
+test "a cart waits through a period with no row, and saves a trip on each date" {
+  with_break([in_p1(ground, monday, 25), in_p3(ground, wednesday, 25)], () => {
+    expect rows() == ["A P1, {red_stays}", "A P3, {red_returns}"] and totals() == [2, 2, 2, 2]
+    for row in 0..2 { expect rota().int_at("periods.{row}.dates") == 2 }
+  })
+}
+
+test "only the very next row counts, even one that sends no carts" {
+  with_break(
+    [in_p1(ground, monday, 25), in_p2(second, monday, 60), in_p3(ground, monday, 25)],
+    () => {
+      expect rows() == ["A P1, {red_returns}", "A P2, 2 offered: ", "A P3, {red_returns}"]
+      expect totals() == [1, 3, 2, 2]
+    },
+  )
+}
+
+test "of two carts, only the one that's wanted next stays" {
+  with_break([in_p1(ground, monday, 45), in_p2(ground, monday, 25)], () => {
+    expect rows() == ["A P1, {red_stays}, Blue 20 to Ground", "A P2, {red_returns}"]
+    expect totals() == [1, 2, 2, 2]
+  })
+}
+
+test "nothing stays after a day's last row" {
+  with_break([in_p3(ground, monday, 25), in_p1(ground, tuesday, 25)], () => {
+    expect rows() == ["A P3, {red_returns}", "B P1, {red_returns}"] and totals() == [2, 2, 2, 2]
+  })
+}
+
+test "a cart that waits through a break prevents no shortage in it" {
+  with_break(
+    [in_p2(ground, monday, 25), in_break(ground, monday, 10), in_p3(ground, monday, 25)],
+    () => {
+      expect rows() == ["A P2, {red_stays}", "A P3, {red_returns}"] and totals() == [1, 3, 2, 1]
+    },
+  )
+}
+
+// Ground wants that many on Monday in P1 and P3, and the other lessons come in between.
+fn around(wanted: Int, between: [Entry]) -> List<Entry> {
+  [in_p1(ground, monday, wanted), in_p3(ground, monday, wanted)] + between
+}
+
+test "a cart goes back if its own floor needs it in between, on any date" {
+  small = in_p2(first, wednesday, 5)
+  between: List<Entry> = each(
+    [in_p2(first, wednesday, 21)],
+    [Entry { ..in_break(first, wednesday, 21), starts: "11:19" }],
+    [small, small],
+    [from_red(in_break(hall, wednesday, 1))],
+  )
+  with_break(around(25, between), () => {
+    expect rows() == ["A P1, {red_returns}", "A P3, {red_returns}"] and totals() == [2, 2, 2, 4]
+  })
+}
+
+test "a cart goes back to a floor that was short in the break anyway" {
+  with_break(around(25, [in_break(first, monday, 60)]), () => {
+    expect rows() == ["A P1, {red_returns}", "A P3, {red_returns}"] and totals() == [1, 3, 2, 2]
+  })
+}
+
+test "a cart stays if its floor had just enough without it, or it was borrowed in the building" {
+  between = each(in_p2(first, monday, 20), from_red(in_p2(first, monday, 5)))
+  with_break(around(25, [between]), () => {
+    expect rows() == ["A P1, {red_stays}", "A P3, {red_returns}"] and totals() == [1, 2, 2, 1]
+  })
+}
+
+test "a floor that needs one of its two carts in between gets back just one" {
+  (wanted, carts) = each(
+    (20, "Red 30 to Ground and stays, Blue 20 to Ground"),
+    (21, "Red 30 to Ground, Blue 20 to Ground and stays"),
+  )
+  with_break(around(45, [in_p2(first, monday, wanted)]), () => {
+    expect rows() == ["A P1, 2 offered: {carts}", "A P3, {red_returns}, Blue 20 to Ground"]
+    expect totals() == [1, 2, 2, 3]
   })
 }

@@ -44,6 +44,9 @@ pub data SentCart is Json {
   laptops: Int,
   from: NamedFloor,
   to: NamedFloor,
+
+  // Whether it waits there for the day's next row, and isn't brought back.
+  stays: Bool,
 }
 
 pub data NamedFloor is Json { floor_id: Int, name: Text }
@@ -173,7 +176,7 @@ pub fn report(rota: RotaRecords, limit: Limit) -> RotaReport {
     dates: history.days.size,
     shortages: history.shortages(whole_day).size,
     shortages_prevented: periods.sum(row => row.shortages_prevented),
-    trips: periods.sum(row => row.carts.size * row.dates),
+    trips: periods.sum(row => row.carts.count(cart => not cart.stays) * row.dates),
     periods,
   }
 }
@@ -207,23 +210,25 @@ fn rows_of(
 
   (history, slots) = (records.history([group]), timetable.slots(group.periods))
   var rows = List<RotaRow>()
-  for done, slot in slots {
+
+  // Which carts stay depends on the next row, so the last is worked out first.
+  for at, slot in reverse slots {
     invariant every row in rows {
-      any earlier in slots[..done] {
-        row.is_about(group, earlier)
-          and row.is_safe(records, group, earlier.span)
+      any later in slots[at..] {
+        row.is_about(group, later)
+          and row.is_safe(records, group, later.span)
           and row.is_best(
-            offers.offered(history, earlier.span),
+            offers.offered(history, later.span),
             records.floors,
             history,
-            earlier.span,
+            later.span,
             limit,
           )
       }
     }
 
     invariant every row in rows {
-      every later in slots[done..] { row.ends.minute <= later.span.starts }
+      every earlier in slots[..at] { earlier.span.ends <= row.starts.minute }
     }
 
     if slot.period is none { continue }
@@ -233,6 +238,12 @@ fn rows_of(
 
     offered = offers.offered(history, slot.span)
     chosen = dispatch.choose(offered.map(cart => Size(cart.laptops)), shortfalls, limit)
+    staying = if rows.first() is some(next) {
+      carts_staying(chosen.trips, offered, records.floors, history, slot.span, next)
+    } else {
+      []
+    }
+
     row = RotaRow {
       term_id: group.term_id,
       day: group.name,
@@ -243,23 +254,46 @@ fn rows_of(
       shortages,
       shortages_prevented: chosen.prevents,
       carts_offered: offered.size,
-      carts: all_sent(chosen.trips, offered, records.floors, cart_names),
+      carts: all_sent(chosen.trips, offered, staying, records.floors, cart_names),
     }
 
-    proof goes_elsewhere(chosen.trips, offered, shortfalls, history, slots, done)
+    proof goes_elsewhere(chosen.trips, offered, shortfalls, history, slots, at)
     proof row_is_safe(row, chosen.trips, offered, records, group, history, slot.span)
     proof row_is_best(
       row, chosen.trips, offered, shortfalls, records.floors, history, slot.span, limit,
     )
-    rows.push(row)
+    rows.insert(0, row)
   }
 
   rows
 }
 
+// Returns the carts that the next row sends to the same floor, and that can wait there. One that
+// waits is away from its own floor, which may need it before that row starts.
+fn carts_staying(
+  trips: [Trip],
+  offered: [Offer],
+  floors: [Floor],
+  history: History,
+  period: Span,
+  next: RotaRow,
+) -> List<Offer> {
+  wanted_next = trips
+    .filter(trip => next.sends(offered[trip.cart].cart_id, floors[trip.to].id.value))
+    .map(trip => offered[trip.cart])
+  if wanted_next.is_empty() or period.ends == next.starts.minute { return wanted_next }
+
+  offers.still_offered(wanted_next, history, Span { starts: period.ends, ends: next.starts.minute })
+}
+
+fn RotaRow.sends(self, cart_id: Int, floor_id: Int) -> Bool {
+  @carts.any(cart => cart.cart_id == cart_id and cart.to.floor_id == floor_id)
+}
+
 fn all_sent(
   trips: [Trip],
   offered: [Offer],
+  staying: [Offer],
   floors: [Floor],
   cart_names: Map<Int, Text>,
 ) -> List<SentCart> {
@@ -273,6 +307,7 @@ fn all_sent(
       laptops: cart.laptops,
       from: named(floors[cart.floor]),
       to: named(floors[trip.to]),
+      stays: staying.has(cart),
     }
   })
 }

@@ -309,9 +309,13 @@ def could_do_without(floor, carts, days, window):
     return True
 
 
+def on_loan(floors, days, window):
+    return {x.cart for date in days for x in loans(date, floors) if max(x.starts, window[0]) < min(x.ends, window[1])}
+
+
 def offered_carts(floors, days, window):
     """Maps each one to its laptops, in order."""
-    lent = {x.cart for date in days for x in loans(date, floors) if max(x.starts, window[0]) < min(x.ends, window[1])}
+    lent = on_loan(floors, days, window)
     laptops = {cart: min(in_cart[date, cart] for date in days) for cart in homes}
     offered = {}
     for cart in sorted(homes, key=lambda cart: (-laptops[cart], cart)):
@@ -341,10 +345,15 @@ def best_way(offered, home, short, limit):
     return way, prevented(way)
 
 
-def rota_row(demand_row, floors, days, limit):
+def dates_and_window(row, days):
     days = [date for date in days if date in day_of]
-    days = [date for date in days if (day_of[date][0].id, day_of[date][1]) == (demand_row["term_id"], demand_row["day"])]
-    [window] = [window for window in periods_on(days[0]) if clock(window[0]) == demand_row["starts"]]
+    days = [date for date in days if (day_of[date][0].id, day_of[date][1]) == (row["term_id"], row["day"])]
+    [window] = [window for window in periods_on(days[0]) if clock(window[0]) == row["starts"]]
+    return days, window
+
+
+def rota_row(demand_row, floors, days, limit):
+    days, window = dates_and_window(demand_row, days)
     missing = {floor: [shortages(date, floor).get(window) for date in days] for floor in floors}
     short = {floor: list(filter(None, some)) for floor, some in missing.items() if any(some)}
 
@@ -359,21 +368,50 @@ def rota_row(demand_row, floors, days, limit):
         "shortages_prevented": prevented,
         "carts_offered": len(offered),
         "carts": [
-            {"cart_id": cart, "name": f"Cart {cart}", "laptops": offered[cart], "from": named(home[cart]), "to": named(to)}
+            {
+                "cart_id": cart, "name": f"Cart {cart}", "laptops": offered[cart],
+                "from": named(home[cart]), "to": named(to), "stays": False,
+            }
             for cart, to in way
         ],
     }
 
 
+def wanted_next(rows):
+    """Yields each cart that the next row of its day sends to the same floor, with both rows."""
+    for row, next_row in itertools.pairwise(rows):
+        if (row["term_id"], row["day"]) == (next_row["term_id"], next_row["day"]):
+            for cart in row["carts"]:
+                if any((cart["cart_id"], cart["to"]) == (each["cart_id"], each["to"]) for each in next_row["carts"]):
+                    yield cart, row, next_row
+
+
+waits = collections.Counter()
+
+
+def leave_carts(rows, floors, all_days):
+    for cart, row, next_row in wanted_next(rows):
+        days, (_, ends) = dates_and_window(row, all_days)
+        _, (starts, _) = dates_and_window(next_row, all_days)
+        away = [each["cart_id"] for each in row["carts"] if each["stays"]] + [cart["cart_id"]]
+        cart["stays"] = ends == starts or (
+            cart["cart_id"] not in on_loan(floors, days, (ends, starts))
+            and could_do_without(cart["from"]["floor_id"], away, days, (ends, starts))
+        )
+        stays = "stays with no break" if ends == starts else "stays through a break"
+        waits[stays if cart["stays"] else "is needed in between"] += 1
+
+
 def check_rota(rota, demand, floors, days, limit):
     """The demand report has been checked already."""
     rows = [rota_row(row, floors, days, limit) for row in demand["periods"] if row["period"] and row["shortages"]]
+    leave_carts(rows, floors, days)
     check_same(rota["periods"], rows)
     assert rota == {
         "dates": len(days),
         "shortages": demand["overall"]["shortages"],
         "shortages_prevented": sum(row["shortages_prevented"] for row in rows),
-        "trips": sum(len(row["carts"]) * row["dates"] for row in rows),
+        "trips": sum((len(row["carts"]) - sum(cart["stays"] for cart in row["carts"])) * row["dates"] for row in rows),
         "periods": rows,
     }
 
@@ -408,7 +446,8 @@ def check_reports():
     rota = call("GET", f"/buildings/1/rota?from={FIRST}&to={LAST}")
     assert any(len({cart["to"]["floor_id"] for cart in row["carts"]}) > 1 for row in rota["periods"]), rota
     assert any(row["carts_offered"] > 3 and row["shortages_prevented"] < row["shortages"] for row in rota["periods"])
-    print(f"the rota prevents {rota['shortages_prevented']} in {rota['trips']} trips")
+    assert set(waits) == {"stays with no break", "stays through a break", "is needed in between"}, waits
+    print(f"the rota prevents {rota['shortages_prevented']} in {rota['trips']} trips", dict(waits))
 
 
 def wait_until_ready(copy):
