@@ -56,26 +56,25 @@ pub fn offered(history: History, period: Span) -> List<Offer> {
   claim are_in_order(result) and every cart in result { cart.was_free(history, period) }
   claim can_all_leave(result, history, period)
 
-  floors = slack_by_floor(history, period)
+  floors = List.filled_by(history.floor_count, floor => slack_on(floor, history, period))
   carts = considered(history, floors, proof_only(period))
   spared(carts, floors, proof_only(history), proof_only(period))
 }
 
 // Returns those of a period's offered carts that could all have been away in another window too.
 pub fn still_offered(carts: [Offer], history: History, window: Span) -> List<Offer> {
-  floors = slack_by_floor(history, window)
+  // Working out the other floors too would take as long as another period does.
+  floors = List.filled_by(history.floor_count, floor => {
+    if carts.any(cart => cart.floor == floor) { slack_on(floor, history, window) } else { [] }
+  })
+
   free = carts.filter(cart => floors[cart.floor].all(slack => slack.free_in(cart.cart_id) >= 1))
   spared(free, floors, proof_only(history), proof_only(window))
 }
 
-// Returns each floor's slack on each date.
-fn slack_by_floor(history: History, period: Span) -> List<List<Slack>> {
-  claim are_left_after(result, [], history, period)
-
-  List.filled_by(
-    history.floor_count,
-    floor => history.days.map(day => Slack.of(day.floors[floor], period)),
-  )
+// Returns the floor's slack on each date.
+fn slack_on(floor: Int, history: History, period: Span) -> List<Slack> {
+  history.days.map(day => Slack.of(day.floors[floor], period))
 }
 
 // Takes the carts in order, and keeps each that its floor could spare as well as the earlier ones.
@@ -86,7 +85,10 @@ fn spared(
   period: ProofOnly<Span>,
 ) -> List<Offer> {
   proved require are_left_after(floors, [], history, period)
-  proved require are_in_order(carts) and every cart in carts { cart.was_free(history, period) }
+  proved require are_in_order(carts) and every cart in carts {
+    cart.was_free(history, period) and floors[cart.floor].size == history.days.size
+  }
+
   claim are_in_order(result) and every cart in result { carts.has(cart) }
   claim can_all_leave(result, history, period)
 
@@ -94,6 +96,7 @@ fn spared(
   for done, cart in carts {
     invariant are_in_order(offers) and every offer in offers { carts[..done].has(offer) }
     invariant are_left_after(floors, offers, history, period)
+    invariant every each in carts { floors[each.floor].size == history.days.size }
     invariant every floor, dates in floors {
       carts_leaving(offers, floor) == 0
         or every slack in dates { slack.laptops >= 0 and slack.carts >= 0 }
@@ -108,8 +111,10 @@ fn spared(
   offers
 }
 
+// `floors` has each floor's slack on each date.
 fn considered(history: History, floors: [List<Slack>], period: ProofOnly<Span>) -> List<Offer> {
   proved require are_left_after(floors, [], history, period)
+  proved require every dates in floors { dates.size == history.days.size }
   claim are_in_order(result) and every cart in result { cart.was_free(history, period) }
 
   first_day = history.days.first() else return []
@@ -159,7 +164,7 @@ spec fn are_left_after(
   period: Span,
 ) -> Bool {
   floors.size == history.floor_count and every floor, dates in floors {
-    dates.size == history.days.size and every date, slack in dates {
+    dates.size <= history.days.size and every date, slack in dates {
       slack.is_left_after(
         laptops_leaving(carts, floor, history.days[date].floors[floor]),
         carts_leaving(carts, floor),
