@@ -171,6 +171,11 @@ Proved, for any such rows:
 - With all of a row's carts gone, a floor that sent any still has enough working laptops for its
   lessons and its loans, and a cart with a working laptop for each. That holds in every minute of the
   period, on each of the row's dates.
+- A cart only stays if the next row of its day sends it to the same floor, so none stays after the
+  last. If that row starts as this one ends, every such cart stays.
+- Until the next row starts, no cart that stays was on loan, and with all of them gone, a floor that
+  they came from still has enough laptops and carts in the same way. That every cart which could wait
+  through that time does so is only tested.
 - A row sends only offered carts, within the limit, and prevents as many shortages as it says. No other
   way to send the offered carts within the limit would have prevented more. That every cart which
   should be offered is offered is only tested.
@@ -196,6 +201,8 @@ Only tested:
 - That the rota offers just the carts that the rules say, how it settles a tie, its carts' names, its
   `trips` and its rows' `shortages`. src/offers.tests and src/dispatch.tests compare the first two with
   plain models, over generated floors and carts.
+- That a cart which the next row wants is only sent back if it's needed in between, and which one goes
+  back if a floor can't spare them all. src/offers.tests compares that with a plain model too.
 - Who may call each route, and that no reply to another teacher or a technician depends on a
   teacher's log, apart from the gaps in lessons' ids.
 - That a write is refused if its token is withdrawn or replaced while it's on the way.

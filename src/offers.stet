@@ -6,16 +6,18 @@ import ./peaks { Laptops, peak }
 // `laptops` is the fewest that the cart had working on any of the dates.
 pub data Offer { cart_id: Int, floor: Size, laptops: Laptops }
 
-// Whether the cart stood on its floor on every date, with those laptops working and no loan of its
-// own in the period.
-pub spec fn Offer.was_free(self, history: History, period: Span) -> Bool {
+// Whether the cart stood on its floor on every date, with those laptops working.
+pub spec fn Offer.stood_there(self, history: History) -> Bool {
   @floor < history.floor_count
     and @laptops >= 1
     and (any day in history.days { day.floors[@floor].working_in(@cart_id) == @laptops })
-    and every day in history.days {
-      day.floors[@floor].working_in(@cart_id) >= @laptops
-        and not day.floors[@floor].had_on_loan(@cart_id, period)
-    }
+    and every day in history.days { day.floors[@floor].working_in(@cart_id) >= @laptops }
+}
+
+// The same, and with no loan of its own in the period.
+pub spec fn Offer.was_free(self, history: History, period: Span) -> Bool {
+  @stood_there(history)
+    and every day in history.days { not day.floors[@floor].had_on_loan(@cart_id, period) }
 }
 
 // The laptops that leave a floor with the carts, which are all that they had working on that date.
@@ -63,6 +65,11 @@ pub fn offered(history: History, period: Span) -> List<Offer> {
 
 // Returns those of a period's offered carts that could all have been away in another window too.
 pub fn still_offered(carts: [Offer], history: History, window: Span) -> List<Offer> {
+  proved require are_in_order(carts)
+  proved require every cart in carts { cart.stood_there(history) }
+  claim every cart in result { carts.has(cart) and cart.was_free(history, window) }
+  claim can_all_leave(result, history, window)
+
   // Working out the other floors too would take as long as another period does.
   floors = List.filled_by(history.floor_count, floor => {
     if carts.any(cart => cart.floor == floor) { slack_on(floor, history, window) } else { [] }

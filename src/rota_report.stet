@@ -121,6 +121,41 @@ spec fn RotaRow.is_safe(self, records: BuildingRecords, group: DayGroup, period:
   }
 }
 
+spec fn RotaRow.has_there(self, cart: SentCart) -> Bool {
+  any own in @carts {
+    own.cart_id == cart.cart_id and own.to.floor_id == cart.to.floor_id
+  }
+}
+
+// Whether a cart only stays if the next row has it there, and always does if that row starts at
+// once.
+spec fn RotaRow.leaves_for(self, next: RotaRow) -> Bool {
+  every cart in @carts {
+    if @ends.minute == next.starts.minute {
+      cart.stays == next.has_there(cart)
+    } else {
+      not cart.stays or next.has_there(cart)
+    }
+  }
+}
+
+spec fn RotaRow.waiting(self) -> RotaRow {
+  RotaRow { ..self, carts: @carts.filter(cart => cart.stays) }
+}
+
+// Whether the carts that stay would be safe to send for all of the time until the next row.
+spec fn RotaRow.waits_safely(
+  self,
+  next: RotaRow,
+  records: BuildingRecords,
+  group: DayGroup,
+) -> Bool {
+  opaque
+
+  @ends.minute >= next.starts.minute
+    or @waiting().is_safe(records, group, Span { starts: @ends.minute, ends: next.starts.minute })
+}
+
 spec fn RotaRow.laptops_to(self, floor_id: Int) -> Int {
   @carts.sum(cart => if cart.to.floor_id == floor_id { cart.laptops } else { 0 })
 }
@@ -208,6 +243,15 @@ fn rows_of(
     every j in i + 1..result.size { result[i].ends.minute <= result[j].starts.minute }
   }
 
+  // A cart is only left where the next row has it, and its own floor doesn't miss it meanwhile.
+  claim every i in 1..result.size {
+    result[i - 1].leaves_for(result[i]) and result[i - 1].waits_safely(result[i], records, group)
+  }
+
+  claim if result.last() is some(last) {
+    every cart in last.carts { not cart.stays }
+  }
+
   (history, slots) = (records.history([group]), timetable.slots(group.periods))
   var rows = List<RotaRow>()
 
@@ -229,6 +273,14 @@ fn rows_of(
 
     invariant every row in rows {
       every earlier in slots[..at] { earlier.span.ends <= row.starts.minute }
+    }
+
+    invariant every i in 1..rows.size {
+      rows[i - 1].leaves_for(rows[i]) and rows[i - 1].waits_safely(rows[i], records, group)
+    }
+
+    invariant if rows.last() is some(last) {
+      every cart in last.carts { not cart.stays }
     }
 
     if slot.period is none { continue }
@@ -258,10 +310,15 @@ fn rows_of(
     }
 
     proof goes_elsewhere(chosen.trips, offered, shortfalls, history, slots, at)
-    proof row_is_safe(row, chosen.trips, offered, records, group, history, slot.span)
+    proof is_sent_once(row, chosen.trips, offered, records.floors)
+    proof row_is_safe(row, offered, records, group, history, slot.span)
     proof row_is_best(
       row, chosen.trips, offered, shortfalls, records.floors, history, slot.span, limit,
     )
+    if rows.first() is some(next) {
+      proof row_waits_safely(row, next, chosen.trips, offered, staying, records, group, history)
+    }
+
     rows.insert(0, row)
   }
 
@@ -278,6 +335,22 @@ fn carts_staying(
   period: Span,
   next: RotaRow,
 ) -> List<Offer> {
+  proved require is_way(trips, offered.size, trips.size)
+  proved require are_in_order(offered) and every cart in offered { cart.stood_there(history) }
+  proved require every trip in trips { trip.to < floors.size }
+  proved require period.ends <= next.starts.minute
+  claim every trip in trips {
+    if next.sends(offered[trip.cart].cart_id, floors[trip.to].id.value) {
+      result.has(offered[trip.cart]) or period.ends < next.starts.minute
+    } else {
+      not result.has(offered[trip.cart])
+    }
+  }
+
+  claim if period.ends < next.starts.minute {
+    can_be_away(result, history, Span { starts: period.ends, ends: next.starts.minute })
+  }
+
   wanted_next = trips
     .filter(trip => next.sends(offered[trip.cart].cart_id, floors[trip.to].id.value))
     .map(trip => offered[trip.cart])
@@ -298,6 +371,7 @@ fn all_sent(
   cart_names: Map<Int, Text>,
 ) -> List<SentCart> {
   claim are_sent(result, trips, offered, floors)
+  claim every i, cart in result { cart.stays == staying.has(offered[trips[i].cart]) }
 
   trips.map(trip => {
     cart = offered[trip.cart]

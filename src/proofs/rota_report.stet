@@ -15,6 +15,27 @@ spec fn are_sent(carts: [SentCart], trips: [Trip], offered: [Offer], floors: [Fl
   carts.size == trips.size and every i, cart in carts { cart.is_of(trips[i], offered, floors) }
 }
 
+spec fn SentCart.is_from(self, offer: Offer, floors: [Floor]) -> Bool {
+  offer.floor < floors.size
+    and @cart_id == offer.cart_id
+    and @laptops == offer.laptops
+    and @from.is_of(floors[offer.floor])
+}
+
+// Whether the carts are some of the offered ones, and none is there twice.
+spec fn are_among(carts: [SentCart], offered: [Offer], floors: [Floor]) -> Bool {
+  (every i in 0..carts.size {
+    every j in i + 1..carts.size { carts[i].cart_id != carts[j].cart_id }
+  })
+    and every cart in carts {
+      any offer in offered { cart.is_from(offer, floors) }
+    }
+}
+
+spec fn can_be_away(carts: [Offer], history: History, window: Span) -> Bool {
+  can_all_leave(carts, history, window) and every cart in carts { cart.was_free(history, window) }
+}
+
 // A floor that offers a cart wasn't short in the period, and only one that was receives any.
 proof fn goes_elsewhere(
   trips: [Trip],
@@ -51,40 +72,31 @@ proof fn goes_elsewhere(
 // The carts that are sent take no more from a floor than all of the offered ones would.
 proof fn takes_no_more(
   carts: [SentCart],
-  trips: [Trip],
   offered: [Offer],
-  count: Int,
   floors: [Floor],
   position: Int,
   day: FloorDay,
 ) {
-  require 0 <= count <= offered.size
-    and is_way(trips, count, trips.size)
-    and are_sent(carts, trips, offered, floors)
+  require are_among(carts, offered, floors)
   require have_own_ids(floors) and 0 <= position < floors.size
   claim carts.count(cart => cart.from.floor_id == floors[position].id.value)
-    <= carts_leaving(offered[..count], position)
+    <= carts_leaving(offered, position)
   claim carts.sum(cart => if cart.from.floor_id == floors[position].id.value {
     day.working_in(cart.cart_id)
   } else {
     0
-  }) <= laptops_leaving(offered[..count], position, day)
+  }) <= laptops_leaving(offered, position, day)
 
-  decreases count
+  decreases carts.size
 
-  if count > 0 {
-    last = trips.size - 1
-    if last >= 0 and trips[last].cart == count - 1 {
-      takes_no_more(carts[..last], trips[..last], offered, count - 1, floors, position, day)
-    } else {
-      takes_no_more(carts, trips, offered, count - 1, floors, position, day)
-    }
+  last = carts.size - 1
+  if last >= 0 and offered.find_where(offer => carts[last].is_from(offer, floors)) is some(at) {
+    takes_no_more(carts[..last], offered[..at] + offered[at + 1..], floors, position, day)
   }
 }
 
 proof fn date_is_safe(
   row: RotaRow,
-  trips: [Trip],
   offered: [Offer],
   records: BuildingRecords,
   history: History,
@@ -92,20 +104,21 @@ proof fn date_is_safe(
   day: Day,
   date: Date,
 ) {
-  require is_way(trips, offered.size, trips.size)
-    and are_sent(row.carts, trips, offered, records.floors)
-  require can_all_leave(offered, history, period)
-    and every cart in offered { cart.was_free(history, period) }
+  require are_among(row.carts, offered, records.floors) and can_be_away(offered, history, period)
   require history.floor_count == records.floors.size
     and history.days.has(day)
     and records.is_day(day, date)
   claim row.sends_free_carts(records, date, period) and row.leaves_enough(records, date, period)
 
-  prove every i, cart in row.carts {
-    records.working_in_cart(cart.cart_id, cart.from.floor_id, date) >= cart.laptops >= 1
-      and not records.was_on_loan(cart.cart_id, cart.from.floor_id, date, period)
+  prove every cart in row.carts {
+    every offer in offered {
+      if cart.is_from(offer, records.floors) {
+        records.working_in_cart(cart.cart_id, cart.from.floor_id, date) >= cart.laptops >= 1
+          and not records.was_on_loan(cart.cart_id, cart.from.floor_id, date, period)
+      }
+    }
   } by {
-    has_the_same_carts(records, day, date, offered[trips[i].cart].floor, cart.cart_id, period)
+    has_the_same_carts(records, day, date, offer.floor, cart.cart_id, period)
   }
 
   prove every position, floor in records.floors {
@@ -120,7 +133,7 @@ proof fn date_is_safe(
   } by {
     (floor_day, floor_id) = (day.floors[position], floor.id.value)
     (laptops, carts) = (row.laptops_from(floor_id, records, date), row.carts_from(floor_id))
-    takes_no_more(row.carts, trips, offered, offered.size, records.floors, position, floor_day)
+    takes_no_more(row.carts, offered, records.floors, position, floor_day)
     prove every cart in row.carts {
       floor_day.working_in(cart.cart_id) == records.working_in_cart(cart.cart_id, floor_id, date)
     } by {
@@ -131,24 +144,23 @@ proof fn date_is_safe(
   }
 }
 
+// Whether the history has a day for each of the group's dates that counts.
+spec fn is_history_of(history: History, records: BuildingRecords, group: DayGroup) -> Bool {
+  history.floor_count == records.floors.size and every date in group.dates {
+    not records.has_date(date) or any day in history.days { records.is_day(day, date) }
+  }
+}
+
 proof fn row_is_safe(
   row: RotaRow,
-  trips: [Trip],
   offered: [Offer],
   records: BuildingRecords,
   group: DayGroup,
   history: History,
   period: Span,
 ) {
-  require is_way(trips, offered.size, trips.size)
-    and are_sent(row.carts, trips, offered, records.floors)
-  require can_all_leave(offered, history, period)
-    and every cart in offered { cart.was_free(history, period) }
-  require are_in_order(offered) and every trip in trips { offered[trip.cart].floor != trip.to }
-  require history.floor_count == records.floors.size and every date in group.dates {
-    not records.has_date(date) or any day in history.days { records.is_day(day, date) }
-  }
-
+  require row.sends_each_once(records.floors) and are_among(row.carts, offered, records.floors)
+  require can_be_away(offered, history, period) and is_history_of(history, records, group)
   claim row.is_safe(records, group, period)
 
   prove every date in group.dates {
@@ -158,7 +170,40 @@ proof fn row_is_safe(
       }
     }
   } by {
-    date_is_safe(row, trips, offered, records, history, period, day, date)
+    date_is_safe(row, offered, records, history, period, day, date)
+  }
+}
+
+proof fn is_sent_once(row: RotaRow, trips: [Trip], offered: [Offer], floors: [Floor]) {
+  require is_way(trips, offered.size, trips.size) and are_sent(row.carts, trips, offered, floors)
+  require are_in_order(offered) and every trip in trips { offered[trip.cart].floor != trip.to }
+  require have_own_ids(floors)
+  claim row.sends_each_once(floors) and are_among(row.carts, offered, floors)
+}
+
+proof fn row_waits_safely(
+  row: RotaRow,
+  next: RotaRow,
+  trips: [Trip],
+  offered: [Offer],
+  staying: [Offer],
+  records: BuildingRecords,
+  group: DayGroup,
+  history: History,
+) {
+  require row.sends_each_once(records.floors)
+    and are_sent(row.carts, trips, offered, records.floors)
+  require every i, cart in row.carts { cart.stays == staying.has(offered[trips[i].cart]) }
+  require is_history_of(history, records, group)
+  require if row.ends.minute < next.starts.minute {
+    can_be_away(staying, history, Span { starts: row.ends.minute, ends: next.starts.minute })
+  }
+
+  claim row.waits_safely(next, records, group)
+
+  if row.ends.minute < next.starts.minute {
+    wait = Span { starts: row.ends.minute, ends: next.starts.minute }
+    row_is_safe(row.waiting(), staying, records, group, history, wait)
   }
 }
 
