@@ -95,7 +95,7 @@ test "two carts go to one floor, if the limit allows" {
   })
 }
 
-test "a cart that isn't needed stays" {
+test "a cart that isn't needed isn't sent" {
   with_school([in_p1(ground, monday, 30), in_p1(ground, wednesday, 15)], () => {
     expect rows() == ["A P1, 2 offered: Red 30 to Ground"] and totals() == [2, 2, 2, 2]
   })
