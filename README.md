@@ -142,67 +142,83 @@ have lacked laptops or a cart without it.
 one or the other.
 
 ## What's proved, and what's tested
-The proofs start from the rows that SQL returns: a building's lessons and loans, each cart's floor and
-working laptops on each date, and the dates' timetables. They end at the report, before it's written
-as JSON.
+The proofs start from the rows that SQL returns: a building's floors, lessons and loans, each cart's
+floor and working laptops on each date, and the dates' timetables. They end at the report, before it's
+written as JSON. Each report's route is proved to send the whole report on the rows that it read for
+the request.
 
-Proved, for any such rows:
-- A report's route that succeeds sends the whole report on the rows that were read for the building
-  and dates that were asked for.
-- Each floor's figures come from its own lessons, loans and working laptops on each date. Without
-  `?day=`, no date of the range is left out, in a term or between terms.
+### Proved
+The demand report:
+- Each floor's figures come from its own lessons, loans and working laptops. Without `?day=`, no date
+  in the range with a lesson or a loan is left out, in a term or between terms.
 - A floor's or a building's peak demand is exactly the most that its lessons wanted in any one
   minute, whatever they got. A floor's peak use is exactly the most that they got.
-- A lesson that starts as another ends shares no minute with it, and a period's lessons are those
-  that share a minute with the period.
+- A lesson that starts as another ends never counts as overlapping it.
 - A building's peak is never more than the sum of its floors' peaks, overall or in any period.
 - `shortages`, `worst_shortage`, a floor's `spare` and what sharing saves and prevents are exact,
-  overall and in each period that's shown. A floor whose lessons wanted more than were working
-  there in any minute, even outside the periods, is shown with a shortage at least that deep.
-- With every move in the reply made, a floor that gave up laptops still has enough for its lessons
-  and its loans, in every minute of each of the report's dates that has either. The moves name only
-  that building's floors, and each one's sources add up to what arrives.
-- There are at most five moves, each to a different floor, and each prevents as many shortages as it
-  says. No other safe way to move laptops to five floors or fewer would have prevented more, where
-  safe means that a floor which gives has those laptops to spare on every one of those dates.
-- A row of the rota lists each cart once, and sends it from one of the building's floors to another.
-  On each of the row's dates, the cart stood on the first with at least its `laptops` working, and
-  wasn't on loan in the period. No two rows for one day of a term's rotation share a minute.
-- With all of a row's carts gone, a floor that sent any still has enough working laptops for its
-  lessons and its loans, and a cart with a working laptop for each. That holds in every minute of the
-  period, on each of the row's dates.
-- A cart only stays if the next row of its day sends it to the same floor, so none stays after the
-  last. If that row starts as this one ends, every such cart stays.
-- Until the next row starts, no cart that stays was on loan, and with all of them gone, a floor that
-  they came from still has enough laptops and carts in the same way. That every cart which could wait
-  through that time does so is only tested.
-- A row sends only offered carts, within the limit, and prevents as many shortages as it says. No other
-  way to send the offered carts within the limit would have prevented more. That every cart which
-  should be offered is offered is only tested.
+  overall and in each period that's shown.
+- If a floor's lessons wanted more than were working there in any minute, even outside the periods,
+  it's shown with a shortage at least that deep.
+
+The moves:
+- With every move made, a floor that gave up laptops still has enough for its lessons and its loans,
+  in every minute of the report's dates.
+- There are at most five moves, all inside the building and each to a different floor. A move's
+  sources add up to what arrives, and it prevents as many shortages as it says.
+- No other moves to five floors or fewer would have prevented more, using only laptops that were
+  spare on every one of the report's dates.
+
+The rota, on each of a row's dates:
+- A row lists each cart once, and sends it from one of the building's floors to another. The cart
+  stood on the first, had at least its `laptops` working, and wasn't on loan in the period.
+- No two rows for one day of a term's rotation share a minute.
+- All through the period, a floor that sent carts still has enough working laptops in all for its
+  lessons and its loans, and at least one cart for each.
+- A row sends only offered carts, within the limit, and prevents as many shortages as it says. No
+  other way to send the offered carts within the limit would have prevented more.
+- A cart only stays if the next row of its day sends it to the same floor. If that row starts as this
+  one ends, such a cart always stays.
+- While carts wait for the next row, none was on loan, and their own floors still have enough laptops
+  and carts, counted as in a period.
+
+The carts' report:
 - A cart's peak demand, peak use and spare are exact for the lessons and laptops that were found for
-  it. Having fewer of its laptops working, with all else the same, never raises its spare. Finding
-  those lessons and laptops is only tested.
+  it. Finding those is only tested.
+- Having fewer of a cart's laptops working, with all else the same, never raises its spare.
 
-The database checks, on every write, that a lesson isn't logged twice, that it ends after it starts
-and got no more than it wanted, that terms don't overlap and that a cart's repairs fit in it.
+### What those proofs don't promise
+They count laptops by the floor, so a class can still go without when the moves or the rota are
+followed. REVIEWS.md has an example of each of these.
+- **Carts aren't matched to classes.** The cart that a floor keeps for a class may have just one
+  working laptop, and one cart that arrives may count as serving several classes.
+- **Borrowing inside a building isn't protected.** Laptops that a class fetched from another floor are
+  spare there, and may be sent elsewhere.
+- **A floor's shortages leave out its loans.** So a class can be turned away while its floor's cart is
+  in another building, with no shortage shown, or with one that's called prevented.
 
-Only tested:
-- The SQL that picks the lessons and terms, and that counts working laptops from locations and
+### Checked by the database
+On every write, it checks that a lesson ends after it starts and got no more than it wanted, that terms
+don't overlap and that a cart's repairs fit in it. It also refuses a second lesson with the same
+teacher, date, start and cart.
+
+### Only tested
+- The SQL that picks the floors, lessons and terms, and that counts working laptops from locations and
   repairs. So it's tested, and not proved, that a laptop in repair never counts as working.
   src/stock.tests compares that with a model, over generated repairs and moves.
 - The SQL that finds the loans. src/loans.tests compares that with a model, over generated lessons
   and carts' locations in two buildings.
-- The rotation's calendar, which dates `?day=` keeps, and which periods get a row. Also that no date
-  is counted twice, or comes from outside the range, and that SQL finds each cart once on each date.
-  The rota relies on those to keep the rows of different days apart, and to count a floor's carts.
-- The counts of dates, lessons and those turned away, a building's exact peak use, and a cart's idle
-  dates.
+- The rotation's calendar, which dates `?day=` keeps, and which periods the demand report shows.
+- That no date is counted twice or comes from outside the range, and that no cart is counted twice on
+  one date. The rota's safety relies on those.
+- That the rota misses nothing: every period with a shortage gets a row, every cart that could be
+  offered is, and every cart that could wait between two rows does. An empty rota would meet its proofs.
+  src/offers.tests compares the offered and waiting carts with plain models.
+- How the rota settles a tie, which src/dispatch.tests compares with a plain model. Also which cart goes
+  back if a floor can't spare them all, and that leaving carts changes no row's choice of carts.
+- The rota's `trips`, its rows' `shortages` and its carts' names.
 - That the moves are in order, and that a tie goes to the list that moves fewer laptops.
-- That the rota offers just the carts that the rules say, how it settles a tie, its carts' names, its
-  `trips` and its rows' `shortages`. src/offers.tests and src/dispatch.tests compare the first two with
-  plain models, over generated floors and carts.
-- That a cart which the next row wants is only sent back if it's needed in between, and which one goes
-  back if a floor can't spare them all. src/offers.tests compares that with a plain model too.
+- The counts of dates, lessons and those turned away, a building's exact peak use, and a cart's used
+  and idle dates.
 - Who may call each route, and that no reply to another teacher or a technician depends on a
   teacher's log, apart from the gaps in lessons' ids.
 - That a write is refused if its token is withdrawn or replaced while it's on the way.
@@ -212,4 +228,5 @@ It compares every figure of their reports with a plain model, also for part of t
 day of the rotation.
 
 On four cores, a report on a year of 100,000 lessons takes under a second, and one on 500,000 takes
-under three, with about 210 MB of memory.
+under three, with about 210 MB of memory. Many carts make it slower: with 200, a report on 100,000
+lessons can take three seconds.
