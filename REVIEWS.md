@@ -45,3 +45,50 @@ TICKET.md's, with only the carts that are named. Lessons fill P1 on 2026-09-07 u
 7. **NOTES.md's open question on `stays` still stands.** With Ground wanting 25 in P1 and P3, and First
    needing all of its 50 in P2, Red goes back after P1, where TICKET.md has it wait. That's the safer
    of the two answers.
+
+## 2027-01-07, a second review, at 2845e80
+**No bug found.** This one looked where the first didn't, again on the built server, with Postgres.
+
+- Odd timetables (no weekdays, repeated period names, a date that's both a holiday and cancelled, NUL
+  in a name), malformed times, empty or repeated query values, bad cursors, and each field of a
+  repair's `PATCH`.
+- An `Idempotency-Key` that's reused for another request, replayed after its token was withdrawn, and
+  sent 20 times at once.
+- 16 callers on two copies of the server, who added, changed and deleted repairs and locations while
+  they read reports. No request got a 5xx, and no cart's `working` fell below 0. Three `PATCH`es of
+  one repair at once lost nothing, in 100 tries.
+- The database's connections cut 15 times while teachers logged and retried: 3,000 lessons were sent,
+  and 3,000 kept. A dump and restore, a new `ADMIN_TOKEN`, and another date style and time zone in
+  Postgres changed no report.
+- Five years of records with carts that move daily, 30 buildings, 100 floors to a building, a rotation
+  of 80 days, and a new term that Postgres's statistics hadn't seen. Every report succeeded, and the
+  slowest took 6.5 s.
+
+### For the owner to decide
+These follow README.md and NOTES.md too. The school is the same as above, with a term to 2026-12-18.
+Red has 30 laptops and stands on First. Lessons fill P1 on 2026-09-07 unless it says otherwise.
+
+8. **A shortage counts as prevented though the cart leaves in mid-lesson.** Ground wants 25 from 12:00
+   to 14:00, and First uses all of Red from 12:20, when P3 ends. The rota sends Red to Ground for P3
+   and says 1 of 1 prevented, as `sharing` does. But the class would have laptops for 20 of its 120
+   minutes, and the rest is in no count of shortages. A double lesson from 10:00 to 12:20 likewise
+   gets 2 of 2 when Red has to go back in the break. Should a lesson's minutes outside the periods
+   have to be covered too?
+9. **Advice that's been followed is given again.** First also has Blue, with 30. Ground wants 25 on the
+   7th, and the moves say to send it 25. Red is recorded on Ground from the 8th, and serves its class
+   on the 9th. The report for 7 to 10 September still says to move 25 from First, and the rota now
+   sends Blue, which is First's last cart. Neither shows that Ground already has enough. Should the
+   reports say when the carts have moved since a shortage?
+10. **One day's repair can remove a whole term's advice.** Ground wants 25 on each of 44 school days,
+    and First never uses Red. The moves and the rota each prevent all 44. With Red's laptops away on
+    the 7th alone, there are no moves, and the rota sends nothing on any A day. It would have helped
+    on 43 dates, and neither report says which date stopped it.
+11. **A holiday outside its term is accepted.** With 2025-09-08 typed for 2026-09-08, the term gets 200
+    and the holiday is ignored. A and B are then swapped for the rest of the term, so the rota sends
+    Red on day A for a shortage on the 9th, which was a B day. Should such a date get 400?
+12. **A repair that's sent twice counts twice,** unless it has an `Idempotency-Key`. Sending the same
+    repair of 8 laptops twice leaves Red with 14, and gives First a shortage for a class that wanted
+    20 and got 20. A lesson that's sent twice gets 409.
+13. **Recording a move in the middle of a day invents a shortage.** Red serves 25 on First in P1, and
+    25 on Ground in P3, and is recorded on Ground from that date. First then has a shortage in P1,
+    though nobody was turned away, and the rota sends Red from Ground to First.
