@@ -16,16 +16,24 @@ const first = 2
 const second = 3
 const hall = 4
 const red = 1
+const green = 3
 
-// Main has Ground, First and Second, and the Annex has Hall. Red's 30 and Blue's 20 are on First.
-fn with_school(lessons: [Entry], scene: fn()) {
+// The floor and laptops of Red, Blue and Green, or of the first few.
+type Carts = List<(Int, Int)>
+
+const usual_carts: Carts = [(first, 30), (first, 20)]
+
+// Main has Ground, First and Second, and the Annex has Hall.
+fn with_school(lessons: [Entry], carts: Carts = usual_carts, scene: fn()) {
   with_server(() => {
     main = add_building("Main")
     for name in ["Ground", "First", "Second"] { _ = add_floor(main, name) }
 
     expect add_floor(add_building("Annex"), "Hall") == hall
-    expect add_cart("Red", first, 30, since: "2026-09-01") == red
-    _ = add_cart("Blue", first, 20, since: "2026-09-01")
+    for i, (floor, laptops) in carts {
+      expect add_cart(["Red", "Blue", "Green"][i], floor, laptops, since: "2026-09-01") == red + i
+    }
+
     expect principal().post("/terms", school.term(monday, "2026-12-18")).status() == 201
 
     for i, lesson in lessons { expect log(hire("teacher{i}"), lesson).status() == 201 }
@@ -200,14 +208,14 @@ test "with no lessons the rota is empty, and a bad request is refused" {
 }
 
 // The same school, but both days have P3 after a break from 11:00 to 11:20.
-fn with_break(lessons: [Entry], scene: fn()) {
+fn with_break(lessons: [Entry], carts: Carts = usual_carts, scene: fn()) {
   periods = `[{"name":"P1","starts":"09:00","ends":"10:00"},`
     + `{"name":"P2","starts":"10:00","ends":"11:00"},{"name":"P3","starts":"11:20","ends":"12:20"}]`
   term = """
     \{"name":"Autumn","first_day":"{monday}","last_day":"2026-12-18","timetable":\{"rotation":[
       \{"name":"A","periods":{periods}}, \{"name":"B","periods":{periods}}]}}
     """
-  with_school(lessons, () => {
+  with_school(lessons, carts, () => {
     expect principal().put("/terms/1", term).status() == 200
     scene()
   })
@@ -323,5 +331,50 @@ test "a floor that needs one of its two carts in between gets back just one" {
   with_break(around(45, [in_p2(first, monday, wanted)]), () => {
     expect rows() == ["A P1, 2 offered: {carts}", "A P3, {red_returns}, Blue 20 to Ground"]
     expect totals() == [1, 2, 2, 3]
+  })
+}
+
+fn on_first(sizes: [Int]) -> Carts { sizes.map(laptops => (first, laptops)) }
+
+// Each move, as in "25 from First to Ground prevents 1".
+fn moves() -> List<Text> {
+  report = principal().get("/buildings/1/moves?{four_days}")
+  List.filled_by(report.int_at("moves.size"), i => {
+    move = "moves.{i}"
+    expect report.int_at("{move}.from.size") == 1
+    (from, to) = (report.text_at("{move}.from.0.name"), report.text_at("{move}.to.name"))
+    prevented = report.int_at("{move}.shortages_prevented")
+    "{report.int_at("{move}.to.laptops")} from {from} to {to} prevents {prevented}"
+  })
+}
+
+test "a floor keeps a cart that's large enough for each class, though the moves needn't" {
+  class = in_p1(first, monday, 16)
+  with_break([class, class, in_p1(ground, monday, 25)], on_first([30, 30, 2]), () => {
+    expect rows() == ["A P1, 1 offered: "] and totals() == [1, 1, 0, 0]
+    expect moves() == ["25 from First to Ground prevents 1"]
+
+    expect school.locate(green, "2026-09-01", first, 16).status() == 200
+    expect rows() == ["A P1, 1 offered: Red 30 to Ground"] and totals() == [1, 1, 1, 1]
+
+    expect school.repair(green, 1, monday).status() == 201
+    expect rows() == ["A P1, 1 offered: "] and totals() == [1, 1, 0, 0]
+  })
+}
+
+test "a class that no cart is large enough for keeps the largest" {
+  with_break([in_p1(first, monday, 30), in_p1(ground, monday, 25)], on_first([29, 28, 28]), () => {
+    expect rows() == ["A P1, 1 offered: Blue 28 to Ground"] and totals() == [1, 1, 1, 1]
+  })
+}
+
+test "a cart goes back if a class in between would be left with one that's too small" {
+  class = in_p2(first, monday, 16)
+  with_break(around(25, [class, class]), on_first([30, 30, 2]), () => {
+    sent = "3 offered: Red 30 to Ground"
+    expect rows() == ["A P1, {sent}", "A P3, {sent}"] and totals() == [1, 2, 2, 2]
+
+    expect school.locate(green, "2026-09-01", first, 16).status() == 200
+    expect rows() == ["A P1, {sent} and stays", "A P3, {sent}"] and totals() == [1, 2, 2, 1]
   })
 }
