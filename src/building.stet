@@ -332,6 +332,53 @@ pub spec fn BuildingRecords.could_send(
   }
 }
 
+// The same as `classes_in`, for those that need at least `size` laptops.
+pub spec fn BuildingRecords.large_classes_in(
+  self,
+  floor_id: Int,
+  date: Date,
+  size: Int,
+  minute: Int,
+) -> Int {
+  @lessons.count(
+    row => row.date == date
+      and row.floor_id == floor_id
+      and row.wanted >= size
+      and row.starts.minute <= minute < row.ends.minute
+  )
+    + @loans.count(
+      row => row.date == date
+        and row.floor_id == floor_id
+        and row.got >= size
+        and row.starts.minute <= minute < row.ends.minute
+    )
+}
+
+spec fn large_carts_in(stock: [FloorStock], date: Date, floor_id: Int, size: Int) -> Int {
+  stock.count(
+    row => row.date == date
+      and row.floor_id == floor_id
+      and row.cart_id is not none
+      and row.working >= size
+  )
+}
+
+// Whether each class of at least `size` would have had a cart that large all through the window,
+// with that many such carts gone.
+pub spec fn BuildingRecords.could_send_large(
+  self,
+  floor_id: Int,
+  date: Date,
+  size: Int,
+  carts: Int,
+  window: Span,
+) -> Bool {
+  every minute in window.starts..window.ends {
+    @large_classes_in(floor_id, date, size, minute)
+      <= max(large_carts_in(@stock, date, floor_id, size) - carts, 0)
+  }
+}
+
 pub spec fn BuildingRecords.is_day(self, day: Day, date: Date) -> Bool {
   is_arranged(day.floors, date, @floors, @lessons, @loans, @stock)
 }
@@ -448,6 +495,39 @@ pub proof fn could_send_the_same(
   }
 
   lists_the_carts(records.stock, date, floor_id)
+}
+
+pub proof fn could_send_as_large(
+  records: BuildingRecords,
+  day: Day,
+  date: Date,
+  position: Int,
+  size: Int,
+  carts: Int,
+  window: Span,
+) {
+  require records.is_day(day, date) and 0 <= position < records.floors.size
+  claim day.floors[position].could_send_large(size, carts, window)
+    == records.could_send_large(records.floors[position].id.value, date, size, carts, window)
+
+  (floor_day, floor_id) = (day.floors[position], records.floors[position].id.value)
+  prove every minute: Int {
+    floor_day.large_classes_at(size, minute)
+      == records.large_classes_in(floor_id, date, size, minute)
+  }
+
+  lists_the_large_carts(records.stock, date, floor_id, size)
+}
+
+proof fn lists_the_large_carts(stock: [FloorStock], date: Date, floor_id: Int, size: Int) {
+  claim carts_in(stock, date, floor_id).count(cart => cart.working >= size)
+    == large_carts_in(stock, date, floor_id, size)
+
+  last = stock.size - 1
+  if last >= 0 {
+    lists_the_large_carts(stock[..last], date, floor_id, size)
+    one_more_row([], stock, last)
+  }
 }
 
 proof fn lists_the_carts(stock: [FloorStock], date: Date, floor_id: Int) {

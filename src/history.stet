@@ -79,6 +79,24 @@ pub spec fn FloorDay.could_send(self, laptops: Int, carts: Int, window: Span) ->
   }
 }
 
+// How many of the classes that are going on need at least `size` laptops.
+pub spec fn FloorDay.large_classes_at(self, size: Int, minute: Int) -> Int {
+  @lessons.count(
+    lesson => lesson.wanted >= size and lesson.span.starts <= minute < lesson.span.ends
+  )
+    + @loans.count(
+      loan => loan.load.laptops >= size and loan.load.span.starts <= minute < loan.load.span.ends
+    )
+}
+
+// Whether each class of at least `size` would have had a cart that large all through the window,
+// with that many such carts gone.
+pub spec fn FloorDay.could_send_large(self, size: Int, carts: Int, window: Span) -> Bool {
+  every minute in window.starts..window.ends {
+    @large_classes_at(size, minute) <= max(@carts.count(cart => cart.working >= size) - carts, 0)
+  }
+}
+
 // Use is what the teachers got.
 pub spec fn used_at(lessons: [Lesson], minute: Int) -> Int {
   lessons.sum(lesson => if lesson.span.starts <= minute < lesson.span.ends {

@@ -1,5 +1,6 @@
 // Finds the whole carts that their floors could have done without in one period.
 import ./clock { Span }
+import ./dispatch { is_most_first }
 import ./history { FloorDay, History }
 import ./peaks { Laptops, peak }
 
@@ -42,6 +43,55 @@ pub spec fn can_all_leave(carts: [Offer], history: History, period: Span) -> Boo
   }
 }
 
+pub spec fn large_carts_leaving(carts: [Offer], floor: Int, day: FloorDay, size: Int) -> Int {
+  carts.count(cart => cart.floor == floor and day.working_in(cart.cart_id) >= size)
+}
+
+// Whether a floor that loses a cart of some size or more keeps one for each class of that size or
+// more, whatever the size. `pairs_fit` shows what that means for the classes.
+pub spec fn leave_large_enough(carts: [Offer], history: History, period: Span) -> Bool {
+  every floor in 0..history.floor_count {
+    every day in history.days {
+      every size: Size {
+        size == 0
+          or large_carts_leaving(carts, floor, day.floors[floor], size) == 0
+          or day.floors[floor].could_send_large(
+            size,
+            large_carts_leaving(carts, floor, day.floors[floor], size),
+            period,
+          )
+      }
+    }
+  }
+}
+
+spec fn at_least(sizes: [Size], size: Int) -> Int { sizes.count(each => each >= size) }
+
+// Counting by size is enough. When one minute's classes are paired with the carts that are kept,
+// largest with largest, each cart is large enough, or as large as with nothing sent.
+pub proof fn pairs_fit(classes: [Size], all: [Size], kept: [Size]) {
+  require is_most_first(classes) and is_most_first(all) and is_most_first(kept)
+  require every size: Size {
+    size == 0
+      or at_least(kept, size) == at_least(all, size)
+      or at_least(classes, size) <= at_least(kept, size)
+  }
+
+  claim every i, class in classes { (kept.get(i) else 0) >= min(class, all.get(i) else 0) } by {
+    size = min(class, all.get(i) else 0)
+    if size >= 1 {
+      largest_are_first(classes, i, size)
+      largest_are_first(all, i, size)
+      largest_are_first(kept, i, size)
+    }
+  }
+}
+
+proof fn largest_are_first(sizes: [Size], at: Int, size: Int) {
+  require is_most_first(sizes) and at >= 0
+  claim (at_least(sizes, size) > at) == (at < sizes.size and sizes[at] >= size)
+}
+
 // Most laptops first, and then lowest id. No cart is listed twice.
 pub spec fn are_in_order(carts: [Offer]) -> Bool {
   every i in 0..carts.size {
@@ -56,7 +106,7 @@ pub spec fn are_in_order(carts: [Offer]) -> Bool {
 // Returns the carts that could all have left together.
 pub fn offered(history: History, period: Span) -> List<Offer> {
   claim are_in_order(result) and every cart in result { cart.was_free(history, period) }
-  claim can_all_leave(result, history, period)
+  claim can_all_leave(result, history, period) and leave_large_enough(result, history, period)
 
   floors = List.filled_by(history.floor_count, floor => slack_on(floor, history, period))
   carts = considered(history, floors, proof_only(period))
@@ -68,7 +118,7 @@ pub fn still_offered(carts: [Offer], history: History, window: Span) -> List<Off
   proved require are_in_order(carts)
   proved require every cart in carts { cart.stood_there(history) }
   claim every cart in result { carts.has(cart) and cart.was_free(history, window) }
-  claim can_all_leave(result, history, window)
+  claim can_all_leave(result, history, window) and leave_large_enough(result, history, window)
 
   // Working out the other floors too would take as long as another period does.
   floors = List.filled_by(history.floor_count, floor => {
@@ -97,7 +147,7 @@ fn spared(
   }
 
   claim are_in_order(result) and every cart in result { carts.has(cart) }
-  claim can_all_leave(result, history, period)
+  claim can_all_leave(result, history, period) and leave_large_enough(result, history, period)
 
   var offers = List<Offer>()
   for done, cart in carts {

@@ -115,7 +115,15 @@ fn gets_by(floor: FloorDay, gone: [Int], minute: Int) -> Bool {
   kept = floor.carts.filter(cart => cart.working > 0 and not gone.has(cart.cart_id))
   classes = floor.lessons.filter(lesson => lesson.span.has(minute)).map(lesson => lesson.wanted)
     + floor.loans.filter(loan => loan.load.span.has(minute)).map(loan => loan.load.laptops)
-  classes.size <= kept.size and classes.sum() <= kept.sum(cart => cart.working)
+  if classes.size > kept.size or classes.sum() > kept.sum(cart => cart.working) { return false }
+
+  // They're paired largest with largest.
+  (now, as_it_was) = (largest_first(kept), largest_first(floor.carts))
+  every i, class in classes.sorted().reversed() { now[i] >= class or now[i] >= as_it_was[i] }
+}
+
+fn largest_first(carts: [Parked]) -> List<Size> {
+  carts.map(cart => cart.working).sorted().reversed()
 }
 
 fn plainly_offered(days: [Day], among: fn(Offer) -> Bool) -> List<Offer> {
@@ -148,6 +156,26 @@ fn plainly_offered(days: [Day], among: fn(Offer) -> Bool) -> List<Offer> {
 test "it offers just the carts that a plain model does" (seed: u64) {
   var rng = random.new(seed)
   days = List.filled_by(1 + rng.below(3), _ => drawn_day(edit rng))
+  expect offered(History { floor_count: 2, days }, short_period) == plainly_offered(days, _ => true)
+}
+
+// Here the carts' sizes decide more often.
+test "it offers what the model does from a floor with many classes and carts" (seed: u64) {
+  var rng = random.new(seed)
+  days = List.filled_by(1 + rng.below(2), _ => {
+    var floor = floor_of(List.filled_by(cart_count - 1, _ => Size(rng.below(9))))
+    for _ in 0..rng.below(5) {
+      (span, laptops) = (drawn_span(edit rng), 1 + rng.below(9))
+      if rng.below(4) == 0 {
+        floor = floor.lending(1 + rng.below(cart_count - 1), span, laptops)
+      } else {
+        floor.lessons.push(Lesson { span, wanted: laptops, got: 0 })
+      }
+    }
+
+    Day { slots: [], floors: [floor, floor_of([])] }
+  })
+
   expect offered(History { floor_count: 2, days }, short_period) == plainly_offered(days, _ => true)
 }
 

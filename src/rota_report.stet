@@ -5,13 +5,13 @@ import json { Json }
 import time { Date }
 import ./allocation { Shortfalls, prevented }
 import ./building {
-  BuildingRecords, DayGroup, could_send_the_same, has_the_same_carts, have_own_ids,
+  BuildingRecords, DayGroup, could_send_as_large, could_send_the_same, has_the_same_carts, have_own_ids,
 }
 import ./clock { ClockTime, Span, whole_day }
 import ./dispatch { Limit, Trip, arriving, is_way, prevented_by }
 import ./history { Day, FloorDay, History }
 import ./moves { are_shortfalls, prevented_on }
-import ./offers { Offer, are_in_order, can_all_leave, carts_leaving, laptops_leaving }
+import ./offers { Offer, are_in_order, can_all_leave, carts_leaving, laptops_leaving, large_carts_leaving, leave_large_enough }
 import ./places { Floor }
 import ./timetable { Slot, are_apart }
 
@@ -112,12 +112,50 @@ spec fn RotaRow.leaves_enough(self, records: BuildingRecords, date: Date, period
   }
 }
 
+spec fn RotaRow.large_carts_from(
+  self,
+  floor_id: Int,
+  size: Int,
+  records: BuildingRecords,
+  date: Date,
+) -> Int {
+  @carts.count(
+    cart => cart.from.floor_id == floor_id
+      and records.working_in_cart(cart.cart_id, floor_id, date) >= size
+  )
+}
+
+// Whether a floor that sent a cart of some size or more kept one for each lesson and loan of that
+// size or more, whatever the size.
+spec fn RotaRow.leaves_large_enough(
+  self,
+  records: BuildingRecords,
+  date: Date,
+  period: Span,
+) -> Bool {
+  every floor in records.floors {
+    every size: Size {
+      size == 0
+        or @large_carts_from(floor.id.value, size, records, date) == 0
+        or records.could_send_large(
+          floor.id.value,
+          date,
+          size,
+          @large_carts_from(floor.id.value, size, records, date),
+          period,
+        )
+    }
+  }
+}
+
 spec fn RotaRow.is_safe(self, records: BuildingRecords, group: DayGroup, period: Span) -> Bool {
   opaque
 
   @sends_each_once(records.floors) and every date in group.dates {
     not records.has_date(date)
-      or (@sends_free_carts(records, date, period) and @leaves_enough(records, date, period))
+      or (@sends_free_carts(records, date, period)
+        and @leaves_enough(records, date, period)
+        and @leaves_large_enough(records, date, period))
   }
 }
 

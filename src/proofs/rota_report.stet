@@ -33,7 +33,9 @@ spec fn are_among(carts: [SentCart], offered: [Offer], floors: [Floor]) -> Bool 
 }
 
 spec fn can_be_away(carts: [Offer], history: History, window: Span) -> Bool {
-  can_all_leave(carts, history, window) and every cart in carts { cart.was_free(history, window) }
+  can_all_leave(carts, history, window)
+    and leave_large_enough(carts, history, window)
+    and every cart in carts { cart.was_free(history, window) }
 }
 
 // A floor that offers a cart wasn't short in the period, and only one that was receives any.
@@ -86,6 +88,12 @@ proof fn takes_no_more(
   } else {
     0
   }) <= laptops_leaving(offered, position, day)
+  claim every size: Int {
+    carts.count(
+      cart => cart.from.floor_id == floors[position].id.value
+        and day.working_in(cart.cart_id) >= size
+    ) <= large_carts_leaving(offered, position, day, size)
+  }
 
   decreases carts.size
 
@@ -144,6 +152,49 @@ proof fn date_is_safe(
   }
 }
 
+proof fn date_has_large_enough(
+  row: RotaRow,
+  offered: [Offer],
+  records: BuildingRecords,
+  history: History,
+  period: Span,
+  day: Day,
+  date: Date,
+) {
+  require are_among(row.carts, offered, records.floors)
+    and leave_large_enough(offered, history, period)
+  require history.floor_count == records.floors.size
+    and history.days.has(day)
+    and records.is_day(day, date)
+  claim row.leaves_large_enough(records, date, period)
+
+  prove every position, floor in records.floors {
+    every size: Size {
+      size == 0
+        or row.large_carts_from(floor.id.value, size, records, date) == 0
+        or records.could_send_large(
+          floor.id.value,
+          date,
+          size,
+          row.large_carts_from(floor.id.value, size, records, date),
+          period,
+        )
+    }
+  } by {
+    (floor_day, floor_id) = (day.floors[position], floor.id.value)
+    carts = row.large_carts_from(floor_id, size, records, date)
+    takes_no_more(row.carts, offered, records.floors, position, floor_day)
+    prove every cart in row.carts {
+      floor_day.working_in(cart.cart_id) == records.working_in_cart(cart.cart_id, floor_id, date)
+    } by {
+      has_the_same_carts(records, day, date, position, cart.cart_id, period)
+    }
+
+    prove carts <= large_carts_leaving(offered, position, floor_day, size)
+    could_send_as_large(records, day, date, position, size, carts, period)
+  }
+}
+
 // Whether the history has a day for each of the group's dates that counts.
 spec fn is_history_of(history: History, records: BuildingRecords, group: DayGroup) -> Bool {
   history.floor_count == records.floors.size and every date in group.dates {
@@ -166,11 +217,14 @@ proof fn row_is_safe(
   prove every date in group.dates {
     every day in history.days {
       if records.is_day(day, date) {
-        row.sends_free_carts(records, date, period) and row.leaves_enough(records, date, period)
+        row.sends_free_carts(records, date, period)
+          and row.leaves_enough(records, date, period)
+          and row.leaves_large_enough(records, date, period)
       }
     }
   } by {
     date_is_safe(row, offered, records, history, period, day, date)
+    date_has_large_enough(row, offered, records, history, period, day, date)
   }
 }
 
