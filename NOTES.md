@@ -1,11 +1,10 @@
 # Notes
 
 ## Open questions
-- Should a cart wait for the next row even when its own floor needs it in between? The ticket for
-  `stays` has it wait "through any break and any period that has no row". But if Ground wants Red in
-  P1 and P3, and First needs all of its laptops in P2, leaving Red would make First short, against
-  rule 10. So would a loan of Red in P2 put it in two places. For now rule 10 wins: in just those
-  cases `stays` is false, and the trip counts.
+- Should a loan be paired with the cart that it really came from? First has carts of 30, 30 and 10,
+  a loan of 5 from one of the 30s, and a class of 28. The pairing gives the class a 30 and the loan the
+  10, so the other 30 is offered. That only works if the borrower takes the small cart from then on.
+  For now the pairing goes by size alone, as the ticket words it.
 
 ## Rules that must always hold
 1. Demand counts what I asked for, even if I was turned away.
@@ -27,6 +26,8 @@
 12. A cart is only ever left on a floor if the next row of that day has it there.
 13. Leaving carts never changes the rota's rows, which carts they send where, or how many shortages
     they prevent.
+14. Following the rota never leaves a class on a sending floor with too small a cart, unless it would
+    have had none larger anyway.
 
 ## Other rules
 - Each logged lesson is demand. A teacher who logs 30 turned away, and then 30 from another cart at
@@ -58,7 +59,11 @@
   ones, and borrowing inside the building holds none back.
 - What a floor kept is counted on each date as it was, even in carts that weren't considered. In each
   minute it needs enough working laptops in all, and a cart with at least one working laptop for each
-  lesson and loan. The carts that it keeps aren't matched to the classes by size.
+  lesson and loan.
+- In each of those minutes, its lessons and loans are also paired with the carts that it kept, largest
+  with largest. A lesson counts what it wanted, a loan what it got, and a cart its working laptops on
+  that date. Each one's cart has to be large enough, or as large as the one that this pairing would
+  give it with nothing sent. The moves have no such test.
 - A floor that receives carts only needs their `laptops` to add up to what was missing, however many
   classes it had.
 - Of two ways to send carts that prevent as many shortages, the rota takes the one with fewer carts,

@@ -136,7 +136,7 @@ stays after a day's last row.
 
 **A cart that's needed in between goes back,** even if the next row sends it to the same floor again.
 That's when, on any of the row's dates, it was on loan between the two rows, or its own floor would
-have lacked laptops or a cart without it.
+have lacked laptops, or a large enough cart for a class, without it.
 
 **The rota isn't safe to combine with the moves,** since both count on the same spare laptops. Follow
 one or the other.
@@ -174,12 +174,15 @@ The rota, on each of a row's dates:
 - No two rows for one day of a term's rotation share a minute.
 - All through the period, a floor that sent carts still has enough working laptops in all for its
   lessons and its loans, and at least one cart for each.
+- If it sent a cart of some size or more, it kept one that large for each lesson and loan that needed
+  that many. So when they're paired with its carts, largest with largest, each one's cart is large
+  enough, or as large as with nothing sent.
 - A row sends only offered carts, within the limit, and prevents as many shortages as it says. No
   other way to send the offered carts within the limit would have prevented more.
 - A cart only stays if the next row of its day sends it to the same floor. If that row starts as this
   one ends, such a cart always stays.
 - While carts wait for the next row, none was on loan, and their own floors still have enough laptops
-  and carts, counted as in a period.
+  and large enough carts, counted as in a period.
 
 The carts' report:
 - A cart's peak demand, peak use and spare are exact for the lessons and laptops that were found for
@@ -187,10 +190,9 @@ The carts' report:
 - Having fewer of a cart's laptops working, with all else the same, never raises its spare.
 
 ### What those proofs don't promise
-They count laptops by the floor, so a class can still go without when the moves or the rota are
-followed. REVIEWS.md has an example of each of these.
-- **Carts aren't matched to classes.** The cart that a floor keeps for a class may have just one
-  working laptop, and one cart that arrives may count as serving several classes.
+A class can still go without when the moves or the rota are followed. REVIEWS.md has an example of each of these.
+- **Carts are only matched to classes on a floor that sends one in the rota.** One cart that arrives
+  may count as serving several classes, and the moves count laptops by the floor.
 - **Borrowing inside a building isn't protected.** Laptops that a class fetched from another floor are
   spare there, and may be sent elsewhere.
 - **A floor's shortages leave out its loans.** So a class can be turned away while its floor's cart is

@@ -138,6 +138,21 @@ pub fn FloorDay.classes(self) -> List<Load> {
     + @loans.map(loan => Load { ..loan.load, laptops: 1 })
 }
 
+// Returns the lessons and loans that overlap the window.
+pub fn FloorDay.needs_in(self, window: Span) -> List<Load> {
+  claim every size: Int {
+    every minute in window.starts..window.ends {
+      result.count(load => load.laptops >= size and load.span.starts <= minute < load.span.ends)
+        == @large_classes_at(size, minute)
+    }
+  }
+
+  @lessons
+      .filter(lesson => lesson.span.overlaps(window))
+      .map(lesson => Load { span: lesson.span, laptops: lesson.wanted })
+    + @loans.map(loan => loan.load).filter(load => load.span.overlaps(window))
+}
+
 fn Day.needs(self) -> List<Load> {
   claim every minute: Int { needed_at(result, minute) == @needed_at(minute) }
 

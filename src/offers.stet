@@ -2,6 +2,7 @@
 import ./clock { Span }
 import ./dispatch { is_most_first }
 import ./history { FloorDay, History }
+import ./large_carts { LargeCarts, is_one_fewer, settle_all }
 import ./peaks { Laptops, peak }
 
 // `laptops` is the fewest that the cart had working on any of the dates.
@@ -142,6 +143,7 @@ fn spared(
   period: ProofOnly<Span>,
 ) -> List<Offer> {
   proved require are_left_after(floors, [], history, period)
+  proved require are_large_left_after(floors, [], history, period)
   proved require are_in_order(carts) and every cart in carts {
     cart.was_free(history, period) and floors[cart.floor].size == history.days.size
   }
@@ -154,10 +156,13 @@ fn spared(
     invariant are_in_order(offers) and every offer in offers { carts[..done].has(offer) }
     invariant are_left_after(floors, offers, history, period)
     invariant every each in carts { floors[each.floor].size == history.days.size }
+    invariant every offer in offers { floors[offer.floor].size == history.days.size }
     invariant every floor, dates in floors {
       carts_leaving(offers, floor) == 0
         or every slack in dates { slack.laptops >= 0 and slack.carts >= 0 }
     }
+
+    invariant are_large_left_after(floors, offers, history, period)
 
     if floors[cart.floor].all(slack => slack.can_spare(cart.cart_id)) {
       give_up(edit floors[cart.floor], cart.cart_id)
@@ -165,6 +170,7 @@ fn spared(
     }
   }
 
+  proof some_sizes_settle_all(floors, offers, history, period)
   offers
 }
 
@@ -200,7 +206,7 @@ fn considered(history: History, floors: [List<Slack>], period: ProofOnly<Span>) 
 
 // What one floor had on one date, beyond what it needed in the period. `free` has the working
 // laptops of each of its carts that wasn't on loan then.
-data Slack { laptops: Int, carts: Int, free: Map<Int, Size> }
+data Slack { laptops: Int, carts: Int, large: List<LargeCarts>, free: Map<Int, Size> }
 
 spec fn are_free(free: Map<Int, Size>, day: FloorDay, period: Span) -> Bool {
   every cart_id: Int {
@@ -232,12 +238,75 @@ spec fn are_left_after(
   }
 }
 
+spec fn are_large_left_after(
+  floors: [List<Slack>],
+  carts: [Offer],
+  history: History,
+  period: Span,
+) -> Bool {
+  floors.size == history.floor_count and every floor, dates in floors {
+    dates.size <= history.days.size and every date, slack in dates {
+      settle_all(slack.large, history.days[date].floors[floor], period)
+        and every large in slack.large {
+          large.is_left_after(
+            large_carts_leaving(carts, floor, history.days[date].floors[floor], large.size),
+            history.days[date].floors[floor],
+            period,
+          )
+        }
+    }
+  }
+}
+
+proof fn some_sizes_settle_all(
+  floors: [List<Slack>],
+  carts: [Offer],
+  history: History,
+  period: Span,
+) {
+  require are_large_left_after(floors, carts, history, period)
+  require every cart in carts {
+    cart.floor < floors.size and floors[cart.floor].size == history.days.size
+  }
+
+  claim leave_large_enough(carts, history, period)
+
+  prove every floor in 0..history.floor_count {
+    every date, day in history.days {
+      every size: Size {
+        if size >= 1 and large_carts_leaving(carts, floor, day.floors[floor], size) >= 1 {
+          day.floors[floor].could_send_large(
+            size,
+            large_carts_leaving(carts, floor, day.floors[floor], size),
+            period,
+          )
+        }
+      }
+    }
+  } by {
+    floor_day = day.floors[floor]
+    prove floors[floor].size == history.days.size
+    if floors[floor][date].large.first_where(large => large.settles(size, floor_day))
+        is some(large) {
+      (gone, with_smaller) = (
+        large_carts_leaving(carts, floor, floor_day, size),
+        large_carts_leaving(carts, floor, floor_day, large.size),
+      )
+      prove gone <= with_smaller
+      large_carts.holds_for_larger(large, with_smaller, size, gone, floor_day, period)
+    }
+  }
+}
+
 fn Slack.of(day: FloorDay, period: Span) -> Slack {
   claim result.is_left_after(0, 0, day, period)
+  claim settle_all(result.large, day, period)
+  claim every large in result.large { large.is_left_after(0, day, period) }
 
   Slack {
     laptops: day.working - peak(day.needs(), period),
     carts: day.carts.count(cart => cart.working >= 1) - peak(day.classes(), period),
+    large: large_carts.spare_in(day, period),
     free: free_carts(day, period),
   }
 }
@@ -267,17 +336,25 @@ fn free_carts(day: FloorDay, period: Span) -> Map<Int, Size> {
 // A cart that stood elsewhere, or was on loan, has no laptops to offer from here.
 fn Slack.free_in(self, cart_id: Int) -> Size { @free.get(cart_id) else 0 }
 
-fn Slack.can_spare(self, cart_id: Int) -> Bool { @carts >= 1 and @laptops >= @free_in(cart_id) }
+fn Slack.can_spare(self, cart_id: Int) -> Bool {
+  laptops = @free_in(cart_id)
+  @carts >= 1
+    and @laptops >= laptops
+    and @large.all(large => laptops < large.size or large.spare >= 1)
+}
 
 fn give_up(edit dates: List<Slack>, cart_id: Int) {
   claim dates.size == (old dates).size and every date, slack in dates {
     identical(slack.free, (old dates)[date].free)
       and slack.laptops == (old dates)[date].laptops - slack.free_in(cart_id)
       and slack.carts == (old dates)[date].carts - 1
+      and is_one_fewer(slack.large, (old dates)[date].large, slack.free_in(cart_id))
   }
 
   for edit slack in dates {
-    slack.laptops -= slack.free_in(cart_id)
+    laptops = slack.free_in(cart_id)
+    slack.laptops -= laptops
     slack.carts -= 1
+    large_carts.take_one(edit slack.large, laptops)
   }
 }

@@ -44,7 +44,8 @@ test "a cart has to have stood on one floor on every date" {
 
 test "a cart that's passed over doesn't stop a later one" {
   expect offered_by([floor_of([30, 20, 10], [(period, 31)])]) == [(2, 20)]
-  expect offered_by([floor_of([30, 20, 10], [(period, 30)])]) == [(1, 30)]
+  expect offered_by([floor_of([30, 20, 10], [(period, 30)])]) == [(2, 20), (3, 10)]
+  expect offered_by([floor_of([30, 20, 10], [(period, 20), (period, 10)])]) == [(1, 30)]
   expect offered_by([floor_of([30, 20, 10], [(period, 61)])]).is_empty()
 }
 
@@ -72,11 +73,11 @@ test "a loan in the period holds back its own cart, and needs laptops and a cart
 }
 
 test "only the carts that are asked about use up what a floor can spare in another window" {
-  floor = floor_of([30, 20, 10], [(after, 30)])
+  floor = floor_of([30, 20, 10], [(after, 20)])
   history = History { floor_count: 1, days: [Day { slots: [], floors: [floor] }] }
   carts = offered(history, period)
   expect carts.size == 3 and still_offered(carts, history, before) == carts
-  expect still_offered(carts, history, after) == carts[..1]
+  expect still_offered(carts, history, after) == [carts[0], carts[2]]
   expect still_offered(carts[1..], history, after) == carts[1..]
 }
 
