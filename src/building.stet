@@ -553,14 +553,14 @@ proof fn lists_the_carts(stock: [FloorStock], date: Date, floor_id: Int) {
   }
 }
 
-proof fn wants_the_same(floor_day: FloorDay, lessons: [Logged], date: Date, floor_id: Int) {
+pub proof fn wants_the_same(floor_day: FloorDay, lessons: [Logged], date: Date, floor_id: Int) {
   require floor_day.lessons == lessons_in(lessons, date, floor_id)
   claim every minute: Int {
     floor_day.wanted_at(minute) == wanted_in(lessons, date, floor_id, minute)
   }
 }
 
-proof fn lends_the_same(floor_day: FloorDay, loans: [Loan], date: Date, floor_id: Int) {
+pub proof fn lends_the_same(floor_day: FloorDay, loans: [Loan], date: Date, floor_id: Int) {
   require floor_day.loans == loans_in(loans, date, floor_id)
   claim every minute: Int {
     floor_day.lent_at(minute) == lent_in(loans, date, floor_id, minute)

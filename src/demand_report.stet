@@ -8,7 +8,9 @@ import ./history {
   History, Shortage, enough_if_never_short, helped_by_sharing, missing_more, missing_on,
 }
 import ./places { Floor }
-import ./building { BuildingRecords, DayGroup, wanted_in, working_in }
+import ./building {
+  BuildingRecords, DayGroup, lends_the_same, lent_in, wanted_in, wants_the_same, working_in,
+}
 import ./timetable { Slot }
 
 pub data DemandReport is Json { overall: Summary, periods: List<PeriodSummary> }
@@ -63,7 +65,7 @@ pub fn report(records: BuildingRecords) -> DemandReport {
   }
 
   // Whenever a lesson was held, no floor wanted more than its peak, or lacked more than its worst
-  // shortage. So a floor that's shown with no shortage had none.
+  // shortage. In a period, that counts its laptops on loan as gone.
   claim every position, floor in result.overall.floors {
     floor.floor_id == records.floors[position].id.value and floor.hides_nothing(records)
   }
@@ -109,9 +111,30 @@ spec fn stayed_within(records: BuildingRecords, floor_id: Int, peak: Int, extra:
   }
 }
 
+// Whether, in each minute of each period, `extra` more laptops would have served the floor's
+// lessons without those that it had on loan.
+spec fn made_up_for_loans(records: BuildingRecords, floor_id: Int, extra: Int) -> Bool {
+  every group in records.groups {
+    every date in group.dates {
+      every period in group.periods {
+        every minute in period.starts.minute..period.ends.minute {
+          not records.has_date(date)
+            or wanted_in(records.lessons, date, floor_id, minute) <= max(
+              working_in(records.stock, date, floor_id)
+                + extra
+                - lent_in(records.loans, date, floor_id, minute),
+              0,
+            )
+        }
+      }
+    }
+  }
+}
+
 spec fn FloorSummary.hides_nothing(self, records: BuildingRecords) -> Bool {
   (@shortages > 0 or @worst_shortage == 0)
     and stayed_within(records, @floor_id, @peak_demand, @worst_shortage)
+    and made_up_for_loans(records, @floor_id, @worst_shortage)
 }
 
 fn overall(records: BuildingRecords) -> Summary {
@@ -139,6 +162,8 @@ fn overall(records: BuildingRecords) -> Summary {
     prove stayed_within(records, floor.floor_id, floor.peak_demand, floor.worst_shortage) by {
       rows_want_no_more(records, history, position, floor.peak_demand, floor.worst_shortage)
     }
+
+    loans_hide_nothing(records, history, position, floor.worst_shortage)
   }
 
   summary

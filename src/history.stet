@@ -282,12 +282,19 @@ pub fn History.spare(self, floor: Size, window: Span) -> Size {
   max(margins.min() else 0, 0)
 }
 
+// Whether the floor's own lessons would have lacked laptops in that minute, even with `extra` more.
+// Those on loan weren't there for them. Every logged lesson wants at least one, so this is false
+// when there's only a loan.
+pub spec fn FloorDay.lacks(self, minute: Int, extra: Int) -> Bool {
+  @wanted_at(minute) > 0 and @wanted_at(minute) + @lent_at(minute) > @working + extra
+}
+
 // Whether the floor would have run short in the slot, even with `extra` more laptops. This is what
 // all claims mean by a shortage.
 pub spec fn FloorDay.is_short(self, slot: Slot, extra: Int) -> Bool {
   (slot.period is not none
       or any lesson in @lessons { slot.span.starts <= lesson.span.starts < slot.span.ends })
-    and any minute in slot.span.starts..slot.span.ends { @wanted_at(minute) > @working + extra }
+    and any minute in slot.span.starts..slot.span.ends { @lacks(minute, extra) }
 }
 
 // Whether the floors would have had enough for their lessons and their loans all through the slot,
@@ -337,7 +344,8 @@ pub fn FloorDay.counts(self, slot: Slot) -> Bool {
   slot.period is not none or @lessons.any(lesson => slot.span.has(lesson.span.starts))
 }
 
-// One floor wanted more laptops at once than were working there, in one slot of one date.
+// One floor's lessons wanted more laptops at once than were working there and not on loan, in one
+// slot of one date.
 pub data Shortage { floor: Size, missing: Int, building_had_enough: Bool }
 
 pub spec fn missing_more(shortages: [Shortage], floor: Int, extra: Int) -> Int {
@@ -468,8 +476,8 @@ fn Day.shortages_in(self, slot: Slot) -> List<Shortage> {
   found
 }
 
-// The time outside the periods hides nothing: a floor that lacked laptops in any minute has a
-// shortage on that date, and one that's at least as deep.
+// A floor whose lessons wanted more than were working there in any minute, even outside the
+// periods, has a shortage on that date, and one that's at least as deep.
 pub proof fn no_short_minute_is_missed(day: Day, floor: Int, minute: Int, extra: Int) {
   require cover_the_day(day.slots) and 0 <= floor < day.floors.size and extra >= 0
   require day.floors[floor].wanted_at(minute) > day.floors[floor].working + extra
@@ -483,6 +491,8 @@ pub proof fn no_short_minute_is_missed(day: Day, floor: Int, minute: Int, extra:
   if every lesson in lessons { lesson.span.starts != minute } {
     prove day.floors[floor].wanted_at(minute) <= day.floors[floor].wanted_at(minute - 1)
     no_short_minute_is_missed(day, floor, minute - 1, extra)
+  } else {
+    prove day.floors[floor].lacks(minute, extra)
   }
 }
 

@@ -34,9 +34,8 @@ pub fn spare_in(day: FloorDay, period: Span) -> List<LargeCarts> {
   largest = classes.map(class => class.laptops).max() else return []
   var sizes: List<Size> = [1]
   for done, cart in day.carts {
-    invariant sizes.has(1) and every each in day.carts[..done] {
-      each.working >= largest or sizes.has(each.working + 1)
-    }
+    invariant sizes.has(1)
+      and every each in day.carts[..done] { each.working >= largest or sizes.has(each.working + 1) }
 
     if cart.working < largest { sizes.push_unique(cart.working + 1) }
   }

@@ -62,13 +62,15 @@ fn Model.share_of(self, class: Class, floor: FloorId) -> Int {
   if is_elsewhere and @floor_of(class.cart, class.day) == floor { class.got() } else { 0 }
 }
 
-// The fewest laptops that the floor had left on that day.
-fn Model.left(self, floor: FloorId, day: Int) -> Int {
+// The fewest laptops that the floor had left on that day, in the hours whose classes pass the test.
+fn Model.left(self, floor: FloorId, day: Int, counts: fn([Class]) -> Bool) -> Int {
   working = cart_size * [CartId(1), 2, 3, 4].count(cart => @floor_of(cart, day) == floor)
   var fewest = working
   for hour in 9..=12 {
     now = @classes.filter(class => class.day == day and class.starts <= hour < class.ends())
-    fewest = min(fewest, working - now.sum(class => @share_of(class, floor)))
+    if counts(now) {
+      fewest = min(fewest, working - now.sum(class => @share_of(class, floor)))
+    }
   }
 
   fewest
@@ -103,7 +105,7 @@ fn Model.send(self) {
   }
 }
 
-fn Model.expect_same_spare(self, building: Int, floors: [FloorId]) {
+fn Model.expect_same_figures(self, building: Int, floors: [FloorId]) {
   days = [1, 2, 3].filter(
     day => @classes.any(
       class => class.day == day and floors.any(floor => @share_of(class, floor) > 0)
@@ -115,8 +117,15 @@ fn Model.expect_same_spare(self, building: Int, floors: [FloorId]) {
   expect demand.int_at("overall.dates") == days.size
 
   for position, floor in floors {
-    spare = max(days.map(day => @left(floor, day)).min() else 0, 0)
+    spare = max(days.map(day => @left(floor, day, _ => true)).min() else 0, 0)
     expect demand.int_at("overall.floors.{position}.spare") == spare
+
+    // There's no term, so a floor has at most one shortage on a date.
+    missing = days
+      .map(day => -@left(floor, day, now => now.any(class => class.floor == floor)))
+      .filter(laptops => laptops > 0)
+    expect demand.int_at("overall.floors.{position}.shortages") == missing.size
+    expect demand.int_at("overall.floors.{position}.worst_shortage") == (missing.max() else 0)
 
     // With two floors, there's at most one move and it has one source.
     if moves.int_at("moves.size") > 0 and moves.int_at("moves.0.from.0.floor_id") == floor {
@@ -128,12 +137,12 @@ fn Model.expect_same_spare(self, building: Int, floors: [FloorId]) {
 fn compare_with_model(model: Model) {
   with_server(() => {
     model.send()
-    model.expect_same_spare(1, [1, 2])
-    model.expect_same_spare(2, [3, 4])
+    model.expect_same_figures(1, [1, 2])
+    model.expect_same_figures(2, [3, 4])
   })
 }
 
-test "a floor spares just the laptops that no class in any building needed from it" (
+test "what a floor spares and lacks follows from what the classes in any building needed from it" (
   places: Places,
   classes: Classes,
 ) {

@@ -5,13 +5,17 @@ import json { Json }
 import time { Date }
 import ./allocation { Shortfalls, prevented }
 import ./building {
-  BuildingRecords, DayGroup, could_send_as_large, could_send_the_same, has_the_same_carts, have_own_ids,
+  BuildingRecords, DayGroup, could_send_as_large, could_send_the_same, has_the_same_carts,
+  have_own_ids,
 }
 import ./clock { ClockTime, Span, whole_day }
 import ./dispatch { Limit, Trip, arriving, is_way, prevented_by }
 import ./history { Day, FloorDay, History }
 import ./moves { are_shortfalls, prevented_on }
-import ./offers { Offer, are_in_order, can_all_leave, carts_leaving, laptops_leaving, large_carts_leaving, leave_large_enough }
+import ./offers {
+  Offer, are_in_order, can_all_leave, carts_leaving, laptops_leaving, large_carts_leaving,
+  leave_large_enough,
+}
 import ./places { Floor }
 import ./timetable { Slot, are_apart }
 

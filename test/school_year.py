@@ -183,11 +183,18 @@ def counts(window, date, floors):
     return window in periods_on(date) or any(window[0] <= each.starts < window[1] for each in on(date, floors))
 
 
+def most_missing(date, floor, window):
+    """Only the minutes of the floor's own lessons count."""
+    own, lent = on(date, [floor]), loans(date, [floor])
+    parts = [(max(each.starts, window[0]), min(each.ends, window[1])) for each in own]
+    return max((peak(own + lent, part) - working[date, floor] for part in parts if part[0] < part[1]), default=0)
+
+
 @functools.cache
 def shortages(date, floor):
     """Maps each one's window to its missing laptops."""
     missing = {
-        window: peak(on(date, [floor]), window) - working[date, floor]
+        window: most_missing(date, floor, window)
         for window in windows(periods_on(date))
         if counts(window, date, [floor])
     }

@@ -41,3 +41,42 @@ proof fn rows_want_no_more(
 
   claim stayed_within(records, records.floors[position].id.value, peak, extra)
 }
+
+proof fn loans_hide_nothing(records: BuildingRecords, history: History, position: Int, extra: Int) {
+  require 0 <= position < records.floors.size == history.floor_count
+  require every group in records.groups {
+    every date in group.dates {
+      not records.has_date(date) or any day in history.days {
+        records.is_day(day, date) and day.slots == timetable.slots(group.periods)
+      }
+    }
+  }
+
+  require history.times_short(position, extra, whole_day) == 0
+  claim made_up_for_loans(records, records.floors[position].id.value, extra)
+
+  floor_id = records.floors[position].id.value
+  prove every group in records.groups {
+    every date in group.dates {
+      every day in history.days {
+        if records.is_day(day, date) and day.slots == timetable.slots(group.periods) {
+          every period in group.periods {
+            every minute in period.starts.minute..period.ends.minute {
+              wanted_in(records.lessons, date, floor_id, minute) <= max(
+                working_in(records.stock, date, floor_id)
+                  + extra
+                  - lent_in(records.loans, date, floor_id, minute),
+                0,
+              )
+            }
+          }
+        }
+      }
+    }
+  } by {
+    prove day.times_short(position, extra, whole_day) == 0
+    prove every slot in day.slots { not day.is_short(position, slot, extra) }
+    wants_the_same(day.floors[position], records.lessons, date, floor_id)
+    lends_the_same(day.floors[position], records.loans, date, floor_id)
+  }
+}

@@ -88,6 +88,7 @@ proof fn takes_no_more(
   } else {
     0
   }) <= laptops_leaving(offered, position, day)
+
   claim every size: Int {
     carts.count(
       cart => cart.from.floor_id == floors[position].id.value
