@@ -5,6 +5,9 @@
   a loan of 5 from one of the 30s, and a class of 28. The pairing gives the class a 30 and the loan the
   10, so the other 30 is offered. That only works if the borrower takes the small cart from then on.
   For now the pairing goes by size alone, as the ticket words it.
+- Should time outside the periods count when a loan starts in it? Ground's only cart serves a double
+  lesson that runs through a break, and is lent to another building for just that break. No lesson
+  starts there, so no shortage is shown. The ticket leaves unchanged which of that time counts.
 
 ## Rules that must always hold
 1. Demand counts what I asked for, even if I was turned away.
@@ -28,12 +31,15 @@
     they prevent.
 14. Following the rota never leaves a class on a sending floor with too small a cart, unless it would
     have had none larger anyway.
+15. A laptop that's on loan to another building never counts as there for its own floor's lessons.
 
 ## Other rules
 - Each logged lesson is demand. A teacher who logs 30 turned away, and then 30 from another cart at
   the same time, counts as wanting 60.
 - A teacher who was turned away while the floor had enough is reported, but isn't a shortage, since
   no move would have helped.
+- Sharing only prevents a shortage if the building had enough for its lessons and its loans in every
+  minute of the period, even one with only a loan.
 - A deeper shortage is a new one. So a floor that ran short even once in the report's dates gives up
   nothing to the moves, however many shortages that would have prevented elsewhere. In the rota, it
   only sends nothing in the period in which it ran short.

@@ -80,7 +80,7 @@ The demand report has the same figures `overall` and for each of the rotation's 
 | Figure | Meaning |
 |-|-|
 | `peak_demand`, `peak_use` | The most laptops that were wanted, or got, at once on any date |
-| `shortages` | How often a floor wanted more than were working there, counted once for each date and period |
+| `shortages` | How often a floor's lessons wanted more than were working there and not on loan, counted once for each date and period |
 | `worst_shortage` | The most laptops that were missing in one of those |
 | `spare` | The fewest working laptops that a floor had left in any minute, after what its lessons wanted and its loans. It's never below 0 |
 | `lessons_turned_away`, `laptops_turned_away` | Lessons that got fewer than they wanted, and by how many in all |
@@ -89,8 +89,10 @@ The demand report has the same figures `overall` and for each of the rotation's 
 | A cart's `dates_idle` | Dates on which it had working laptops and lent none. Its `spare` is the fewest working laptops that it had left over, on a date when it held any, working or not, or lent any |
 
 A loan is what a lesson got from a cart that stood, on that date, on a floor of another building.
-It's that floor's loan for the lesson's minutes, and adds nothing to its demand, use, lessons or
-shortages. A cart in storage lends from no floor.
+It's that floor's loan for the lesson's minutes, and adds nothing to its demand, use or lessons.
+While one of the floor's own lessons is going on, what's missing is what its lessons wanted, plus its
+loans, less its working laptops. In other minutes nothing is, so a loan alone is never a shortage. A
+cart in storage lends from no floor.
 
 The moves in one list are safe to make together, and hold for all of the report's dates. With
 `?day=B` they're moves to make on B days only. Lists from different reports aren't safe to combine.
@@ -158,7 +160,8 @@ The demand report:
 - `shortages`, `worst_shortage`, a floor's `spare` and what sharing saves and prevents are exact,
   overall and in each period that's shown.
 - If a floor's lessons wanted more than were working there in any minute, even outside the periods,
-  it's shown with a shortage at least that deep.
+  it's shown with a shortage at least that deep. In any minute of a period, that also holds with its
+  laptops on loan counted as gone.
 
 The moves:
 - With every move made, a floor that gave up laptops still has enough for its lessons and its loans,
@@ -195,8 +198,6 @@ A class can still go without when the moves or the rota are followed. REVIEWS.md
   may count as serving several classes, and the moves count laptops by the floor.
 - **Borrowing inside a building isn't protected.** Laptops that a class fetched from another floor are
   spare there, and may be sent elsewhere.
-- **A floor's shortages leave out its loans.** So a class can be turned away while its floor's cart is
-  in another building, with no shortage shown, or with one that's called prevented.
 
 ### Checked by the database
 On every write, it checks that a lesson ends after it starts and got no more than it wanted, that terms

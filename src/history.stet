@@ -1,7 +1,7 @@
 // What happened in one building on some dates, and the peaks, shortages and spare laptops that
 // follow from it. A floor goes by its position in the building's list.
 import ./clock { Span, whole_day }
-import ./peaks { Laptops, Load, Peaks, needed_at, peak }
+import ./peaks { Laptops, Load, Peaks, by_minute, needed_at, peak }
 import ./timetable { Slot, cover_the_day }
 
 pub data Lesson { span: Span, wanted: Laptops, got: Laptops }
@@ -344,6 +344,27 @@ pub fn FloorDay.counts(self, slot: Slot) -> Bool {
   slot.period is not none or @lessons.any(lesson => slot.span.has(lesson.span.starts))
 }
 
+// Returns the most laptops that the floor's own lessons lacked at once in the window.
+fn FloorDay.most_missing(self, window: Span) -> Size {
+  claim every extra: Size {
+    (result > extra) == any minute in window.starts..window.ends { @lacks(minute, extra) }
+  }
+
+  wanted = by_minute(@demand(), window)
+  lent = by_minute(@loans.map(loan => loan.load), window)
+  var most = 0
+  for at, laptops in wanted {
+    invariant most >= 0 and every extra: Size {
+      (most > extra) == any minute in window.starts..window.starts + at { @lacks(minute, extra) }
+    }
+
+    prove laptops == @wanted_at(window.starts + at) and lent[at] == @lent_at(window.starts + at)
+    if laptops > 0 { most = max(most, laptops + lent[at] - @working) }
+  }
+
+  most
+}
+
 // One floor's lessons wanted more laptops at once than were working there and not on loan, in one
 // slot of one date.
 pub data Shortage { floor: Size, missing: Int, building_had_enough: Bool }
@@ -451,7 +472,6 @@ fn Day.shortages_in(self, slot: Slot) -> List<Shortage> {
     helped_by_sharing(result, floor) == Int(@is_short(floor, slot, 0) and @had_enough(slot))
   }
 
-  wanted = @peak_demand(slot.span)
   building_had_enough = peak(@needs(), slot.span) <= @floors.sum(floor => floor.working)
   var found = List<Shortage>()
   for floor, floor_day in @floors {
@@ -466,7 +486,7 @@ fn Day.shortages_in(self, slot: Slot) -> List<Shortage> {
         == Int(other < floor and @is_short(other, slot, 0) and building_had_enough)
     }
 
-    missing = wanted.floors[floor] - floor_day.working
+    missing = floor_day.most_missing(slot.span)
 
     if missing > 0 and floor_day.counts(slot) {
       found.push(Shortage { floor, missing, building_had_enough })

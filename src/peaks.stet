@@ -11,11 +11,12 @@ pub spec fn needed_at(loads: [Load], minute: Int) -> Int {
   loads.sum(load => if load.span.starts <= minute < load.span.ends { load.laptops } else { 0 })
 }
 
-// Returns the most laptops that the loads need at once, inside the window.
-pub fn peak(loads: [Load], window: Span) -> Int {
-  claim result >= 0
-  claim every minute in window.starts..window.ends { needed_at(loads, minute) <= result }
-  claim any minute in window.starts..window.ends { needed_at(loads, minute) == result }
+// Returns the laptops that the loads need in each minute of the window.
+pub fn by_minute(loads: [Load], window: Span) -> List<Int> {
+  claim result.size == window.ends - window.starts
+  claim every minute in window.starts..window.ends {
+    result[minute - window.starts] == needed_at(loads, minute)
+  }
 
   var needed = List.filled(window.ends - window.starts, 0)
   for done, load in loads {
@@ -28,7 +29,16 @@ pub fn peak(loads: [Load], window: Span) -> Int {
     }
   }
 
-  needed.max() else panic("a span has at least one minute")
+  needed
+}
+
+// Returns the most laptops that the loads need at once, inside the window.
+pub fn peak(loads: [Load], window: Span) -> Int {
+  claim result >= 0
+  claim every minute in window.starts..window.ends { needed_at(loads, minute) <= result }
+  claim any minute in window.starts..window.ends { needed_at(loads, minute) == result }
+
+  by_minute(loads, window).max() else panic("a span has at least one minute")
 }
 
 // Lessons that follow one another can use the same laptops, however many lessons there are.

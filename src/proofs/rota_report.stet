@@ -64,7 +64,7 @@ proof fn goes_elsewhere(
       prove every day in history.days { day.times_short(trip.to, 0, period) == 0 } by {
         floor_day = day.floors[trip.to]
         prove every minute in period.starts..period.ends {
-          floor_day.wanted_at(minute) <= floor_day.working
+          not floor_day.lacks(minute, 0)
         }
       }
     }
