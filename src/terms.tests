@@ -1,7 +1,10 @@
 import keys
 import tasks
 import server/scenarios
-import ./school { hire, principal, term, with_server }
+import server/test_db
+import ./database
+import ./main
+import ./school { Entry, add_building, add_floor, hire, log, principal, term, with_server }
 
 with scenarios
 with Keys, keys.KeyChecks = school.test_keys()
@@ -51,5 +54,65 @@ test "a timetable that doesn't make sense is refused" {
     }
 
     expect principal().post("/terms", good).status() == 201
+  })
+}
+
+// Puts another field in the term's timetable.
+fn with_field(term: Str, field: Str) -> Text { term.replace(`"rotation"`, "{field},\"rotation\"") }
+
+test "a mistyped timetable is refused, with what's wrong, and changes nothing" {
+  with_server(() => {
+    autumn = term("2026-09-07", "2026-12-18")
+    expect principal().post("/terms", autumn).status() == 201
+    calendar = principal().get("/terms/1/calendar").body
+
+    for (mistyped, field, what) in [
+      (with_field(autumn, `"holidays":["2025-09-08"]`), "timetable.holidays", "2025-09-08"),
+      (with_field(autumn, `"cancelled":["2026-12-19"]`), "timetable.cancelled", "2026-12-19"),
+      (with_field(autumn, `"weekdays":[]`), "timetable.weekdays", "at least one"),
+      (autumn.replace(`"P2"`, `"P1"`), "timetable.rotation[0].periods", "same name"),
+      (autumn.replace(`"P3"`, `"P1"`), "timetable.rotation[1].periods", "same name"),
+    ] {
+      reply = principal().put("/terms/1", mistyped)
+      expect reply.status() == 400 and reply.text_at("field") == field and reply.contains(what)
+      expect principal().get("/terms/1/calendar").body == calendar
+    }
+
+    spring = with_field(term("2027-01-04", "2027-03-26"), `"holidays":["2027-01-03"]`)
+    expect principal().post("/terms", spring).status() == 400
+    expect principal().get("/terms").int_at("items.size") == 1
+
+    // The 12th is a Saturday.
+    at_the_ends = with_field(autumn, `"holidays":["2026-09-07","2026-09-12","2026-12-18"]`)
+    expect principal().put("/terms/1", at_the_ends).status() == 200
+    expect principal().get("/terms/1/calendar").json_at("days.0")
+      == `{"date":"2026-09-08","day":"A"}`
+  })
+}
+
+test "terms that were stored with such mistakes are still listed and reported on" {
+  rotation = `"rotation":[{"name":"A","periods":[{"name":"P1","starts":"09:00","ends":"10:00"},`
+    + `{"name":"P1","starts":"10:00","ends":"11:00"}]}]`
+  autumn = "\{{rotation},\"holidays\":[\"2025-09-08\"],\"cancelled\":[\"2026-12-19\"]}"
+  spring = "\{{rotation},\"weekdays\":[]}"
+  stored: List<Sql> = [
+    """
+      insert into term (name, first_day, last_day, timetable)
+      values ('Autumn', '2026-09-07', '2026-12-18', {autumn}::text::jsonb),
+        ('Spring', '2027-01-04', '2027-03-26', {spring}::text::jsonb)
+      """,
+  ]
+  test_db.run(main.main, database.Migrations.steps, inserts: stored, () => {
+    expect principal().get("/terms").text_at("items.0.timetable.holidays.0") == "2025-09-08"
+    expect principal().get("/terms/1/calendar").int_at("days.size") == 75
+    expect principal().get("/terms/2/calendar").json_at("days") == "[]"
+
+    floor_id = add_floor(add_building("Main"), "Ground")
+    lesson = Entry { floor_id, date: "2026-09-08", ends: "11:00", wanted: 5 }
+    expect log(principal(), lesson).status() == 201
+    for report in ["demand", "rota"] {
+      reply = principal().get("/buildings/1/{report}?from=2026-09-07&to=2027-03-26")
+      expect [0, 1].map(row => reply.text_at("periods.{row}.period")) == ["P1", "P1"]
+    }
   })
 }
