@@ -1,10 +1,13 @@
 import keys
+import random
 import tasks
 import server/scenarios
 import server/test_db
+import ./clock { ClockTime }
 import ./database
 import ./main
 import ./school { Entry, add_building, add_floor, hire, log, principal, term, with_server }
+import ./timetable { Period, RotationDay, Weekday }
 
 with scenarios
 with Keys, keys.KeyChecks = school.test_keys()
@@ -113,6 +116,67 @@ test "terms that were stored with such mistakes are still listed and reported on
     for report in ["demand", "rota"] {
       reply = principal().get("/buildings/1/{report}?from=2026-09-07&to=2027-03-26")
       expect [0, 1].map(row => reply.text_at("periods.{row}.period")) == ["P1", "P1"]
+    }
+  })
+}
+
+// The term is from 10 to 20 September. Any day of the month may be drawn, but most are in it.
+fn drawn_dates(edit rng: random.Rng) -> List<Date> {
+  List.filled_by(rng.below(3), _ => {
+    day = if rng.below(4) == 0 { 1 + rng.below(30) } else { 9 + rng.below(13) }
+    Date { year: if rng.below(20) == 0 { 2025 + rng.below(3) } else { 2026 }, month: 9, day }
+  })
+}
+
+fn drawn_timetable(edit rng: random.Rng) -> Timetable {
+  Timetable {
+    rotation: ["A", "B"].map(name => RotationDay {
+      name,
+      periods: List.filled_by(rng.below(4), hour => Period {
+        name: "P{rng.below(6)}",
+        starts: ClockTime { minute: 60 * hour },
+        ends: ClockTime { minute: 60 * hour + 50 },
+      }),
+    }),
+    weekdays: List.filled_by(rng.below(8), _ => Weekday(1 + rng.below(7))),
+    holidays: drawn_dates(edit rng),
+    cancelled: drawn_dates(edit rng),
+  }
+}
+
+test "a term is saved just if it has weekdays, its dates are in it and its periods can be told apart" (
+  seed: u64,
+) {
+  var rng = random.new(seed)
+  (first_day, last_day) =
+    (Date { year: 2026, month: 9, day: 10 }, Date { year: 2026, month: 9, day: 20 })
+  with_server(() => {
+    var saved: Int? = none
+    for _ in 0..12 {
+      timetable = drawn_timetable(edit rng)
+      is_right = timetable.weekdays.size >= 1
+        and Set.of(first_day.through(last_day))
+          .has_all(Set.of(timetable.holidays + timetable.cancelled))
+        and timetable.rotation.all(
+          day => day.periods.all(
+            period => day.periods.count(other => other.name == period.name) == 1
+          )
+        )
+
+      before = principal().get("/terms").body
+      body = json.encode(NewTerm { name: "Autumn", first_day, last_day, timetable })
+      reply = if saved is some(id) {
+        principal().put("/terms/{id}", body)
+      } else {
+        principal().post("/terms", body)
+      }
+
+      if is_right {
+        expect reply.status() == if saved is none { 201 } else { 200 }
+        saved = reply.int_at("id")
+      } else {
+        expect reply.status() == 400 and principal().get("/terms").body == before
+      }
     }
   })
 }
