@@ -86,6 +86,8 @@
   not who sent them or what they said.
 - A repair or a location gets 409 if a cart would then have more laptops in repair than it holds.
 - Terms can't share a date. Replacing one changes the reports on its dates.
+- A timetable is only checked for mistakes as it's sent. A stored one that would now get 400 is still
+  listed and reported on. Periods' names are compared exactly, so "P1" and "p1" differ.
 - Buildings, floors, carts and accounts are never renamed or deleted. A cart is retired by a
   location with no floor and no laptops, and an account by withdrawing its token. A cart in storage
   that still has working laptops counts as idle.

@@ -72,7 +72,8 @@ refused you and another served you, log the lesson once, with the cart that serv
 counts twice. To correct a lesson, delete it and log it again.
 
 A rotation steps on each of its `weekdays` (1 to 5 by default, from Monday). It waits over
-`holidays`, and loses a day on `cancelled` dates.
+`holidays`, and loses a day on `cancelled` dates. A term gets 400 if one of those dates is outside it,
+if `weekdays` is empty, or if two periods of one day have the same name.
 
 ## Reading the reports
 The demand report has the same figures `overall` and for each of the rotation's `periods`.
@@ -210,6 +211,7 @@ teacher, date, start and cart.
   src/stock.tests compares that with a model, over generated repairs and moves.
 - The SQL that finds the loans. src/loans.tests compares that with a model, over generated lessons
   and carts' locations in two buildings.
+- That a mistyped timetable is refused, over generated ones in src/terms.tests.
 - The rotation's calendar, which dates `?day=` keeps, and which periods the demand report shows.
 - That no date is counted twice or comes from outside the range, and that no cart is counted twice on
   one date. The rota's safety relies on those.

@@ -55,11 +55,34 @@ data NewTerm is Json {
   timetable: Timetable,
 }
 
+// These aren't rules of Timetable's type, since a stored term that breaks them still has to be
+// read.
+fn check_timetable(new: NewTerm) {
+  timetable = new.timetable
+  for (field, dates) in [("holidays", timetable.holidays), ("cancelled", timetable.cancelled)] {
+    if dates.find_where(date => date < new.first_day or new.last_day < date) is some(i) {
+      fail fields.invalid("timetable.{field}[{i}]", "is outside the term's dates")
+    }
+  }
+
+  if timetable.weekdays.is_empty() {
+    fail fields.invalid("timetable.weekdays", "must have at least one weekday")
+  }
+
+  for i, day in timetable.rotation {
+    if Set.of(day.periods.map(period => period.name)).size < day.periods.size {
+      fail fields.invalid("timetable.rotation[{i}].periods", "two periods have the same name")
+    }
+  }
+}
+
 // `replaced` is the term that the new one stands in for.
 fn check_term(edit tx: Tx, new: NewTerm, replaced: Int?) {
   if not fields.is_at_most_a_year(new.first_day, new.last_day) {
     fail fields.invalid("last_day", "a term has to have 1 to 366 days")
   }
+
+  check_timetable(new)
 
   overlapping = tx.all<Int>("""
     select id from {access.terms()} where first_day <= {new.last_day} and {new.first_day} <= last_day

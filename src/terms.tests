@@ -70,8 +70,16 @@ test "a mistyped timetable is refused, with what's wrong, and changes nothing" {
     calendar = principal().get("/terms/1/calendar").body
 
     for (mistyped, field, what) in [
-      (with_field(autumn, `"holidays":["2025-09-08"]`), "timetable.holidays", "2025-09-08"),
-      (with_field(autumn, `"cancelled":["2026-12-19"]`), "timetable.cancelled", "2026-12-19"),
+      (
+        with_field(autumn, `"holidays":["2025-09-08"]`),
+        "timetable.holidays[0]",
+        "outside the term",
+      ),
+      (
+        with_field(autumn, `"cancelled":["2026-12-19"]`),
+        "timetable.cancelled[0]",
+        "outside the term",
+      ),
       (with_field(autumn, `"weekdays":[]`), "timetable.weekdays", "at least one"),
       (autumn.replace(`"P2"`, `"P1"`), "timetable.rotation[0].periods", "same name"),
       (autumn.replace(`"P3"`, `"P1"`), "timetable.rotation[1].periods", "same name"),
