@@ -37,3 +37,20 @@ test "it prevents as many as trying every way does, with as few laptops" (
   shares = allocate(floors, most_floors, spare)
   expect (shares.sum(share => share.prevents), -shares.sum(share => share.laptops)) == best
 }
+
+// The work mustn't grow with the number of laptops, whether they're spare or missing.
+test "it gives the same shares however many laptops each one stands for, and however many are idle" (
+  floors: List<List<Few>>,
+  most_floors: Limit,
+  spare: Spare,
+  unit: u32,
+) {
+  small = floors.map(floor => floor.map(n => Missing(n)))
+  times = Int(unit) + 1
+  large = floors.map(floor => floor.map(n => Missing(n * times)))
+  for (few, many) in [(spare, spare * times), (6 * most_floors, 1 << 56)] {
+    expect allocate(large, most_floors, many)
+      == allocate(small, most_floors, few)
+        .map(share => Share { ..share, laptops: share.laptops * times })
+  }
+}
