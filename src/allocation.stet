@@ -1,6 +1,8 @@
 // Shares out spare laptops so as to prevent the most shortages. Taking the best single move first
 // can use up laptops that would have helped two other floors more, so this solves it exactly, as a
-// knapsack problem.
+// knapsack problem. It keeps at most one plan for each number of shortages prevented, so its work
+// doesn't grow with the number of laptops.
+part proofs/allocation
 
 // How many laptops were missing in each of one floor's shortages.
 pub type Missing = Size where it >= 1
@@ -53,16 +55,17 @@ pub fn allocate(floors: [Shortfalls], most_floors: Size, spare: Size) -> List<Sh
   claim are_true(result, floors)
   claim none_prevents_more(floors, most_floors, spare, result.sum(share => share.prevents))
 
-  var plans =
-    List.filled(most_floors + 1, List.filled(spare + 1, Plan { shares: [], score: Score {} }))
+  var plans = List.filled(most_floors + 1, List.filled(1, Plan { shares: [], score: Score {} }))
   for floor in 0..floors.size {
     // The floors are taken in one at a time, and the plans are always the best for those so far.
-    invariant are_best(plans, floors[..floor], most_floors, spare)
+    invariant plans.size == most_floors + 1
+      and every count, row in plans { are_best(row, floors[..floor], count, spare) }
 
-    plans = with_floor(plans, floors[..floor + 1], most_floors, spare)
+    plans = with_floor(plans, floors[..floor + 1], spare)
   }
 
-  plans[most_floors][spare].shares
+  best = plans[most_floors].max_by(plan => plan.score.prevents) else panic("there's always a plan")
+  best.shares
 }
 
 data Score { prevents: Int = 0, laptops: Int = 0 }
@@ -71,45 +74,48 @@ fn Score.plus(self, share: Share) -> Score {
   Score { prevents: @prevents + share.prevents, laptops: @laptops + share.laptops }
 }
 
-fn Score.beats(self, other: Score) -> Bool {
-  @prevents > other.prevents or (@prevents == other.prevents and @laptops < other.laptops)
-}
-
 type Plan { shares: List<Share>, score: Score }
   claim @score.prevents == @shares.sum(share => share.prevents)
   claim @score.laptops == @shares.sum(share => share.laptops)
 
-spec fn Plan.is_best(self, floors: [Shortfalls], most_floors: Int, spare: Int) -> Bool {
-  @shares.size <= most_floors
-    and @score.laptops <= spare
-    and are_true(@shares, floors)
-    and none_prevents_more(floors, most_floors, spare, @score.prevents)
+spec fn Plan.is_possible(self, floors: [Shortfalls], most_floors: Int, spare: Int) -> Bool {
+  @shares.size <= most_floors and @score.laptops <= spare and are_true(@shares, floors)
 }
 
-// plans[count][laptops] is the best plan that helps at most `count` floors with that many laptops.
-spec fn are_best(plans: [List<Plan>], floors: [Shortfalls], most_floors: Int, spare: Int) -> Bool {
-  plans.size == most_floors + 1 and every count, row in plans {
-    row.size == spare + 1 and every laptops, plan in row { plan.is_best(floors, count, laptops) }
+// Whether one of the plans prevents at least that many, with no more laptops.
+spec fn has_as_good(plans: [Plan], prevents: Int, laptops: Int) -> Bool {
+  any plan in plans {
+    plan.score.prevents >= prevents and plan.score.laptops <= laptops
   }
 }
 
-// Turns the best plans for all but the last floor into the best plans for all of them.
-fn with_floor(
-  plans: [List<Plan>],
-  floors: [Shortfalls],
-  most_floors: Size,
-  spare: Size,
-) -> List<List<Plan>> {
-  proved require floors.size >= 1 and are_best(plans, floors[..floors.size - 1], most_floors, spare)
-  claim are_best(result, floors, most_floors, spare)
+// Whether the plans help at most that many floors, and one is as good as any other way to do that.
+spec fn are_best(plans: [Plan], floors: [Shortfalls], most_floors: Int, spare: Int) -> Bool {
+  (every plan in plans { plan.is_possible(floors, most_floors, spare) }) and every extras: [Int] {
+    if extras.size == floors.size and is_within(extras, most_floors, spare) {
+      has_as_good(plans, prevented_in_all(floors, extras), extras.sum())
+    }
+  }
+}
+
+// plans[count] has the best plans that help at most `count` floors. This turns those for all but
+// the last floor into those for all of them.
+fn with_floor(plans: [List<Plan>], floors: [Shortfalls], spare: Size) -> List<List<Plan>> {
+  proved require floors.size >= 1
+    and every count, row in plans { are_best(row, floors[..floors.size - 1], count, spare) }
+  claim result.size == plans.size
+    and every count, row in result { are_best(row, floors, count, spare) }
 
   last = floors.size - 1
   choices = useful_shares(last, floors[last])
-  List.filled_by(most_floors + 1, count => List.filled_by(spare + 1, laptops => {
-    plan = best_plan(plans, choices, count, laptops)
-    proof step_is_best(plans, floors, choices, most_floors, spare, count, laptops, plan)
-    plan
-  }))
+  List.filled_by(plans.size, count => {
+    // The new floor gets nothing, or gets one of the choices and leaves the rest to the others.
+    helping = if count == 0 { [] } else { with_a_share(plans[count - 1], choices, spare) }
+    spec with_new_floor = helping
+    row = worth_keeping(plans[count] + helping)
+    proof step_is_best(plans, floors, choices, count, spare, with_new_floor, row)
+    row
+  })
 }
 
 // A share is only worth trying if it's exactly what some shortage was missing.
@@ -132,98 +138,78 @@ spec fn are_choices(choices: [Share], floor: Int, shortfalls: [Missing]) -> Bool
     }
 }
 
-// The new floor gets nothing, or gets one of the choices and leaves the rest to the others.
-fn best_plan(plans: [List<Plan>], choices: [Share], count: Size, laptops: Size) -> Plan {
-  proved require count < plans.size and every row in plans { laptops < row.size }
-  claim is_best_step(result, plans, choices, count, laptops)
+// One of the plans, by its position, with one more share. `laptops` is what they move together.
+data Step { plan: Size, share: Share, laptops: Int }
 
-  var best: Share? = none, score = plans[count][laptops].score
+// Adds each choice to each plan, and returns the cheapest for each number of shortages prevented.
+fn with_a_share(plans: [Plan], choices: [Share], spare: Size) -> List<Plan> {
+  claim have_one_more(result, plans, choices, spare)
+
+  most = (plans.map(plan => plan.score.prevents).max() else 0)
+    + (choices.map(share => share.prevents).max() else 0)
+  var cheapest = List<Step?>.filled(most + 1, none)
   for done, share in choices {
-    invariant score.prevents >= plans[count][laptops].score.prevents
+    invariant are_steps(cheapest, plans, choices, spare)
     invariant every tried in choices[..done] {
-      if count > 0 and tried.laptops <= laptops {
-        score.prevents >= plans[count - 1][laptops - tried.laptops].score.prevents + tried.prevents
-      }
+      every plan in plans { was_tried(cheapest, plan, tried, spare) }
     }
 
-    invariant if best is some(chosen) {
-      choices.has(chosen)
-        and count > 0
-        and chosen.laptops <= laptops
-        and score.prevents
-          == plans[count - 1][laptops - chosen.laptops].score.prevents + chosen.prevents
-        and score.laptops
-          == plans[count - 1][laptops - chosen.laptops].score.laptops + chosen.laptops
-    } else {
-      score == plans[count][laptops].score
+    try_share(edit cheapest, plans, share, proof_only(choices), spare)
+  }
+
+  var helping = List<Plan>()
+  for done, found in cheapest {
+    invariant every plan in helping { plan.is_one_more(plans, choices, spare) }
+    invariant every prevents in 0..done {
+      if cheapest[prevents] is some(step) { has_as_good(helping, prevents, step.laptops) }
     }
 
-    if count == 0 or share.laptops > laptops { continue }
-    with_share = plans[count - 1][laptops - share.laptops].score.plus(share)
-    if with_share.beats(score) { (best, score) = (some(share), with_share) }
+    step = found else continue
+    plan = plans[step.plan]
+    helping.push(Plan { shares: plan.shares + [step.share], score: plan.score.plus(step.share) })
   }
 
-  share = best else return plans[count][laptops]
-  Plan { shares: plans[count - 1][laptops - share.laptops].shares + [share], score }
+  helping
 }
 
-spec fn is_best_step(
-  plan: Plan,
-  plans: [List<Plan>],
-  choices: [Share],
-  count: Int,
-  laptops: Int,
-) -> Bool {
-  if not (0 <= count < plans.size and every row in plans { 0 <= laptops < row.size }) {
-    return false
-  }
-
-  plan.score.prevents >= plans[count][laptops].score.prevents
-    and (every share in choices {
-      if count > 0 and share.laptops <= laptops {
-        plan.score.prevents
-          >= plans[count - 1][laptops - share.laptops].score.prevents + share.prevents
-      }
-    })
-    and (plan == plans[count][laptops] or any share in choices {
-      count > 0
-        and share.laptops <= laptops
-        and plan.shares == plans[count - 1][laptops - share.laptops].shares + [share]
-    })
-}
-
-proof fn step_is_best(
-  plans: [List<Plan>],
-  floors: [Shortfalls],
-  choices: [Share],
-  most_floors: Int,
-  spare: Int,
-  count: Int,
-  laptops: Int,
-  plan: Plan,
+fn try_share(
+  edit cheapest: List<Step?>,
+  plans: [Plan],
+  share: Share,
+  choices: ProofOnly<List<Share>>,
+  spare: Size,
 ) {
-  require floors.size >= 1 and are_best(plans, floors[..floors.size - 1], most_floors, spare)
-  require are_choices(choices, floors.size - 1, floors[floors.size - 1])
-  require is_best_step(plan, plans, choices, count, laptops)
-  claim plan.is_best(floors, count, laptops)
+  proved require choices.has(share) and are_steps(cheapest, plans, choices, spare)
+  claim are_steps(cheapest, plans, choices, spare) and are_no_dearer(cheapest, old cheapest)
+  claim every plan in plans { was_tried(cheapest, plan, share, spare) }
 
-  last = floors.size - 1
-  prove every extras: [Int] {
-    if extras.size == floors.size and is_within(extras, count, laptops) {
-      prevented_in_all(floors, extras) <= plan.score.prevents
-    }
-  } by {
-    (rest, extra) = (extras[..last], extras[last])
-    prove extras == rest + [extra]
-    prove rest.sum() >= 0
-    if floors[last].filter(missing => missing <= extra).max() is some(enough) {
-      prove prevented(floors[last], extra) == prevented(floors[last], enough)
-      prove is_within(rest, count - 1, laptops - enough)
-      prove plans[count - 1][laptops - enough].is_best(floors[..last], count - 1, laptops - enough)
-    } else {
-      prove prevented(floors[last], extra) == 0
-      prove is_within(rest, count, laptops)
-      prove plans[count][laptops].is_best(floors[..last], count, laptops)
-    }
+  for at, plan in plans {
+    invariant are_steps(cheapest, plans, choices, spare) and are_no_dearer(cheapest, old cheapest)
+    invariant every tried in plans[..at] { was_tried(cheapest, tried, share, spare) }
+
+    score = plan.score.plus(share)
+    if score.laptops > spare { continue }
+    if cheapest[score.prevents] is some(step) and step.laptops <= score.laptops { continue }
+    cheapest[score.prevents] = Step { plan: at, share, laptops: score.laptops }
   }
+}
+
+// Drops each plan that prevents no more than one with as few laptops. A tie goes to the earlier.
+fn worth_keeping(plans: [Plan]) -> List<Plan> {
+  claim every plan in result { plans.has(plan) }
+  claim every plan in plans { has_as_good(result, plan.score.prevents, plan.score.laptops) }
+
+  in_order = plans.sorted_by(plan => (plan.score.laptops, -plan.score.prevents))
+  var kept = List<Plan>()
+  for done, plan in in_order {
+    invariant every each in kept { in_order[..done].has(each) }
+    invariant every each in in_order[..done] {
+      has_as_good(kept, each.score.prevents, each.score.laptops)
+    }
+
+    if kept.last() is some(cheaper) and cheaper.score.prevents >= plan.score.prevents { continue }
+    kept.push(plan)
+  }
+
+  kept
 }
