@@ -12,9 +12,18 @@ pub spec fn LargeCarts.is_left_after(self, carts: Int, day: FloorDay, period: Sp
   day.could_send_large(@size, carts + @spare, period) and (carts == 0 or @spare >= 0)
 }
 
-// A size needs no count of its own if just the same carts reach a smaller one that's counted.
-pub spec fn LargeCarts.settles(self, size: Int, day: FloorDay) -> Bool {
-  @size <= size and every cart in day.carts { not (@size <= cart.working < size) }
+spec fn carts_between(day: FloorDay, low: Int, high: Int) -> Int {
+  day.carts.count(cart => low <= cart.working < high)
+}
+
+// A size needs no count of its own if a larger one that's counted has the same classes, and either
+// the same carts or enough for all of them.
+pub spec fn settles(counted: Int, size: Int, day: FloorDay, period: Span) -> Bool {
+  size <= counted
+    and (every minute in period.starts..period.ends {
+      day.large_classes_at(size, minute) == day.large_classes_at(counted, minute)
+    })
+    and (carts_between(day, size, counted) == 0 or day.could_send_large(counted, 0, period))
 }
 
 // Whether each size that some class needs is settled.
@@ -22,37 +31,34 @@ pub spec fn settle_all(counts: [LargeCarts], day: FloorDay, period: Span) -> Boo
   every size: Size {
     size == 0
       or (every minute in period.starts..period.ends { day.large_classes_at(size, minute) == 0 })
-      or any large in counts { large.settles(size, day) }
+      or any large in counts { settles(large.size, size, day, period) }
   }
 }
 
+// Only the classes' own sizes need counting, and those of the largest carts, one for each class.
 pub fn spare_in(day: FloorDay, period: Span) -> List<LargeCarts> {
   claim settle_all(result, day, period)
   claim every large in result { large.is_left_after(0, day, period) }
 
   classes = day.needs_in(period)
-  largest = classes.map(class => class.laptops).max() else return []
-  var sizes: List<Size> = [1]
-  for done, cart in day.carts {
-    invariant sizes.has(1)
-      and every each in day.carts[..done] { each.working >= largest or sizes.has(each.working + 1) }
+  if classes.is_empty() { return [] }
 
-    if cart.working < largest { sizes.push_unique(cart.working + 1) }
-  }
-
+  carts = day.carts.map(cart => cart.working).sorted()
+  sizes = Set.of(classes.map(class => Size(class.laptops)) + carts.last_items(classes.size)).keys()
   counts = sizes.map(size => LargeCarts {
     size,
     spare: day.carts.count(cart => cart.working >= size) - most_at_once(classes, size, period),
   })
 
-  // A size is settled by the one that's just above the largest cart that falls short of it.
-  prove every size in 1..largest + 1 {
-    any large in counts { large.settles(size, day) }
+  prove every size: Size {
+    if size >= 1 and any class in classes { class.laptops >= size } {
+      any large in counts { settles(large.size, size, day, period) }
+    }
   } by {
-    below = day.carts.filter(cart => cart.working < size).map(cart => cart.working).max() else 0
-    prove sizes.has(below + 1)
-    prove any large in counts { large.size == below + 1 }
-    prove every cart in day.carts { cart.working <= below or cart.working >= size }
+    if sizes.filter(each => each >= size).min() is some(next) {
+      next_size_settles(next, size, classes, carts, day, period)
+      prove any large in counts { large.size == next }
+    }
   }
 
   counts
@@ -84,22 +90,55 @@ pub fn take_one(edit counts: List<LargeCarts>, laptops: Size) {
   }
 }
 
-// A larger size has no more classes, and no more carts that left.
-pub proof fn holds_for_larger(
-  large: LargeCarts,
-  carts: Int,
+// `next` is the first size from `size` up that's counted.
+proof fn next_size_settles(
+  next: Int,
   size: Int,
-  fewer: Int,
+  classes: [Load],
+  carts: [Size],
   day: FloorDay,
   period: Span,
 ) {
-  require large.settles(size, day) and large.is_left_after(carts, day, period)
-  require 1 <= fewer <= carts
-  claim day.could_send_large(size, fewer, period)
+  require every each: Int {
+    every minute in period.starts..period.ends {
+      classes.count(load => load.laptops >= each and load.span.starts <= minute < load.span.ends)
+        == day.large_classes_at(each, minute)
+    }
+  }
+
+  require 1 <= size <= next <= 1 << 56
+  require carts.is_sorted() and is_permutation(carts, day.carts.map(cart => cart.working))
+  require every class in classes { not (size <= class.laptops < next) }
+  require every at in max(carts.size - classes.size, 0)..carts.size { not (size <= carts[at] < next) }
+  claim settles(next, size, day, period)
+
+  prove every minute in period.starts..period.ends {
+    day.large_classes_at(size, minute) == day.large_classes_at(next, minute)
+      and day.large_classes_at(next, minute) <= classes.size
+  }
+
+  prove carts_between(day, size, next) == carts.count(laptops => size <= laptops < next)
+  if carts.find_where(laptops => size <= laptops < next) is some(at) {
+    first = carts.size - classes.size
+    prove at < first and every laptops in carts[first..] { laptops >= next }
+    prove carts.count(laptops => laptops >= next) >= classes.size
+    prove day.carts.count(cart => cart.working >= next) == carts.count(laptops => laptops >= next)
+  }
+}
+
+// `carts` of at least the counted size have left, and `more` of at least `size`.
+pub proof fn holds_for_smaller(
+  large: LargeCarts,
+  carts: Int,
+  size: Int,
+  more: Int,
+  day: FloorDay,
+  period: Span,
+) {
+  require settles(large.size, size, day, period) and large.is_left_after(carts, day, period)
+  require carts >= 0 and 1 <= more <= carts + day.carts.count(cart => size <= cart.working < large.size)
+  claim day.could_send_large(size, more, period)
 
   prove day.carts.count(cart => cart.working >= size)
-    == day.carts.count(cart => cart.working >= large.size)
-  prove every minute: Int {
-    day.large_classes_at(size, minute) <= day.large_classes_at(large.size, minute)
-  }
+    == day.carts.count(cart => cart.working >= large.size) + carts_between(day, size, large.size)
 }

@@ -1,8 +1,10 @@
 // Finds the whole carts that their floors could have done without in one period.
+part proofs/offers
+
 import ./clock { Span }
 import ./dispatch { is_most_first }
-import ./history { FloorDay, History }
-import ./large_carts { LargeCarts, is_one_fewer, settle_all }
+import ./history { FloorDay, History, Parked }
+import ./large_carts { LargeCarts, is_one_fewer, settle_all, settles }
 import ./peaks { Laptops, peak }
 
 // `laptops` is the fewest that the cart had working on any of the dates.
@@ -86,11 +88,6 @@ pub proof fn pairs_fit(classes: [Size], all: [Size], kept: [Size]) {
       largest_are_first(kept, i, size)
     }
   }
-}
-
-proof fn largest_are_first(sizes: [Size], at: Int, size: Int) {
-  require is_most_first(sizes) and at >= 0
-  claim (at_least(sizes, size) > at) == (at < sizes.size and sizes[at] >= size)
 }
 
 // Most laptops first, and then lowest id. No cart is listed twice.
@@ -238,6 +235,10 @@ spec fn are_left_after(
   }
 }
 
+spec fn are_listed_once(carts: [Parked]) -> Bool {
+  every id: Int { carts.count(cart => cart.cart_id == id) <= 1 }
+}
+
 spec fn are_large_left_after(
   floors: [List<Slack>],
   carts: [Offer],
@@ -246,7 +247,8 @@ spec fn are_large_left_after(
 ) -> Bool {
   floors.size == history.floor_count and every floor, dates in floors {
     dates.size <= history.days.size and every date, slack in dates {
-      settle_all(slack.large, history.days[date].floors[floor], period)
+      are_listed_once(history.days[date].floors[floor].carts)
+        and settle_all(slack.large, history.days[date].floors[floor], period)
         and every large in slack.large {
           large.is_left_after(
             large_carts_leaving(carts, floor, history.days[date].floors[floor], large.size),
@@ -258,49 +260,9 @@ spec fn are_large_left_after(
   }
 }
 
-proof fn some_sizes_settle_all(
-  floors: [List<Slack>],
-  carts: [Offer],
-  history: History,
-  period: Span,
-) {
-  require are_large_left_after(floors, carts, history, period)
-  require every cart in carts {
-    cart.floor < floors.size and floors[cart.floor].size == history.days.size
-  }
-
-  claim leave_large_enough(carts, history, period)
-
-  prove every floor in 0..history.floor_count {
-    every date, day in history.days {
-      every size: Size {
-        if size >= 1 and large_carts_leaving(carts, floor, day.floors[floor], size) >= 1 {
-          day.floors[floor].could_send_large(
-            size,
-            large_carts_leaving(carts, floor, day.floors[floor], size),
-            period,
-          )
-        }
-      }
-    }
-  } by {
-    floor_day = day.floors[floor]
-    prove floors[floor].size == history.days.size
-    if floors[floor][date].large.first_where(large => large.settles(size, floor_day))
-        is some(large) {
-      (gone, with_smaller) = (
-        large_carts_leaving(carts, floor, floor_day, size),
-        large_carts_leaving(carts, floor, floor_day, large.size),
-      )
-      prove gone <= with_smaller
-      large_carts.holds_for_larger(large, with_smaller, size, gone, floor_day, period)
-    }
-  }
-}
-
 fn Slack.of(day: FloorDay, period: Span) -> Slack {
   claim result.is_left_after(0, 0, day, period)
-  claim settle_all(result.large, day, period)
+  claim are_listed_once(day.carts) and settle_all(result.large, day, period)
   claim every large in result.large { large.is_left_after(0, day, period) }
 
   Slack {
@@ -312,7 +274,7 @@ fn Slack.of(day: FloorDay, period: Span) -> Slack {
 }
 
 fn free_carts(day: FloorDay, period: Span) -> Map<Int, Size> {
-  claim are_free(result, day, period)
+  claim are_free(result, day, period) and are_listed_once(day.carts)
 
   var free = Map<Int, Size>()
   for done, cart in day.carts {
@@ -321,7 +283,11 @@ fn free_carts(day: FloorDay, period: Span) -> Map<Int, Size> {
         == day.carts[..done].sum(each => if each.cart_id == id { each.working } else { 0 })
     }
 
-    free.get_or_insert(cart.cart_id, 0) += cart.working
+    invariant every id: Int {
+      day.carts[..done].count(each => each.cart_id == id) == Int(free.has(id))
+    }
+
+    if free.put(cart.cart_id, cart.working) is not none { panic("a floor lists a cart twice") }
   }
 
   for done, loan in day.loans {
