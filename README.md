@@ -102,6 +102,12 @@ Choose `from` and `to` to leave out dates when the carts were in storage. A floo
 spare laptops on every date of the report, so one summer lesson can leave a year's report with nothing
 spare and no moves.
 
+A few things can mislead:
+- A shortage is prevented for its period only, though the lesson may run on.
+- A report advises on its own dates, even if carts have moved since.
+- A location holds for a whole date, even if the cart moved in the middle of it.
+- A repair that's sent twice without an `Idempotency-Key` counts twice.
+
 ## Reading the rota
 This is the rota for the school above. It says: "On day A, in P1, wheel Blue from First to Ground,
 and leave it there until P2. Bring it back after that."
@@ -230,7 +236,8 @@ teacher, date, start and cart.
 
 test/school_year.py sends a year of three terms and two buildings to two copies of the built server.
 It compares every figure of their reports with a plain model, also for part of the year and for one
-day of the rotation.
+day of the rotation. test/many_laptops.py checks that the moves come within 10 seconds with 200,000
+laptops spare and 14,000 shortages.
 
 On four cores, a report on a year of 100,000 lessons takes under a second, and one on 500,000 takes
 under three, with about 210 MB of memory. Many carts make it slower: with 200, a report on 100,000

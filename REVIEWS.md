@@ -1,4 +1,6 @@
 # Reviews
+The owner has since decided the choices below. Items 1, 3 and 11 were changed, so their examples no
+longer hold, and the others stay as they're described.
 
 ## 2027-01-07, at 9401f65
 **No bug found.** All of this was tried on the built server, with Postgres.
