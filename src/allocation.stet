@@ -184,9 +184,6 @@ fn try_share(
   claim every plan in plans { was_tried(cheapest, plan, share, spare) }
 
   for at, plan in plans {
-    invariant are_steps(cheapest, plans, choices, spare) and are_no_dearer(cheapest, old cheapest)
-    invariant every tried in plans[..at] { was_tried(cheapest, tried, share, spare) }
-
     score = plan.score.plus(share)
     if score.laptops > spare { continue }
     if cheapest[score.prevents] is some(step) and step.laptops <= score.laptops { continue }

@@ -524,10 +524,7 @@ proof fn lists_the_large_carts(stock: [FloorStock], date: Date, floor_id: Int, s
     == large_carts_in(stock, date, floor_id, size)
 
   last = stock.size - 1
-  if last >= 0 {
-    lists_the_large_carts(stock[..last], date, floor_id, size)
-    one_more_row([], stock, last)
-  }
+  if last >= 0 { lists_the_large_carts(stock[..last], date, floor_id, size) }
 }
 
 proof fn lists_the_carts(stock: [FloorStock], date: Date, floor_id: Int) {

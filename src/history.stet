@@ -358,7 +358,6 @@ fn FloorDay.most_missing(self, window: Span) -> Size {
       (most > extra) == any minute in window.starts..window.starts + at { @lacks(minute, extra) }
     }
 
-    prove laptops == @wanted_at(window.starts + at) and lent[at] == @lent_at(window.starts + at)
     if laptops > 0 { most = max(most, laptops + lent[at] - @working) }
   }
 

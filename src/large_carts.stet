@@ -109,7 +109,10 @@ proof fn next_size_settles(
   require 1 <= size <= next <= 1 << 56
   require carts.is_sorted() and is_permutation(carts, day.carts.map(cart => cart.working))
   require every class in classes { not (size <= class.laptops < next) }
-  require every at in max(carts.size - classes.size, 0)..carts.size { not (size <= carts[at] < next) }
+  require every at in max(carts.size - classes.size, 0)..carts.size {
+    not (size <= carts[at] < next)
+  }
+
   claim settles(next, size, day, period)
 
   prove every minute in period.starts..period.ends {
@@ -118,11 +121,11 @@ proof fn next_size_settles(
   }
 
   prove carts_between(day, size, next) == carts.count(laptops => size <= laptops < next)
+
   if carts.find_where(laptops => size <= laptops < next) is some(at) {
     first = carts.size - classes.size
     prove at < first and every laptops in carts[first..] { laptops >= next }
     prove carts.count(laptops => laptops >= next) >= classes.size
-    prove day.carts.count(cart => cart.working >= next) == carts.count(laptops => laptops >= next)
   }
 }
 
@@ -136,9 +139,7 @@ pub proof fn holds_for_smaller(
   period: Span,
 ) {
   require settles(large.size, size, day, period) and large.is_left_after(carts, day, period)
-  require carts >= 0 and 1 <= more <= carts + day.carts.count(cart => size <= cart.working < large.size)
+  require carts >= 0
+    and 1 <= more <= carts + day.carts.count(cart => size <= cart.working < large.size)
   claim day.could_send_large(size, more, period)
-
-  prove day.carts.count(cart => cart.working >= size)
-    == day.carts.count(cart => cart.working >= large.size) + carts_between(day, size, large.size)
 }

@@ -74,18 +74,13 @@ proof fn step_is_best(
   claim are_best(row, floors, count, spare)
 
   last = floors.size - 1
-  prove every plan in plans[count] { plan.is_possible(floors, count, spare) }
-  prove every plan in helping { plan.is_possible(floors, count, spare) }
   prove every extras: [Int] {
     if extras.size == floors.size and is_within(extras, count, spare) {
       has_as_good(row, prevented_in_all(floors, extras), extras.sum())
     }
   } by {
     (rest, extra) = (extras[..last], extras[last])
-    prove extras == rest + [extra]
-    prove rest.sum() >= 0 and extras.sum() == rest.sum() + extra
     before = prevented_in_all(floors[..last], rest)
-    prove prevented_in_all(floors, extras) == before + prevented(floors[last], extra)
     if floors[last].filter(missing => missing <= extra).max() is some(enough) {
       prove prevented(floors[last], extra) == prevented(floors[last], enough)
       prove count >= 1 and is_within(rest, count - 1, spare)
@@ -96,8 +91,7 @@ proof fn step_is_best(
 
       prove has_as_good(helping, before + prevented(floors[last], extra), rest.sum() + enough)
     } else {
-      prove prevented(floors[last], extra) == 0
-      prove is_within(rest, count, spare)
+      // The extra laptops prevent nothing, so a plan that gives this floor none does as well.
       prove has_as_good(plans[count], before, rest.sum())
     }
   }

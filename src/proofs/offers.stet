@@ -33,15 +33,11 @@ proof fn some_sizes_settle_all(
     }
   } by {
     floor_day = day.floors[floor]
-    prove floors[floor].size == history.days.size
     counts = floors[floor][date].large
     if counts.first_where(large => settles(large.size, size, floor_day, period)) is some(large) {
       larger = large_carts_leaving(carts, floor, floor_day, large.size)
       all = large_carts_leaving(carts, floor, floor_day, size)
       no_more_leave_than_stood(carts, floor_day.carts, size, large.size)
-      prove all
-        <= larger
-          + carts.count(cart => size <= laptops_in(floor_day.carts, cart.cart_id) < large.size)
       large_carts.holds_for_smaller(large, larger, size, all, floor_day, period)
     }
   }
@@ -61,21 +57,10 @@ proof fn no_more_leave_than_stood(carts: [Offer], parked: [Parked], low: Int, hi
     rest = parked[..parked.size - 1]
     prove rest.count(cart => cart.cart_id == last.cart_id) == 0
     prove laptops_in(rest, last.cart_id) == 0
-    prove every id: Int {
-      laptops_in(parked, id) == if id == last.cart_id { last.working } else { laptops_in(rest, id) }
-    }
 
-    is_offered_once(carts, last.cart_id)
     no_more_leave_than_stood(carts, rest, low, high)
     prove carts.count(cart => low <= laptops_in(parked, cart.cart_id) < high)
       <= carts.count(cart => low <= laptops_in(rest, cart.cart_id) < high)
         + carts.count(cart => cart.cart_id == last.cart_id and low <= last.working < high)
   }
-}
-
-proof fn is_offered_once(carts: [Offer], id: Int) {
-  require are_in_order(carts)
-  claim carts.count(cart => cart.cart_id == id) <= 1
-
-  if carts.size > 0 { is_offered_once(carts[..carts.size - 1], id) }
 }

@@ -63,9 +63,7 @@ proof fn goes_elsewhere(
       prove carts_leaving(offered, trip.to) >= 1
       prove every day in history.days { day.times_short(trip.to, 0, period) == 0 } by {
         floor_day = day.floors[trip.to]
-        prove every minute in period.starts..period.ends {
-          not floor_day.lacks(minute, 0)
-        }
+        prove every minute in period.starts..period.ends { not floor_day.lacks(minute, 0) }
       }
     }
   }
