@@ -172,6 +172,7 @@ fn with_a_share(plans: [Plan], choices: [Share], spare: Size) -> List<Plan> {
   helping
 }
 
+// Keeps each plan with that share, where it's cheaper than what's there.
 fn try_share(
   edit cheapest: List<Step?>,
   plans: [Plan],

@@ -39,7 +39,7 @@ test "it prevents as many as trying every way does, with as few laptops" (
 }
 
 // The work mustn't grow with the number of laptops, whether they're spare or missing.
-test "it gives the same shares however many laptops each one stands for, and however many are idle" (
+test "it gives the same shares at any scale, and however many laptops are idle" (
   floors: List<List<Few>>,
   most_floors: Limit,
   spare: Spare,

@@ -152,9 +152,7 @@ fn drawn_timetable(edit rng: random.Rng) -> Timetable {
   }
 }
 
-test "a term is saved just if it has weekdays, its dates are in it and its periods can be told apart" (
-  seed: u64,
-) {
+test "a term is saved just if its dates, weekdays and periods' names are right" (seed: u64) {
   var rng = random.new(seed)
   (first_day, last_day) =
     (Date { year: 2026, month: 9, day: 10 }, Date { year: 2026, month: 9, day: 20 })

@@ -314,7 +314,7 @@ def could_do_without(floor, carts, days, window):
         if peak(classes, window) > sum(kept) or at_once > sum(laptops > 0 for laptops in kept):
             return False
         all_carts = [in_cart[date, cart] for cart in homes if stood_on[date, cart] == floor]
-        for at in {window[0]} | {min(max(edge, window[0]), window[1] - 1) for x in classes for edge in (x.starts, x.ends)}:
+        for at in range(*window):
             going_on = [each.wanted for each in classes if each.starts <= at < each.ends]
             pairs = zip(*(sorted(sizes, reverse=True) for sizes in (going_on, kept, all_carts)))
             if any(cart < needed and cart < with_none_sent for needed, cart, with_none_sent in pairs):
