@@ -67,7 +67,10 @@ fn set_up_roles(name: Str) -> Customer {
   _ = technician.post("/repairs", repair.put("note", name).finish())
 
   // The term moves, which leaves its first dates free for the request to be sent again.
-  term = principal().post("/terms", school.term("2027-01-01", "2027-01-02")).int_at("id")
+  new_year = school.term("2027-01-01", "2027-01-02")
+  term = principal().post("/terms", new_year).int_at("id")
+  closed = `"holidays":["2027-01-01"],"cancelled":["2027-01-02"],"rotation"`
+  _ = principal().put("/terms/{term}", new_year.replace(`"rotation"`, closed))
   _ = principal().put("/terms/{term}", school.term("2027-02-0{building}", "2027-02-0{building}"))
 
   log_lessons(teacher, floor_id, cart_id)
