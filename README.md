@@ -200,11 +200,14 @@ The carts' report:
 - Having fewer of a cart's laptops working, with all else the same, never raises its spare.
 
 ### What those proofs don't promise
-A class can still go without when the moves or the rota are followed. REVIEWS.md has an example of each of these.
+A class can still go without when the moves or the rota are followed. REVIEWS.md and NOTES.md
+have examples.
 - **Carts are only matched to classes on a floor that sends one in the rota.** One cart that arrives
   may count as serving several classes, and the moves count laptops by the floor.
 - **Borrowing inside a building isn't protected.** Laptops that a class fetched from another floor are
   spare there, and may be sent elsewhere.
+- **A loan is paired with a cart by its size,** and not with the cart that it really came from.
+- **A loan in a break can still go unseen,** if no lesson on the lending floor starts in that break.
 
 ### Checked by the database
 On every write, it checks that a lesson ends after it starts and got no more than it wanted, that terms
