@@ -1,81 +1,19 @@
 // The rota, as a principal asks for it.
 import keys
-import server/scenarios { Reply }
-import ./school { Entry, add_building, add_cart, add_floor, hire, log, principal, with_server }
+import server/scenarios
+import ./autumn {
+  first, four_days, green, ground, hall, in_break, in_p1, in_p2, in_p3, monday, moves,
+  moves_in_words, demand, on_first, red, rota, rows, second, served, totals, tuesday, wednesday,
+  with_school,
+}
+import ./school { Entry, add_cart, hire, log, principal }
 
 with scenarios
 with Keys, keys.KeyChecks = school.test_keys()
 
-// Monday and Wednesday are day A.
-const monday: Str = "2026-09-07"
-const tuesday: Str = "2026-09-08"
-const wednesday: Str = "2026-09-09"
-const four_days: Str = "from=2026-09-07&to=2026-09-10"
-const ground = 1
-const first = 2
-const second = 3
-const hall = 4
-const red = 1
-const green = 3
-
-// The floor and laptops of Red, Blue and Green, or of the first few.
-type Carts = List<(Int, Int)>
-
-const usual_carts: Carts = [(first, 30), (first, 20)]
-
-// Main has Ground, First and Second, and the Annex has Hall.
-fn with_school(lessons: [Entry], carts: Carts = usual_carts, scene: fn()) {
-  with_server(() => {
-    main = add_building("Main")
-    for name in ["Ground", "First", "Second"] { _ = add_floor(main, name) }
-
-    expect add_floor(add_building("Annex"), "Hall") == hall
-    for i, (floor, laptops) in carts {
-      expect add_cart(["Red", "Blue", "Green"][i], floor, laptops, since: "2026-09-01") == red + i
-    }
-
-    expect principal().post("/terms", school.term(monday, "2026-12-18")).status() == 201
-
-    for i, lesson in lessons { expect log(hire("teacher{i}"), lesson).status() == 201 }
-
-    scene()
-  })
-}
-
-fn in_p1(floor_id: Int, date: Str, wanted: Int) -> Entry { Entry { floor_id, date, wanted } }
-
-fn in_p2(floor_id: Int, date: Str, wanted: Int) -> Entry {
-  Entry { floor_id, date, wanted, starts: "10:00", ends: "11:00" }
-}
-
-fn rota(options: Str = "") -> Reply { principal().get("/buildings/1/rota?{four_days}{options}") }
-
-// The dates, the shortages, those prevented and the trips.
-fn totals(options: Str = "") -> List<Int> {
-  report = rota(options)
-  ["dates", "shortages", "shortages_prevented", "trips"].map(name => report.int_at(name))
-}
-
-// Each row, as in "A P1, 2 offered: Red 30 to Ground and stays, Blue 20 to Ground".
-fn rows(options: Str = "") -> List<Text> {
-  report = rota(options)
-  List.filled_by(report.int_at("periods.size"), i => {
-    row = "periods.{i}"
-    carts = List.filled_by(report.int_at("{row}.carts.size"), j => {
-      cart = "{row}.carts.{j}"
-      (name, to) = (report.text_at("{cart}.name"), report.text_at("{cart}.to.name"))
-      stays = if report.json_at("{cart}.stays") == "false" { "" } else { " and stays" }
-      "{name} {report.int_at("{cart}.laptops")} to {to}{stays}"
-    })
-
-    (day, period) = (report.text_at("{row}.day"), report.text_at("{row}.period"))
-    "{day} {period}, {report.int_at("{row}.carts_offered")} offered: {carts.join(", ")}"
-  })
-}
-
 test "a floor that's busy in one period sends a cart in another" {
   with_school([in_p1(ground, monday, 25), in_p2(first, monday, 50)], () => {
-    expect principal().get("/buildings/1/moves?{four_days}").json_at("moves") == "[]"
+    expect moves().json_at("moves") == "[]"
     expect rota().body
       == `{"dates":1,"shortages":1,"shortages_prevented":1,"trips":1,"periods":[{"term_id":1,`
         + `"day":"A","period":"P1","starts":"09:00","ends":"10:00","dates":1,"shortages":1,`
@@ -150,10 +88,8 @@ test "a cart that changed floors isn't offered" {
   })
 }
 
-fn from_red(lesson: Entry) -> Entry { Entry { ..lesson, got: lesson.wanted, cart_id: red } }
-
 test "a cart that was on loan in the period isn't offered" {
-  with_school([in_p1(ground, monday, 15), from_red(in_p1(hall, wednesday, 5))], () => {
+  with_school([in_p1(ground, monday, 15), served(in_p1(hall, wednesday, 5))], () => {
     expect rows() == ["A P1, 1 offered: Blue 20 to Ground"]
     expect rota().int_at("periods.0.dates") == 2
   })
@@ -161,13 +97,13 @@ test "a cart that was on loan in the period isn't offered" {
 
 test "a loan in another period holds no cart back, and nor does borrowing inside the building" {
   other = each(in_p2(hall, wednesday, 5), in_p1(ground, wednesday, 5))
-  with_school([in_p1(ground, monday, 15), from_red(other)], () => {
+  with_school([in_p1(ground, monday, 15), served(other)], () => {
     expect rows() == ["A P1, 2 offered: Red 30 to Ground"]
   })
 }
 
 test "each day has its own rows, and time outside the periods has none" {
-  at_lunch = Entry { ..in_p1(ground, monday, 10), starts: "12:00", ends: "13:00" }
+  at_lunch = Entry { ..in_p1(ground, monday, 10), starts: "12:20", ends: "13:00" }
   with_school([in_p1(ground, monday, 25), at_lunch, in_p1(second, tuesday, 25)], () => {
     (on_a, on_b) = ("A P1, 2 offered: Red 30 to Ground", "B P1, 2 offered: Red 30 to Second")
     expect rows() == [on_a, on_b] and totals() == [2, 3, 2, 2]
@@ -186,7 +122,7 @@ test "three carts are sent by default, and six at most" {
       // Three of P1's carts stay on Ground for P2.
       expect totals("&carts=4") == [1, 3, 2, 4] and totals("&carts=6") == [1, 3, 3, 7]
       for (limit, sent) in [(4, 3), (6, 6)] {
-        report = rota("&carts={limit}")
+        report = rota("{four_days}&carts={limit}")
         expect report.int_at("periods.0.carts.size") == sent
         expect report.int_at("periods.1.carts.size") == 4
       }
@@ -197,43 +133,23 @@ test "three carts are sent by default, and six at most" {
 test "with no lessons the rota is empty, and a bad request is refused" {
   with_school([], () => {
     expect rota().body == `{"dates":0,"shortages":0,"shortages_prevented":0,"trips":0,"periods":[]}`
-    for carts in ["0", "7", "x", "", "-1", "2.5"] { expect rota("&carts={carts}").status() == 400 }
+    for carts in ["0", "7", "x", "", "-1", "2.5"] {
+      expect rota("{four_days}&carts={carts}").status() == 400
+    }
 
-    expect rota("&day=C").text_at("field") == "day"
-    expect principal().get("/buildings/1/rota?from={tuesday}&to={monday}").text_at("field") == "to"
+    expect rota("{four_days}&day=C").text_at("field") == "day"
+    expect rota("from={tuesday}&to={monday}").text_at("field") == "to"
     expect principal().get("/buildings/1/rota").status() == 400
     expect hire("tom", "technician").get("/buildings/1/rota?{four_days}").status() == 403
     expect principal().get("/buildings/3/rota?{four_days}").status() == 404
   })
 }
 
-// The same school, but both days have P3 after a break from 11:00 to 11:20.
-fn with_break(lessons: [Entry], carts: Carts = usual_carts, scene: fn()) {
-  periods = `[{"name":"P1","starts":"09:00","ends":"10:00"},`
-    + `{"name":"P2","starts":"10:00","ends":"11:00"},{"name":"P3","starts":"11:20","ends":"12:20"}]`
-  term = """
-    \{"name":"Autumn","first_day":"{monday}","last_day":"2026-12-18","timetable":\{"rotation":[
-      \{"name":"A","periods":{periods}}, \{"name":"B","periods":{periods}}]}}
-    """
-  with_school(lessons, carts, () => {
-    expect principal().put("/terms/1", term).status() == 200
-    scene()
-  })
-}
-
-fn in_break(floor_id: Int, date: Str, wanted: Int) -> Entry {
-  Entry { floor_id, date, wanted, starts: "11:00", ends: "11:20" }
-}
-
-fn in_p3(floor_id: Int, date: Str, wanted: Int) -> Entry {
-  Entry { floor_id, date, wanted, starts: "11:20", ends: "12:20" }
-}
-
 const red_stays: Str = "2 offered: Red 30 to Ground and stays"
 const red_returns: Str = "2 offered: Red 30 to Ground"
 
 test "a cart stays where the next row wants it, even several times running" {
-  with_break([in_p1(ground, monday, 25), in_p2(ground, monday, 25)], () => {
+  with_school([in_p1(ground, monday, 25), in_p2(ground, monday, 25)], () => {
     expect rows() == ["A P1, {red_stays}", "A P2, {red_returns}"] and totals() == [1, 2, 2, 1]
     expect rota().json_at("periods.0.carts.0.stays") == "true"
 
@@ -247,21 +163,21 @@ test "a cart stays where the next row wants it, even several times running" {
 }
 
 test "a cart that's wanted on another floor next goes back" {
-  with_break([in_p1(ground, monday, 25), in_p2(second, monday, 25)], () => {
+  with_school([in_p1(ground, monday, 25), in_p2(second, monday, 25)], () => {
     expect rows() == ["A P1, {red_returns}", "A P2, 2 offered: Red 30 to Second"]
     expect totals() == [1, 2, 2, 2]
   })
 }
 
 test "a cart waits through a period with no row, and saves a trip on each date" {
-  with_break([in_p1(ground, monday, 25), in_p3(ground, wednesday, 25)], () => {
+  with_school([in_p1(ground, monday, 25), in_p3(ground, wednesday, 25)], () => {
     expect rows() == ["A P1, {red_stays}", "A P3, {red_returns}"] and totals() == [2, 2, 2, 2]
     for row in 0..2 { expect rota().int_at("periods.{row}.dates") == 2 }
   })
 }
 
 test "only the very next row counts, even one that sends no carts" {
-  with_break(
+  with_school(
     [in_p1(ground, monday, 25), in_p2(second, monday, 60), in_p3(ground, monday, 25)],
     () => {
       expect rows() == ["A P1, {red_returns}", "A P2, 2 offered: ", "A P3, {red_returns}"]
@@ -271,20 +187,20 @@ test "only the very next row counts, even one that sends no carts" {
 }
 
 test "of two carts, only the one that's wanted next stays" {
-  with_break([in_p1(ground, monday, 45), in_p2(ground, monday, 25)], () => {
+  with_school([in_p1(ground, monday, 45), in_p2(ground, monday, 25)], () => {
     expect rows() == ["A P1, {red_stays}, Blue 20 to Ground", "A P2, {red_returns}"]
     expect totals() == [1, 2, 2, 2]
   })
 }
 
 test "nothing stays after a day's last row" {
-  with_break([in_p3(ground, monday, 25), in_p1(ground, tuesday, 25)], () => {
+  with_school([in_p3(ground, monday, 25), in_p1(ground, tuesday, 25)], () => {
     expect rows() == ["A P3, {red_returns}", "B P1, {red_returns}"] and totals() == [2, 2, 2, 2]
   })
 }
 
 test "a cart that waits through a break prevents no shortage in it" {
-  with_break(
+  with_school(
     [in_p2(ground, monday, 25), in_break(ground, monday, 10), in_p3(ground, monday, 25)],
     () => {
       expect rows() == ["A P2, {red_stays}", "A P3, {red_returns}"] and totals() == [1, 3, 2, 1]
@@ -303,22 +219,22 @@ test "a cart goes back if its own floor needs it in between, on any date" {
     [in_p2(first, wednesday, 21)],
     [Entry { ..in_break(first, wednesday, 21), starts: "11:19" }],
     [small, small],
-    [from_red(in_break(hall, wednesday, 1))],
+    [served(in_break(hall, wednesday, 1))],
   )
-  with_break(around(25, between), () => {
+  with_school(around(25, between), () => {
     expect rows() == ["A P1, {red_returns}", "A P3, {red_returns}"] and totals() == [2, 2, 2, 4]
   })
 }
 
 test "a cart goes back to a floor that was short in the break anyway" {
-  with_break(around(25, [in_break(first, monday, 60)]), () => {
+  with_school(around(25, [in_break(first, monday, 60)]), () => {
     expect rows() == ["A P1, {red_returns}", "A P3, {red_returns}"] and totals() == [1, 3, 2, 2]
   })
 }
 
 test "a cart stays if its floor had just enough without it, or it was borrowed in the building" {
-  between = each(in_p2(first, monday, 20), from_red(in_p2(first, monday, 5)))
-  with_break(around(25, [between]), () => {
+  between = each(in_p2(first, monday, 20), served(in_p2(first, monday, 5)))
+  with_school(around(25, [between]), () => {
     expect rows() == ["A P1, {red_stays}", "A P3, {red_returns}"] and totals() == [1, 2, 2, 1]
   })
 }
@@ -328,31 +244,17 @@ test "a floor that needs one of its two carts in between gets back just one" {
     (20, "Red 30 to Ground and stays, Blue 20 to Ground"),
     (21, "Red 30 to Ground, Blue 20 to Ground and stays"),
   )
-  with_break(around(45, [in_p2(first, monday, wanted)]), () => {
+  with_school(around(45, [in_p2(first, monday, wanted)]), () => {
     expect rows() == ["A P1, 2 offered: {carts}", "A P3, {red_returns}, Blue 20 to Ground"]
     expect totals() == [1, 2, 2, 3]
   })
 }
 
-fn on_first(sizes: [Int]) -> Carts { sizes.map(laptops => (first, laptops)) }
-
-// Each move, as in "25 from First to Ground prevents 1".
-fn moves() -> List<Text> {
-  report = principal().get("/buildings/1/moves?{four_days}")
-  List.filled_by(report.int_at("moves.size"), i => {
-    move = "moves.{i}"
-    expect report.int_at("{move}.from.size") == 1
-    (from, to) = (report.text_at("{move}.from.0.name"), report.text_at("{move}.to.name"))
-    prevented = report.int_at("{move}.shortages_prevented")
-    "{report.int_at("{move}.to.laptops")} from {from} to {to} prevents {prevented}"
-  })
-}
-
 test "a floor keeps a cart that's large enough for each class, though the moves needn't" {
   class = in_p1(first, monday, 16)
-  with_break([class, class, in_p1(ground, monday, 25)], on_first([30, 30, 2]), () => {
+  with_school([class, class, in_p1(ground, monday, 25)], on_first([30, 30, 2]), () => {
     expect rows() == ["A P1, 1 offered: "] and totals() == [1, 1, 0, 0]
-    expect moves() == ["25 from First to Ground prevents 1"]
+    expect moves_in_words() == ["25 from First: 25 to Ground prevents 1"]
 
     expect school.locate(green, "2026-09-01", first, 16).status() == 200
     expect rows() == ["A P1, 1 offered: Red 30 to Ground"] and totals() == [1, 1, 1, 1]
@@ -363,14 +265,14 @@ test "a floor keeps a cart that's large enough for each class, though the moves 
 }
 
 test "a class that no cart is large enough for keeps the largest" {
-  with_break([in_p1(first, monday, 30), in_p1(ground, monday, 25)], on_first([29, 28, 28]), () => {
+  with_school([in_p1(first, monday, 30), in_p1(ground, monday, 25)], on_first([29, 28, 28]), () => {
     expect rows() == ["A P1, 1 offered: Blue 28 to Ground"] and totals() == [1, 1, 1, 1]
   })
 }
 
 test "a cart goes back if a class in between would be left with one that's too small" {
   class = in_p2(first, monday, 16)
-  with_break(around(25, [class, class]), on_first([30, 30, 2]), () => {
+  with_school(around(25, [class, class]), on_first([30, 30, 2]), () => {
     sent = "3 offered: Red 30 to Ground"
     expect rows() == ["A P1, {sent}", "A P3, {sent}"] and totals() == [1, 2, 2, 2]
 
@@ -381,7 +283,7 @@ test "a cart goes back if a class in between would be left with one that's too s
 
 // Ground's peak demand, shortages and worst shortage, and how many sharing prevents.
 fn on_ground() -> List<Int> {
-  report = principal().get("/buildings/1/demand?{four_days}")
+  report = demand()
   [
     "floors.0.peak_demand", "floors.0.shortages", "floors.0.worst_shortage",
     "sharing.shortages_prevented",
@@ -390,28 +292,30 @@ fn on_ground() -> List<Int> {
 
 test "a class is short if its floor's cart is on loan then" {
   (class, carts) = (in_p1(ground, monday, 30), [(ground, 30), (first, 30)])
-  with_break([class, from_red(in_p1(hall, monday, 30))], carts, () => {
-    expect on_ground() == [30, 1, 30, 1] and moves() == ["30 from First to Ground prevents 1"]
+  with_school([class, served(in_p1(hall, monday, 30))], carts, () => {
+    expect on_ground() == [30, 1, 30, 1]
+      and moves_in_words() == ["30 from First: 30 to Ground prevents 1"]
     expect rows() == ["A P1, 1 offered: Blue 30 to Ground"] and totals() == [1, 1, 1, 1]
   })
 }
 
 test "a loan in another period leaves no class short" {
   (class, carts) = (in_p1(ground, monday, 30), [(ground, 30), (first, 30)])
-  with_break([class, from_red(in_p2(hall, monday, 30))], carts, () => {
-    expect on_ground() == [30, 0, 0, 0] and moves().is_empty() and totals() == [1, 0, 0, 0]
+  with_school([class, served(in_p2(hall, monday, 30))], carts, () => {
+    expect on_ground() == [30, 0, 0, 0] and moves_in_words().is_empty() and totals() == [1, 0, 0, 0]
   })
 }
 
 test "a shortage is only prevented if the laptops on loan are made up too" {
   (wanted, lent) = each((40, 30), (30, 10))
-  lessons = [in_p1(ground, monday, wanted), from_red(in_p1(hall, monday, lent))]
-  with_break(lessons, [(ground, 30), (first, 10)], () => {
+  lessons = [in_p1(ground, monday, wanted), served(in_p1(hall, monday, lent))]
+  with_school(lessons, [(ground, 30), (first, 10)], () => {
     if wanted == 40 {
-      expect on_ground() == [40, 1, 40, 0] and moves().is_empty()
+      expect on_ground() == [40, 1, 40, 0] and moves_in_words().is_empty()
       expect rows() == ["A P1, 1 offered: "] and totals() == [1, 1, 0, 0]
     } else {
-      expect on_ground() == [30, 1, 10, 1] and moves() == ["10 from First to Ground prevents 1"]
+      expect on_ground() == [30, 1, 10, 1]
+        and moves_in_words() == ["10 from First: 10 to Ground prevents 1"]
       expect rows() == ["A P1, 1 offered: Blue 10 to Ground"] and totals() == [1, 1, 1, 1]
     }
   })
@@ -419,8 +323,8 @@ test "a shortage is only prevented if the laptops on loan are made up too" {
 
 test "a loan only adds to a shortage in the minutes of a lesson" {
   (starts, shortages, worst) = each(("09:30", 0, 0), ("09:29", 1, 25))
-  loan = Entry { ..from_red(in_p1(hall, monday, 30)), ends: "09:30" }
-  with_break([loan, Entry { ..in_p1(ground, monday, 20), starts }], [(ground, 30)], () => {
+  loan = Entry { ..served(in_p1(hall, monday, 30)), ends: "09:30" }
+  with_school([loan, Entry { ..in_p1(ground, monday, 20), starts }], [(ground, 30)], () => {
     expect school.repair(red, 5, monday, "2026-09-08").status() == 201
     expect on_ground() == [20, shortages, worst, 0] and totals() == [1, shortages, 0, 0]
   })
