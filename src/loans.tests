@@ -1,10 +1,151 @@
-// The proofs start from the loans that SQL finds, so this follows every laptop in a model instead.
+// What a loan to another building does to the reports: first examples, and then a model.
 import keys
 import server/scenarios
+import ./autumn {
+  demand, first, four_days, ground, hall, in_p1, in_p2, monday, moves, moves_in_words, red, rows,
+  served, totals, wednesday, with_school,
+}
 import ./school { Entry, add_building, add_cart, add_floor, hire, log, principal, with_server }
 
 with scenarios
 with Keys, keys.KeyChecks = school.test_keys()
+
+// A Ground lesson in Monday's P1 wants 10 and gets none. The only cart, Red, has 30 on First.
+fn with_ground_short(others: [Entry], scene: fn()) {
+  with_school([in_p1(ground, monday, 10)] + others, [(first, 30)], scene)
+}
+
+// Overall, and in day A's P1 and P2.
+fn spare_on_first(query: Str = four_days) -> List<Int> {
+  report = demand(query)
+  ["overall", "periods.0", "periods.1"].map(row => report.int_at("{row}.floors.1.spare"))
+}
+
+fn dates() -> (Int, Int) { (demand().int_at("overall.dates"), moves().int_at("dates")) }
+fn prevented_by_sharing() -> Int { demand().int_at("overall.sharing.shortages_prevented") }
+
+const ten_to_ground: Str = `[{"to":{"floor_id":1,"name":"Ground","laptops":10},`
+  + `"from":[{"floor_id":2,"name":"First","laptops":10}],"shortages_prevented":1}]`
+
+test "no move takes laptops that a class in another building was using" {
+  with_ground_short([served(in_p1(hall, monday, 30))], () => {
+    expect moves().body == `{"dates":1,"shortages":1,"spare":0,"shortages_prevented":0,"moves":[]}`
+    expect spare_on_first() == [0, 0, 30] and prevented_by_sharing() == 0
+    expect spare_on_first("{four_days}&day=A") == [0, 0, 30]
+
+    // The loan is the borrower's demand, and not the lender's.
+    (main, annex) = (demand(), principal().get("/buildings/2/demand?{four_days}"))
+    expect main.int_at("overall.peak_demand") == 10 and main.int_at("overall.shortages") == 1
+    expect annex.int_at("overall.peak_demand") == 30 and annex.int_at("overall.shortages") == 1
+    expect main.json_at("overall.floors.1")
+      == `{"floor_id":2,"name":"First","peak_demand":0,"peak_use":0,"shortages":0,`
+        + `"worst_shortage":0,"spare":0,"lessons":0,"lessons_turned_away":0,"laptops_turned_away":0}`
+  })
+}
+
+test "a loan is what the lesson got, and not what it wanted" {
+  with_ground_short([Entry { ..served(in_p1(hall, monday, 30)), got: 20 }], () => {
+    expect spare_on_first() == [10, 10, 30] and prevented_by_sharing() == 1
+    expect moves().json_at("moves") == ten_to_ground
+  })
+}
+
+test "a loan adds to a floor's own lesson only if that runs past the bell" {
+  runs_over = each(false, true)
+  own = Entry {
+    ..served(in_p1(first, monday, 12)),
+    ends: if runs_over { "10:01" } else { "10:00" },
+  }
+
+  with_ground_short([own, served(in_p2(hall, monday, 15))], () => {
+    if runs_over {
+      expect spare_on_first() == [3, 18, 3] and moves().json_at("moves") == "[]"
+    } else {
+      expect spare_on_first() == [15, 18, 15] and moves().json_at("moves") == ten_to_ground
+    }
+  })
+}
+
+test "a date with only a loan is one of the lender's dates" {
+  with_ground_short([served(in_p1(hall, wednesday, 25))], () => {
+    expect dates() == (2, 2) and spare_on_first() == [5, 5, 30] and prevented_by_sharing() == 1
+    expect moves().json_at("moves") == "[]"
+  })
+}
+
+test "a lesson that got none is no loan" {
+  with_ground_short([Entry { ..in_p1(hall, wednesday, 25), cart_id: red }], () => {
+    expect dates() == (1, 1) and spare_on_first() == [30, 30, 30]
+    expect moves().json_at("moves") == ten_to_ground
+  })
+}
+
+test "a cart that has moved to the other building lends nothing from its old floor" {
+  with_ground_short([served(in_p1(hall, wednesday, 25))], () => {
+    expect school.locate(red, wednesday, hall, 30).status() == 200
+    expect dates() == (1, 1) and spare_on_first() == [30, 30, 30]
+    expect moves().json_at("moves") == ten_to_ground
+  })
+}
+
+test "borrowing inside a building is no loan" {
+  with_school([served(in_p1(ground, monday, 10))], [(first, 30)], () => {
+    expect demand().int_at("overall.floors.0.shortages") == 1 and spare_on_first() == [30, 30, 30]
+    expect moves().json_at("moves") == ten_to_ground
+  })
+}
+
+// Ground's peak demand, shortages and worst shortage, and how many sharing prevents.
+fn on_ground() -> List<Int> {
+  report = demand()
+  [
+    "floors.0.peak_demand", "floors.0.shortages", "floors.0.worst_shortage",
+    "sharing.shortages_prevented",
+  ].map(figure => report.int_at("overall.{figure}"))
+}
+
+test "a class is short if its floor's cart is on loan then" {
+  (class, carts) = (in_p1(ground, monday, 30), [(ground, 30), (first, 30)])
+  with_school([class, served(in_p1(hall, monday, 30))], carts, () => {
+    expect on_ground() == [30, 1, 30, 1]
+      and moves_in_words() == ["30 from First: 30 to Ground prevents 1"]
+    expect rows() == ["A P1, 1 offered: Blue 30 to Ground"] and totals() == [1, 1, 1, 1]
+  })
+}
+
+test "a loan in another period leaves no class short" {
+  (class, carts) = (in_p1(ground, monday, 30), [(ground, 30), (first, 30)])
+  with_school([class, served(in_p2(hall, monday, 30))], carts, () => {
+    expect on_ground() == [30, 0, 0, 0] and moves_in_words().is_empty() and totals() == [1, 0, 0, 0]
+  })
+}
+
+test "a shortage is only prevented if the laptops on loan are made up too" {
+  (wanted, lent) = each((40, 30), (30, 10))
+  lessons = [in_p1(ground, monday, wanted), served(in_p1(hall, monday, lent))]
+  with_school(lessons, [(ground, 30), (first, 10)], () => {
+    if wanted == 40 {
+      expect on_ground() == [40, 1, 40, 0] and moves_in_words().is_empty()
+      expect rows() == ["A P1, 1 offered: "] and totals() == [1, 1, 0, 0]
+    } else {
+      expect on_ground() == [30, 1, 10, 1]
+        and moves_in_words() == ["10 from First: 10 to Ground prevents 1"]
+      expect rows() == ["A P1, 1 offered: Blue 10 to Ground"] and totals() == [1, 1, 1, 1]
+    }
+  })
+}
+
+test "a loan only adds to a shortage in the minutes of a lesson" {
+  (starts, shortages, worst) = each(("09:30", 0, 0), ("09:29", 1, 25))
+  loan = Entry { ..served(in_p1(hall, monday, 30)), ends: "09:30" }
+  with_school([loan, Entry { ..in_p1(ground, monday, 20), starts }], [(ground, 30)], () => {
+    expect school.repair(red, 5, monday, "2026-09-08").status() == 201
+    expect on_ground() == [20, shortages, worst, 0] and totals() == [1, shortages, 0, 0]
+  })
+}
+
+// The proofs start from the loans that SQL finds, so the rest of this file follows every laptop in
+// a model instead.
 
 // These are few, so that lessons often meet. A day is one of February's.
 type DayNumber = Int where 1 <= it <= 3
@@ -112,24 +253,24 @@ fn Model.expect_same_figures(self, building: Int, floors: [FloorId]) {
     )
   )
   range = "from={date(1)}&to={date(3)}"
-  demand = principal().get("/buildings/{building}/demand?{range}")
-  moves = principal().get("/buildings/{building}/moves?{range}")
-  expect demand.int_at("overall.dates") == days.size
+  report = principal().get("/buildings/{building}/demand?{range}")
+  plan = principal().get("/buildings/{building}/moves?{range}")
+  expect report.int_at("overall.dates") == days.size
 
   for position, floor in floors {
     spare = max(days.map(day => @left(floor, day, _ => true)).min() else 0, 0)
-    expect demand.int_at("overall.floors.{position}.spare") == spare
+    expect report.int_at("overall.floors.{position}.spare") == spare
 
     // There's no term, so a floor has at most one shortage on a date.
     missing = days
       .map(day => -@left(floor, day, now => now.any(class => class.floor == floor)))
       .filter(laptops => laptops > 0)
-    expect demand.int_at("overall.floors.{position}.shortages") == missing.size
-    expect demand.int_at("overall.floors.{position}.worst_shortage") == (missing.max() else 0)
+    expect report.int_at("overall.floors.{position}.shortages") == missing.size
+    expect report.int_at("overall.floors.{position}.worst_shortage") == (missing.max() else 0)
 
     // With two floors, there's at most one move and it has one source.
-    if moves.int_at("moves.size") > 0 and moves.int_at("moves.0.from.0.floor_id") == floor {
-      expect moves.int_at("moves.0.from.0.laptops") <= spare
+    if plan.int_at("moves.size") > 0 and plan.int_at("moves.0.from.0.floor_id") == floor {
+      expect plan.int_at("moves.0.from.0.laptops") <= spare
     }
   }
 }

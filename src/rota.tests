@@ -3,7 +3,7 @@ import keys
 import server/scenarios
 import ./autumn {
   first, four_days, green, ground, hall, in_break, in_p1, in_p2, in_p3, monday, moves,
-  moves_in_words, demand, on_first, red, rota, rows, second, served, totals, tuesday, wednesday,
+  moves_in_words, on_first, red, rota, rows, second, served, totals, tuesday, wednesday,
   with_school,
 }
 import ./school { Entry, add_cart, hire, log, principal }
@@ -278,54 +278,5 @@ test "a cart goes back if a class in between would be left with one that's too s
 
     expect school.locate(green, "2026-09-01", first, 16).status() == 200
     expect rows() == ["A P1, {sent} and stays", "A P3, {sent}"] and totals() == [1, 2, 2, 1]
-  })
-}
-
-// Ground's peak demand, shortages and worst shortage, and how many sharing prevents.
-fn on_ground() -> List<Int> {
-  report = demand()
-  [
-    "floors.0.peak_demand", "floors.0.shortages", "floors.0.worst_shortage",
-    "sharing.shortages_prevented",
-  ].map(figure => report.int_at("overall.{figure}"))
-}
-
-test "a class is short if its floor's cart is on loan then" {
-  (class, carts) = (in_p1(ground, monday, 30), [(ground, 30), (first, 30)])
-  with_school([class, served(in_p1(hall, monday, 30))], carts, () => {
-    expect on_ground() == [30, 1, 30, 1]
-      and moves_in_words() == ["30 from First: 30 to Ground prevents 1"]
-    expect rows() == ["A P1, 1 offered: Blue 30 to Ground"] and totals() == [1, 1, 1, 1]
-  })
-}
-
-test "a loan in another period leaves no class short" {
-  (class, carts) = (in_p1(ground, monday, 30), [(ground, 30), (first, 30)])
-  with_school([class, served(in_p2(hall, monday, 30))], carts, () => {
-    expect on_ground() == [30, 0, 0, 0] and moves_in_words().is_empty() and totals() == [1, 0, 0, 0]
-  })
-}
-
-test "a shortage is only prevented if the laptops on loan are made up too" {
-  (wanted, lent) = each((40, 30), (30, 10))
-  lessons = [in_p1(ground, monday, wanted), served(in_p1(hall, monday, lent))]
-  with_school(lessons, [(ground, 30), (first, 10)], () => {
-    if wanted == 40 {
-      expect on_ground() == [40, 1, 40, 0] and moves_in_words().is_empty()
-      expect rows() == ["A P1, 1 offered: "] and totals() == [1, 1, 0, 0]
-    } else {
-      expect on_ground() == [30, 1, 10, 1]
-        and moves_in_words() == ["10 from First: 10 to Ground prevents 1"]
-      expect rows() == ["A P1, 1 offered: Blue 10 to Ground"] and totals() == [1, 1, 1, 1]
-    }
-  })
-}
-
-test "a loan only adds to a shortage in the minutes of a lesson" {
-  (starts, shortages, worst) = each(("09:30", 0, 0), ("09:29", 1, 25))
-  loan = Entry { ..served(in_p1(hall, monday, 30)), ends: "09:30" }
-  with_school([loan, Entry { ..in_p1(ground, monday, 20), starts }], [(ground, 30)], () => {
-    expect school.repair(red, 5, monday, "2026-09-08").status() == 201
-    expect on_ground() == [20, shortages, worst, 0] and totals() == [1, shortages, 0, 0]
   })
 }
