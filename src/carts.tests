@@ -1,5 +1,7 @@
+import json
 import keys
 import server/scenarios
+import ./autumn { with_school }
 import ./school { add_building, add_floor, hire, locate, principal, with_server }
 
 with scenarios
@@ -53,4 +55,22 @@ test "a location needs a technician, a cart, a floor and a real date" {
     expect locate(cart, "2027-02-01", floor, -1).status() == 400
     expect locate(cart, "0000-02-01", floor, 30).status() == 404
   })
+}
+
+test "the carts are listed a page at a time" {
+  with_school([], [(autumn.first, 30), (autumn.first, 20), (autumn.second, 10)], () => {
+    page = principal().get("/carts?limit=2")
+    expect page.int_at("items.size") == 2
+    expect [0, 1].map(i => page.text_at("items.{i}.name")) == ["Red", "Blue"]
+
+    last = principal().get("/carts?limit=2&after={page.text_at("next")}")
+    expect last.int_at("items.size") == 1 and last.text_at("items.0.name") == "Green"
+    expect json.parse(last.body).at("next").opt_text() is none
+  })
+}
+
+test "a cart's name has at most 100 characters, however many bytes they take" {
+  (size, status) = each((100, 201), (101, 400))
+  body = json.object().put("name", "é".repeat(size)).finish()
+  with_server(() => { expect principal().post("/carts", body).status() == status })
 }

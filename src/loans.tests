@@ -2,8 +2,8 @@
 import keys
 import server/scenarios
 import ./autumn {
-  demand, first, four_days, ground, hall, in_p1, in_p2, monday, moves, moves_in_words, red, rows,
-  served, totals, wednesday, with_school,
+  demand, first, four_days, ground, hall, in_break, in_p1, in_p2, on_first, monday, moves,
+  moves_in_words, red, rows, served, totals, wednesday, with_school,
 }
 import ./school { Entry, add_building, add_cart, add_floor, hire, log, principal, with_server }
 
@@ -141,6 +141,25 @@ test "a loan only adds to a shortage in the minutes of a lesson" {
   with_school([loan, Entry { ..in_p1(ground, monday, 20), starts }], [(ground, 30)], () => {
     expect school.repair(red, 5, monday, "2026-09-08").status() == 201
     expect on_ground() == [20, shortages, worst, 0] and totals() == [1, shortages, 0, 0]
+  })
+}
+
+test "a loan in a break is only a shortage if one of the floor's own lessons starts then" {
+  double = Entry { ..in_p2(ground, monday, 20), ends: "12:20" }
+  with_school([double, served(in_break(hall, monday, 30))], [(ground, 30)], () => {
+    expect on_ground() == [20, 0, 0, 0] and demand().int_at("overall.floors.0.spare") == 0
+
+    expect log(hire("ann"), Entry { ..in_break(ground, monday, 1), starts: "11:10" }).status()
+      == 201
+    expect on_ground() == [21, 1, 21, 0] and totals() == [1, 1, 0, 0] and rows().is_empty()
+  })
+}
+
+test "the rota pairs a loan with a cart by its size, whichever cart it came from" {
+  (lent, sent, prevented) = each((5, "Blue 30 to Ground", 1), (11, "", 0))
+  lessons = [in_p1(first, monday, 28), served(in_p1(hall, monday, lent)), in_p1(ground, monday, 25)]
+  with_school(lessons, on_first([30, 30, 10]), () => {
+    expect rows() == ["A P1, 1 offered: {sent}"] and totals() == [1, 1, prevented, prevented]
   })
 }
 

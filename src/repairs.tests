@@ -1,3 +1,4 @@
+import json
 import keys
 import tasks
 import server/scenarios
@@ -78,5 +79,14 @@ test "a cart can't shrink while its laptops are being sent away" {
     })
 
     expect (statuses[0], statuses[1], working_on("2027-02-01")) is (201, 409, 4) | (409, 200, 5)
+  })
+}
+
+test "a repair's note has at most 2,000 characters" {
+  (size, status) = each((2000, 201), (2001, 400))
+  with_server(() => {
+    body = json.object().put("cart_id", cart_of_ten()).put("laptops", 1).put("since", "2027-02-01")
+    expect principal().post("/repairs", body.put("note", "é".repeat(size)).finish()).status()
+      == status
   })
 }

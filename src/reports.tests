@@ -2,8 +2,8 @@
 import keys
 import server/scenarios { Reply }
 import ./autumn {
-  blue, demand, first, four_days, green, ground, hall, in_p1, in_p2, monday, moves, red, served,
-  tuesday, wednesday, with_school,
+  blue, demand, first, four_days, green, ground, hall, in_p1, in_p2, monday, moves, moves_in_words,
+  in_p3, red, rows, second, served, totals, tuesday, wednesday, with_school,
 }
 import ./school { Entry, add_cart, hire, log, principal }
 
@@ -126,6 +126,60 @@ test "making the suggested move ends the shortages that it promised to" {
     _ = school.locate(red, "2026-09-01", ground, 45)
     _ = school.locate(green, "2026-09-01", first, 15)
     expect demand().int_at("overall.shortages") == 0 and moves().int_at("moves.size") == 0
+  })
+}
+
+test "a move draws first on the floor with the most spare, and on the lowest in a tie" {
+  (on_second, sources) =
+    each((30, "30 from First and 10 from Second"), (35, "35 from Second and 5 from First"))
+  with_school([in_p1(ground, monday, 40)], [(first, 30), (second, on_second)], () => {
+    expect moves_in_words() == ["{sources}: 40 to Ground prevents 1"]
+  })
+}
+
+test "of two moves that help as much, the smaller is chosen, and then the one to the lowest floor" {
+  (wanted, move) = each((10, "10 from First: 10 to Ground"), (9, "9 from First: 9 to Second"))
+  with_school([in_p1(second, monday, wanted), in_p1(ground, monday, 10)], [(first, 10)], () => {
+    expect moves_in_words() == ["{move} prevents 1"]
+  })
+}
+
+test "once its term is deleted, a date has one row and at most one shortage for a floor" {
+  with_school([in_p1(ground, monday, 25), in_p3(ground, monday, 25)], [(first, 30)], () => {
+    expect demand().int_at("overall.floors.0.shortages") == 2
+    expect principal().delete("/terms/1").status() == 204
+
+    report = demand()
+    expect period_peaks(report) == "null null 00:00 25"
+    expect report.text_at("periods.0.ends") == "24:00" and report.int_at("periods.0.shortages") == 1
+    expect moves_in_words() == ["25 from First: 25 to Ground prevents 1"]
+    expect totals() == [1, 1, 0, 0] and rows().is_empty()
+  })
+}
+
+// The report's dates, and Ground's shortages, worst shortage and spare laptops.
+fn on_ground() -> List<Int> {
+  report = demand()
+  ["dates", "floors.0.shortages", "floors.0.worst_shortage", "floors.0.spare"].map(
+    figure => report.int_at("overall.{figure}")
+  )
+}
+
+test "a report follows a repair that's reopened, and a lesson that's corrected" {
+  with_school([], [(ground, 30)], () => {
+    ann = hire("ann")
+    expect school.repair(red, 10, "2026-09-02", monday).status() == 201
+    expect log(ann, in_p1(ground, monday, 25)).status() == 201
+    expect on_ground() == [1, 0, 0, 5]
+
+    expect principal().patch("/repairs/1", `{"back_on":null}`).status() == 200
+    expect on_ground() == [1, 1, 5, 0]
+
+    expect ann.delete("/lessons/1").status() == 204
+    expect on_ground() == [0, 0, 0, 0]
+
+    expect log(ann, in_p1(ground, monday, 18)).status() == 201
+    expect on_ground() == [1, 0, 0, 2]
   })
 }
 

@@ -3,6 +3,7 @@ import random
 import tasks
 import server/scenarios
 import server/test_db
+import ./autumn { usual_term, with_school }
 import ./clock { ClockTime }
 import ./database
 import ./main
@@ -99,6 +100,36 @@ test "a mistyped timetable is refused, with what's wrong, and changes nothing" {
     expect principal().get("/terms/1/calendar").json_at("days.0")
       == `{"date":"2026-09-08","day":"A"}`
   })
+}
+
+test "a date that's both a holiday and cancelled is a holiday" {
+  (holidays, day) = each((`["2026-09-08"]`, "B"), ("[]", "A"))
+  closed = with_field(usual_term, "\"holidays\":{holidays},\"cancelled\":[\"2026-09-08\"]")
+  with_school([], () => {
+    expect principal().put("/terms/1", closed).status() == 200
+    calendar = principal().get("/terms/1/calendar")
+    expect calendar.text_at("days.1.date") == "2026-09-09" and calendar.text_at("days.1.day") == day
+  })
+}
+
+test "periods' names differ if their capitals do" {
+  with_school([], () => {
+    expect principal().put("/terms/1", usual_term.replace(`"P2"`, `"p1"`)).status() == 200
+  })
+}
+
+test "a day has at most 48 periods" {
+  (count, status) = each((48, 200), (49, 400))
+  periods = List.filled_by(count, i => {
+    (starts, ends) = (ClockTime { minute: 10 * i }, ClockTime { minute: 10 * i + 10 })
+    json.object().put("name", "P{i}").put("starts", "{starts}").put("ends", "{ends}").finish()
+  })
+
+  body = """
+    \{"name":"Autumn","first_day":"2026-09-07","last_day":"2026-12-18",
+      "timetable":\{"rotation":[\{"name":"A","periods":[{periods.join(",")}]}]}}
+    """
+  with_school([], () => { expect principal().put("/terms/1", body).status() == status })
 }
 
 test "terms that were stored with such mistakes are still listed and reported on" {
