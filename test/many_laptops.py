@@ -2,28 +2,14 @@
 """Asks the built program for moves in a building with 200 idle carts of 1,000 laptops."""
 import concurrent.futures
 import datetime
-import http.client
-import json
-import os
 import random
-import subprocess
 import time
 
-ADMIN = "the-admin-token-for-this-script"
+from server import call, hire_teacher, running
+
 DATES = [datetime.date(2025, 1, 1) + datetime.timedelta(n) for n in range(350)]
 PERIODS = [{"name": f"P{hour}", "starts": f"{hour}:00", "ends": f"{hour + 1}:00"} for hour in range(10, 14)]
 rng = random.Random(1)
-
-
-def call(method, path, body=None, token=ADMIN):
-    connection = http.client.HTTPConnection("127.0.0.1", int(os.environ["PORT"]), timeout=60)
-    headers = {"authorization": f"Bearer {token}", "content-type": "application/json"}
-    connection.request(method, path, None if body is None else json.dumps(body, default=str), headers)
-    reply = connection.getresponse()
-    text = reply.read()
-    connection.close()
-    assert reply.status < 300, (method, path, body, reply.status, text)
-    return json.loads(text)
 
 
 def add_school():
@@ -37,8 +23,7 @@ def add_school():
 
     timetable = {"weekdays": [1, 2, 3, 4, 5, 6, 7], "rotation": [{"name": "A", "periods": PERIODS}]}
     call("POST", "/terms", {"name": "2025", "first_day": DATES[0], "last_day": DATES[-1], "timetable": timetable})
-    ids = [call("POST", "/accounts", {"name": "A teacher", "role": "teacher"})["id"] for _ in floors]
-    return {floor: call("POST", f"/accounts/{id}/token")["token"] for floor, id in zip(floors, ids)}
+    return {floor: hire_teacher() for floor in floors}
 
 
 def log(teachers, floor, date, period, wanted):
@@ -80,21 +65,7 @@ def check_a_year_of_shortages(teachers):
     check_moves(DATES[0], DATES[-1], 14_000, [(floor, 1000, 1400) for floor in list(teachers)[:5]])
 
 
-def wait_until_ready():
-    for _ in range(600):
-        try:
-            return call("GET", "/buildings")
-        except ConnectionError:
-            time.sleep(0.1)
-    raise TimeoutError("the server didn't start")
-
-
-server = subprocess.Popen([os.environ["PROGRAM"]], env={**os.environ, "ADMIN_TOKEN": ADMIN})
-try:
-    wait_until_ready()
+with running():
     teachers = add_school()
     check_five_shortages(teachers)
     check_a_year_of_shortages(teachers)
-finally:
-    server.terminate()
-    server.wait()

@@ -5,32 +5,16 @@ import collections
 import concurrent.futures
 import datetime
 import functools
-import http.client
 import itertools
-import json
-import os
 import random
-import subprocess
-import time
 
-ADMIN = "the-admin-token-for-this-script"
-PORTS = [int(os.environ["PORT"]), int(os.environ["PORT"]) + 1]
+from server import call, hire_teacher, running
+
 FIRST, LAST = datetime.date(2024, 1, 1), datetime.date(2024, 12, 31)
 BUILDINGS = {1: range(1, 7), 2: range(7, 9)}
 FLOORS = range(1, 9)
 WHOLE_DAY = (0, 1440)
 rng = random.Random(1)
-
-
-def call(method, path, body=None, token=ADMIN, copy=0):
-    connection = http.client.HTTPConnection("127.0.0.1", PORTS[copy], timeout=60)
-    headers = {"authorization": f"Bearer {token}", "content-type": "application/json"}
-    connection.request(method, path, None if body is None else json.dumps(body, default=str), headers)
-    reply = connection.getresponse()
-    text = reply.read()
-    connection.close()
-    assert reply.status < 300, (method, path, body, reply.status, text)
-    return json.loads(text)
 
 
 def clock(minute):
@@ -121,8 +105,7 @@ def send_school():
             "timetable": {"rotation": days, "holidays": term.holidays, "cancelled": term.cancelled},
         })
 
-    ids = [call("POST", "/accounts", {"name": "A teacher", "role": "teacher"})["id"] for _ in teachers]
-    tokens = [call("POST", f"/accounts/{id}/token")["token"] for id in ids]
+    tokens = [hire_teacher() for _ in teachers]
 
     def log(lesson):
         body = {
@@ -463,25 +446,6 @@ def check_reports():
     print(f"the rota prevents {rota['shortages_prevented']} in {rota['trips']} trips", dict(waits))
 
 
-def wait_until_ready(copy):
-    for _ in range(600):
-        try:
-            return call("GET", "/buildings", copy=copy)
-        except ConnectionError:
-            time.sleep(0.1)
-    raise TimeoutError("the server didn't start")
-
-
-servers = [
-    subprocess.Popen([os.environ["PROGRAM"]], env={**os.environ, "PORT": str(port), "ADMIN_TOKEN": ADMIN})
-    for port in PORTS
-]
-try:
-    wait_until_ready(0)
-    wait_until_ready(1)
+with running(copies=2):
     send_school()
     check_reports()
-finally:
-    for server in servers:
-        server.terminate()
-        server.wait()
