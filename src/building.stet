@@ -3,8 +3,8 @@
 import sql { Row }
 import time { Date }
 import ./clock { ClockTime, Span, minutes_per_day, whole_day }
-import ./history { Day, FloorDay, History, Lent, Lesson, Parked }
-import ./peaks { Laptops, Load }
+import ./history { Day, FloorDay, History, Loan, Lesson, Parked }
+import ./peaks { Laptops, Need }
 import ./places { Floor }
 import ./timetable { Periods, cover_the_day }
 
@@ -12,7 +12,7 @@ import ./timetable { Periods, cover_the_day }
 // make a group too, which has no term, name or periods.
 pub data DayGroup { term_id: Int?, name: Text?, periods: Periods, dates: List<Date> }
 
-pub data Logged is Row {
+pub data LessonRow is Row {
   date: Date,
   floor_id: Int,
   cart_id: Int?,
@@ -22,7 +22,7 @@ pub data Logged is Row {
   got: Laptops,
 } where starts.minute < ends.minute
 
-pub fn Logged.lesson(self) -> Lesson {
+pub fn LessonRow.lesson(self) -> Lesson {
   claim result.span.starts == @starts.minute and result.span.ends == @ends.minute
   claim result.wanted == @wanted and result.got == @got
 
@@ -30,7 +30,7 @@ pub fn Logged.lesson(self) -> Lesson {
 }
 
 // What a lesson in another building got from a cart. The floor is the one where the cart stood.
-pub data Loan is Row {
+pub data LoanRow is Row {
   date: Date,
   floor_id: Int,
   cart_id: Int,
@@ -39,12 +39,12 @@ pub data Loan is Row {
   got: Laptops,
 } where starts.minute < ends.minute
 
-fn Loan.lent(self) -> Lent {
-  claim result.load.span.starts == @starts.minute and result.load.span.ends == @ends.minute
-  claim result.cart_id == @cart_id and result.load.laptops == @got
+fn LoanRow.loan(self) -> Loan {
+  claim result.need.span.starts == @starts.minute and result.need.span.ends == @ends.minute
+  claim result.cart_id == @cart_id and result.need.laptops == @got
 
   span = Span { starts: @starts.minute, ends: @ends.minute }
-  Lent { cart_id: @cart_id, load: Load { span, laptops: @got } }
+  Loan { cart_id: @cart_id, need: Need { span, laptops: @got } }
 }
 
 // The working laptops on a floor on one date: those of one cart, or with no cart, all of them.
@@ -53,7 +53,7 @@ pub data FloorStock is Row { date: Date, floor_id: Int, cart_id: Int?, working: 
 fn FloorStock.parked(self) -> Parked? { Parked { cart_id: try @cart_id, working: @working } }
 
 // What the lessons on one floor wanted in one minute of one date.
-pub spec fn wanted_in(lessons: [Logged], date: Date, floor_id: Int, minute: Int) -> Int {
+pub spec fn wanted_in(lessons: [LessonRow], date: Date, floor_id: Int, minute: Int) -> Int {
   lessons.sum(
     row => if row.date == date
         and row.floor_id == floor_id
@@ -66,7 +66,7 @@ pub spec fn wanted_in(lessons: [Logged], date: Date, floor_id: Int, minute: Int)
 }
 
 // What one floor had out on loan in one minute of one date.
-pub spec fn lent_in(loans: [Loan], date: Date, floor_id: Int, minute: Int) -> Int {
+pub spec fn lent_in(loans: [LoanRow], date: Date, floor_id: Int, minute: Int) -> Int {
   loans.sum(
     row => if row.date == date
         and row.floor_id == floor_id
@@ -82,12 +82,12 @@ pub spec fn working_in(stock: [FloorStock], date: Date, floor_id: Int) -> Int {
   stock.sum(row => if row.date == date and row.floor_id == floor_id { row.working } else { 0 })
 }
 
-spec fn lessons_in(lessons: [Logged], date: Date, floor_id: Int) -> [Lesson] {
+spec fn lessons_in(lessons: [LessonRow], date: Date, floor_id: Int) -> [Lesson] {
   lessons.filter(row => row.date == date and row.floor_id == floor_id).map(row => row.lesson())
 }
 
-spec fn loans_in(loans: [Loan], date: Date, floor_id: Int) -> [Lent] {
-  loans.filter(row => row.date == date and row.floor_id == floor_id).map(row => row.lent())
+spec fn loans_in(loans: [LoanRow], date: Date, floor_id: Int) -> [Loan] {
+  loans.filter(row => row.date == date and row.floor_id == floor_id).map(row => row.loan())
 }
 
 spec fn carts_in(stock: [FloorStock], date: Date, floor_id: Int) -> [Parked] {
@@ -105,8 +105,8 @@ pub spec fn is_arranged(
   day: [FloorDay],
   date: Date,
   floors: [Floor],
-  lessons: [Logged],
-  loans: [Loan],
+  lessons: [LessonRow],
+  loans: [LoanRow],
   stock: [FloorStock],
 ) -> Bool {
   day.size == floors.size and every position, floor_day in day {
@@ -117,15 +117,15 @@ pub spec fn is_arranged(
   }
 }
 
-pub spec fn has_row_on(lessons: [Logged], loans: [Loan], date: Date) -> Bool {
+pub spec fn has_row_on(lessons: [LessonRow], loans: [LoanRow], date: Date) -> Bool {
   (any row in lessons { row.date == date }) or any row in loans { row.date == date }
 }
 
 pub type BuildingRecords {
   pub readonly floors: List<Floor>,
   pub readonly groups: List<DayGroup>,
-  pub readonly lessons: ProofOnly<List<Logged>>,
-  pub readonly loans: ProofOnly<List<Loan>>,
+  pub readonly lessons: ProofOnly<List<LessonRow>>,
+  pub readonly loans: ProofOnly<List<LoanRow>>,
   pub readonly stock: ProofOnly<List<FloorStock>>,
 
   // Has only the dates with a lesson in the building or a loan from it. The others say nothing
@@ -161,7 +161,7 @@ fn empty_day(floors: [Floor]) -> List<FloorDay> {
 pub fn BuildingRecords.new(
   take floors: List<Floor>,
   take groups: List<DayGroup>,
-  lessons: [Logged],
+  lessons: [LessonRow],
 ) -> BuildingRecords {
   claim result.floors == old floors and result.groups == old groups
   claim result.lessons == lessons and result.loans.is_empty() and result.stock.is_empty()
@@ -197,7 +197,7 @@ pub fn BuildingRecords.new(
 }
 
 // A loan can add a date, so this comes before the stock for the dates is read.
-pub fn BuildingRecords.add_loans(edit self, loans: [Loan]) {
+pub fn BuildingRecords.add_loans(edit self, loans: [LoanRow]) {
   proved require @loans.is_empty() and @stock.is_empty()
   claim @loans == loans and @stock.is_empty()
   claim @floors == old @floors and @groups == old @groups and @lessons == old @lessons
@@ -217,7 +217,7 @@ pub fn BuildingRecords.add_loans(edit self, loans: [Loan]) {
     proof one_more_loan(loans, done)
     prove every other, floor in @floors { (floor.id.value == loan.floor_id) == (other == position) }
     prove is_arranged(day, loan.date, @floors, @lessons, loans[..done], [])
-    day[position].loans.push(loan.lent())
+    day[position].loans.push(loan.loan())
     prove is_arranged(day, loan.date, @floors, @lessons, loans[..done + 1], [])
   }
 
@@ -257,7 +257,12 @@ pub spec fn BuildingRecords.has_date(self, date: Date) -> Bool {
 
 // Whether the floor would have had enough for its lessons and its loans, in every minute of the
 // date, with `fewer` laptops.
-pub spec fn BuildingRecords.had_enough(self, floor_id: Int, date: Date, fewer: Int) -> Bool {
+pub spec fn BuildingRecords.could_do_without_on(
+  self,
+  floor_id: Int,
+  date: Date,
+  fewer: Int,
+) -> Bool {
   every minute in 0..minutes_per_day {
     wanted_in(@lessons, date, floor_id, minute) + lent_in(@loans, date, floor_id, minute)
       <= working_in(@stock, date, floor_id) - fewer
@@ -267,7 +272,9 @@ pub spec fn BuildingRecords.had_enough(self, floor_id: Int, date: Date, fewer: I
 // The same, on each of the report's dates. One with no lessons or loans can't be short of laptops.
 pub spec fn BuildingRecords.could_do_without(self, floor_id: Int, fewer: Int) -> Bool {
   every group in @groups {
-    every date in group.dates { not @has_date(date) or @had_enough(floor_id, date, fewer) }
+    every date in group.dates {
+      not @has_date(date) or @could_do_without_on(floor_id, date, fewer)
+    }
   }
 }
 
@@ -443,7 +450,7 @@ pub fn BuildingRecords.whole_history(self) -> History {
           if @is_day(day, date) {
             (every minute in 0..minutes_per_day {
               day.floors[position].needed_at(minute) <= day.floors[position].working - fewer
-            }) == @had_enough(floor.id.value, date, fewer)
+            }) == @could_do_without_on(floor.id.value, date, fewer)
           }
         }
       }
@@ -550,27 +557,27 @@ proof fn lists_the_carts(stock: [FloorStock], date: Date, floor_id: Int) {
   }
 }
 
-pub proof fn wants_the_same(floor_day: FloorDay, lessons: [Logged], date: Date, floor_id: Int) {
+pub proof fn wants_the_same(floor_day: FloorDay, lessons: [LessonRow], date: Date, floor_id: Int) {
   require floor_day.lessons == lessons_in(lessons, date, floor_id)
   claim every minute: Int {
     floor_day.wanted_at(minute) == wanted_in(lessons, date, floor_id, minute)
   }
 }
 
-pub proof fn lends_the_same(floor_day: FloorDay, loans: [Loan], date: Date, floor_id: Int) {
+pub proof fn lends_the_same(floor_day: FloorDay, loans: [LoanRow], date: Date, floor_id: Int) {
   require floor_day.loans == loans_in(loans, date, floor_id)
   claim every minute: Int {
     floor_day.lent_at(minute) == lent_in(loans, date, floor_id, minute)
   }
 }
 
-proof fn nothing_without_a_row(lessons: [Logged], loans: [Loan], date: Date) {
+proof fn nothing_without_a_row(lessons: [LessonRow], loans: [LoanRow], date: Date) {
   claim has_row_on(lessons, loans, date) or every floor_id: Int {
     lessons_in(lessons, date, floor_id) == [] and loans_in(loans, date, floor_id) == []
   }
 }
 
-proof fn one_more_lesson(lessons: [Logged], done: Int) {
+proof fn one_more_lesson(lessons: [LessonRow], done: Int) {
   require 0 <= done < lessons.size
   claim every date: Date {
     every floor_id: Int {
@@ -584,13 +591,13 @@ proof fn one_more_lesson(lessons: [Logged], done: Int) {
   }
 }
 
-proof fn one_more_loan(loans: [Loan], done: Int) {
+proof fn one_more_loan(loans: [LoanRow], done: Int) {
   require 0 <= done < loans.size
   claim every date: Date {
     every floor_id: Int {
       loans_in(loans[..done + 1], date, floor_id)
         == if loans[done].date == date and loans[done].floor_id == floor_id {
-          loans_in(loans[..done], date, floor_id) + [loans[done].lent()]
+          loans_in(loans[..done], date, floor_id) + [loans[done].loan()]
         } else {
           loans_in(loans[..done], date, floor_id)
         }

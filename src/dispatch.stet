@@ -53,7 +53,7 @@ pub fn choose(carts: [Size], floors: [Shortfalls], limit: Limit) -> Dispatch {
   }
 
   largest = carts.first_items(limit)
-  var plans = List.filled(1 << largest.size, Plan { to: [stays; most_carts], prevents: 0 })
+  var plans = List.filled(1 << largest.size, Plan { to: [not_sent; most_carts], prevents: 0 })
   for floor, shortfalls in floors {
     // The plans are always the best for the floors so far.
     invariant are_best(plans, largest, floors[..floor])
@@ -105,9 +105,9 @@ fn laptops_of(set: CartSet, carts: [Size]) -> Int {
   laptops
 }
 
-const stays = -1
+const not_sent = -1
 
-// `to` has the floor that each of the largest carts goes to, unless it stays.
+// `to` has the floor that each of the largest carts goes to, or else `not_sent`.
 data Plan { to: [Int; most_carts], prevents: Int }
 
 fn Plan.plus(self, sent: CartSet, floor: Size, prevents: Int) -> Plan {
@@ -130,7 +130,7 @@ fn Plan.trips(self) -> List<Trip> {
 
   var trips = List<Trip>()
   for cart, floor in @to {
-    if floor != stays { trips.push(Trip { cart, to: floor }) }
+    if floor != not_sent { trips.push(Trip { cart, to: floor }) }
   }
 
   trips

@@ -1,13 +1,13 @@
 // What happened in one building on some dates, and the peaks, shortages and spare laptops that
 // follow from it. A floor goes by its position in the building's list.
 import ./clock { Span, whole_day }
-import ./peaks { Laptops, Load, Peaks, by_minute, needed_at, peak }
+import ./peaks { Laptops, Need, Peaks, by_minute, needed_at, peak }
 import ./timetable { Slot, cover_the_day }
 
 pub data Lesson { span: Span, wanted: Laptops, got: Laptops }
 
 // What a lesson in another building got from one of a floor's carts.
-pub data Lent { cart_id: Int, load: Load }
+pub data Loan { cart_id: Int, need: Need }
 
 // A cart that stood on a floor, and its working laptops.
 pub data Parked { cart_id: Int, working: Size }
@@ -16,7 +16,7 @@ pub data Parked { cart_id: Int, working: Size }
 pub data FloorDay {
   working: Size,
   lessons: List<Lesson>,
-  loans: List<Lent> = [],
+  loans: List<Loan> = [],
   carts: List<Parked> = [],
 }
 
@@ -41,7 +41,7 @@ pub spec fn Day.wanted_at(self, minute: Int) -> Int {
 }
 
 pub spec fn FloorDay.lent_at(self, minute: Int) -> Int {
-  needed_at(@loans.map(loan => loan.load), minute)
+  needed_at(@loans.map(loan => loan.need), minute)
 }
 
 // A loan isn't the floor's demand, but the floor needs those laptops all the same.
@@ -54,7 +54,7 @@ pub spec fn Day.needed_at(self, minute: Int) -> Int {
 // A class takes a whole cart, whether it's one of the floor's lessons or one of its loans.
 pub spec fn FloorDay.classes_at(self, minute: Int) -> Int {
   @lessons.count(lesson => lesson.span.starts <= minute < lesson.span.ends)
-    + @loans.count(loan => loan.load.span.starts <= minute < loan.load.span.ends)
+    + @loans.count(loan => loan.need.span.starts <= minute < loan.need.span.ends)
 }
 
 // This is 0 for a cart that stood elsewhere.
@@ -65,8 +65,8 @@ pub spec fn FloorDay.working_in(self, cart_id: Int) -> Int {
 pub spec fn FloorDay.had_on_loan(self, cart_id: Int, window: Span) -> Bool {
   any loan in @loans {
     loan.cart_id == cart_id
-      and loan.load.span.starts < window.ends
-      and window.starts < loan.load.span.ends
+      and loan.need.span.starts < window.ends
+      and window.starts < loan.need.span.ends
   }
 }
 
@@ -85,7 +85,7 @@ pub spec fn FloorDay.large_classes_at(self, size: Int, minute: Int) -> Int {
     lesson => lesson.wanted >= size and lesson.span.starts <= minute < lesson.span.ends
   )
     + @loans.count(
-      loan => loan.load.laptops >= size and loan.load.span.starts <= minute < loan.load.span.ends
+      loan => loan.need.laptops >= size and loan.need.span.starts <= minute < loan.need.span.ends
     )
 }
 
@@ -106,57 +106,57 @@ pub spec fn used_at(lessons: [Lesson], minute: Int) -> Int {
   })
 }
 
-pub fn demand(lessons: [Lesson]) -> List<Load> {
+pub fn demand(lessons: [Lesson]) -> List<Need> {
   claim every minute: Int { needed_at(result, minute) == wanted_at(lessons, minute) }
 
-  lessons.map(lesson => Load { span: lesson.span, laptops: lesson.wanted })
+  lessons.map(lesson => Need { span: lesson.span, laptops: lesson.wanted })
 }
 
-pub fn use(lessons: [Lesson]) -> List<Load> {
+pub fn use(lessons: [Lesson]) -> List<Need> {
   claim every minute: Int { needed_at(result, minute) == used_at(lessons, minute) }
 
-  lessons.map(lesson => Load { span: lesson.span, laptops: lesson.got })
+  lessons.map(lesson => Need { span: lesson.span, laptops: lesson.got })
 }
 
-fn FloorDay.demand(self) -> List<Load> {
+fn FloorDay.demand(self) -> List<Need> {
   claim every minute: Int { needed_at(result, minute) == @wanted_at(minute) }
 
   demand(@lessons)
 }
 
-pub fn FloorDay.needs(self) -> List<Load> {
+pub fn FloorDay.needs(self) -> List<Need> {
   claim every minute: Int { needed_at(result, minute) == @needed_at(minute) }
 
-  @demand() + @loans.map(loan => loan.load)
+  @demand() + @loans.map(loan => loan.need)
 }
 
-// Returns a load of 1 for each class.
-pub fn FloorDay.classes(self) -> List<Load> {
+// Returns a need of 1 for each class.
+pub fn FloorDay.classes(self) -> List<Need> {
   claim every minute: Int { needed_at(result, minute) == @classes_at(minute) }
 
-  @lessons.map(lesson => Load { span: lesson.span, laptops: 1 })
-    + @loans.map(loan => Load { ..loan.load, laptops: 1 })
+  @lessons.map(lesson => Need { span: lesson.span, laptops: 1 })
+    + @loans.map(loan => Need { ..loan.need, laptops: 1 })
 }
 
 // Returns the lessons and loans that overlap the window.
-pub fn FloorDay.needs_in(self, window: Span) -> List<Load> {
+pub fn FloorDay.needs_in(self, window: Span) -> List<Need> {
   claim every size: Int {
     every minute in window.starts..window.ends {
-      result.count(load => load.laptops >= size and load.span.starts <= minute < load.span.ends)
+      result.count(need => need.laptops >= size and need.span.starts <= minute < need.span.ends)
         == @large_classes_at(size, minute)
     }
   }
 
   @lessons
       .filter(lesson => lesson.span.overlaps(window))
-      .map(lesson => Load { span: lesson.span, laptops: lesson.wanted })
-    + @loans.map(loan => loan.load).filter(load => load.span.overlaps(window))
+      .map(lesson => Need { span: lesson.span, laptops: lesson.wanted })
+    + @loans.map(loan => loan.need).filter(need => need.span.overlaps(window))
 }
 
-fn Day.needs(self) -> List<Load> {
+fn Day.needs(self) -> List<Need> {
   claim every minute: Int { needed_at(result, minute) == @needed_at(minute) }
 
-  var all = List<Load>()
+  var all = List<Need>()
   for done, floor in @floors {
     invariant every minute: Int {
       needed_at(all, minute) == @floors[..done].sum(each => each.needed_at(minute))
@@ -299,7 +299,7 @@ pub spec fn FloorDay.is_short(self, slot: Slot, extra: Int) -> Bool {
 
 // Whether the floors would have had enough for their lessons and their loans all through the slot,
 // if they'd pooled their laptops.
-pub spec fn Day.had_enough(self, slot: Slot) -> Bool {
+pub spec fn Day.had_enough_pooled(self, slot: Slot) -> Bool {
   every minute in slot.span.starts..slot.span.ends {
     @needed_at(minute) <= @floors.sum(floor => floor.working)
   }
@@ -330,7 +330,7 @@ pub spec fn Day.times_sharing_helps(self, floor: Int, window: Span) -> Int {
   @slots.count(
     slot => window.starts <= slot.span.starts < window.ends
       and @is_short(floor, slot, 0)
-      and @had_enough(slot)
+      and @had_enough_pooled(slot)
   )
 }
 
@@ -351,7 +351,7 @@ fn FloorDay.most_missing(self, window: Span) -> Size {
   }
 
   wanted = by_minute(@demand(), window)
-  lent = by_minute(@loans.map(loan => loan.load), window)
+  lent = by_minute(@loans.map(loan => loan.need), window)
   var most = 0
   for at, laptops in wanted {
     invariant most >= 0 and every extra: Size {
@@ -468,7 +468,7 @@ fn Day.shortages_in(self, slot: Slot) -> List<Shortage> {
   }
 
   claim every floor: Int {
-    helped_by_sharing(result, floor) == Int(@is_short(floor, slot, 0) and @had_enough(slot))
+    helped_by_sharing(result, floor) == Int(@is_short(floor, slot, 0) and @had_enough_pooled(slot))
   }
 
   building_had_enough = peak(@needs(), slot.span) <= @floors.sum(floor => floor.working)

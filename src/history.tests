@@ -55,7 +55,7 @@ test "a double lesson isn't short again in its break, and a club after school ca
 
 test "a loan makes no time outside the periods count, but adds to a shortage in one that does" {
   (double, in_break) = (Span { starts: 540, ends: 665 }, Span { starts: 600, ends: 605 })
-  loans: List<Lent> = [Lent { cart_id: 1, load: Load { span: in_break, laptops: 8 } }]
+  loans: List<Loan> = [Loan { cart_id: 1, need: Need { span: in_break, laptops: 8 } }]
   missing = [floor_of(10, [(double, 5)]), floor_of(10, [(double, 5), (in_break, 1)])].map(floor => {
     history = History { floor_count: 1, days: [day_of([FloorDay { ..floor, loans }])] }
     history.shortages(whole_day).map(shortage => shortage.missing)

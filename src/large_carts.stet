@@ -2,7 +2,7 @@
 // large enough for each class.
 import ./clock { Span }
 import ./history { FloorDay }
-import ./peaks { Load, peak }
+import ./peaks { Need, peak }
 
 // How many carts with at least `size` working laptops a floor had, beyond its classes that large.
 pub data LargeCarts { size: Size, spare: Int }
@@ -65,14 +65,14 @@ pub fn spare_in(day: FloorDay, period: Span) -> List<LargeCarts> {
 }
 
 // Returns the most classes of at least `size` that were going on at once.
-fn most_at_once(classes: [Load], size: Size, period: Span) -> Int {
+fn most_at_once(classes: [Need], size: Size, period: Span) -> Int {
   claim every minute in period.starts..period.ends {
-    classes.count(load => load.laptops >= size and load.span.starts <= minute < load.span.ends)
+    classes.count(need => need.laptops >= size and need.span.starts <= minute < need.span.ends)
       <= result
   }
 
   large = classes.filter(class => class.laptops >= size)
-  peak(large.map(class => Load { ..class, laptops: 1 }), period)
+  peak(large.map(class => Need { ..class, laptops: 1 }), period)
 }
 
 pub spec fn is_one_fewer(now: [LargeCarts], before: [LargeCarts], laptops: Int) -> Bool {
@@ -94,14 +94,14 @@ pub fn take_one(edit counts: List<LargeCarts>, laptops: Size) {
 proof fn next_size_settles(
   next: Int,
   size: Int,
-  classes: [Load],
+  classes: [Need],
   carts: [Size],
   day: FloorDay,
   period: Span,
 ) {
   require every each: Int {
     every minute in period.starts..period.ends {
-      classes.count(load => load.laptops >= each and load.span.starts <= minute < load.span.ends)
+      classes.count(need => need.laptops >= each and need.span.starts <= minute < need.span.ends)
         == day.large_classes_at(each, minute)
     }
   }

@@ -293,7 +293,7 @@ fn free_carts(day: FloorDay, period: Span) -> Map<Int, Size> {
   for done, loan in day.loans {
     invariant are_free(free, FloorDay { ..day, loans: day.loans[..done] }, period)
 
-    if loan.load.span.overlaps(period) { _ = free.swap_remove(loan.cart_id) }
+    if loan.need.span.overlaps(period) { _ = free.swap_remove(loan.cart_id) }
   }
 
   free

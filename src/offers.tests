@@ -1,6 +1,6 @@
 import random
-import ./history { Day, Lent, Lesson, Parked }
-import ./peaks { Load }
+import ./history { Day, Loan, Lesson, Parked }
+import ./peaks { Need }
 
 const period = Span { starts: 540, ends: 600 }
 const early = Span { starts: 540, ends: 570 }
@@ -18,7 +18,7 @@ fn floor_of(working: [Size], wanted: [(Span, Laptops)] = []) -> FloorDay {
 }
 
 fn FloorDay.lending(self, cart_id: Int, span: Span, laptops: Laptops) -> FloorDay {
-  FloorDay { ..self, loans: @loans + [Lent { cart_id, load: Load { span, laptops } }] }
+  FloorDay { ..self, loans: @loans + [Loan { cart_id, need: Need { span, laptops } }] }
 }
 
 // The id and laptops of each cart that a floor offers, given how it was on each date.
@@ -115,7 +115,7 @@ fn drawn_day(edit rng: random.Rng) -> Day {
 fn gets_by(floor: FloorDay, gone: [Int], minute: Int) -> Bool {
   kept = floor.carts.filter(cart => cart.working > 0 and not gone.has(cart.cart_id))
   classes = floor.lessons.filter(lesson => lesson.span.has(minute)).map(lesson => lesson.wanted)
-    + floor.loans.filter(loan => loan.load.span.has(minute)).map(loan => loan.load.laptops)
+    + floor.loans.filter(loan => loan.need.span.has(minute)).map(loan => loan.need.laptops)
   if classes.size > kept.size or classes.sum() > kept.sum(cart => cart.working) { return false }
 
   // They're paired largest with largest.
@@ -136,7 +136,7 @@ fn plainly_offered(days: [Day], among: fn(Offer) -> Bool) -> List<Offer> {
       found = dates.flat_map(date => date.carts.filter(cart => cart.cart_id == cart_id))
       loans = dates.flat_map(date => date.loans.filter(loan => loan.cart_id == cart_id))
       laptops = found.map(cart => cart.working).min() else continue
-      was_lent = loans.any(loan => minutes.any(minute => loan.load.span.has(minute)))
+      was_lent = loans.any(loan => minutes.any(minute => loan.need.span.has(minute)))
       if found.size == days.size and laptops >= 1 and not was_lent {
         carts.push(Offer { cart_id, floor, laptops })
       }

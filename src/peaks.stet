@@ -3,48 +3,48 @@ import ./clock { Span }
 
 pub type Laptops = Int where 0 <= it <= 1000
 
-// Some laptops, wanted or used for a span of one day.
-pub data Load { span: Span, laptops: Laptops }
+// Some laptops for a span of one day: what a lesson wanted, what it got, or what was lent.
+pub data Need { span: Span, laptops: Laptops }
 
-// The laptops that the loads need during one minute. All claims about demand rest on this.
-pub spec fn needed_at(loads: [Load], minute: Int) -> Int {
-  loads.sum(load => if load.span.starts <= minute < load.span.ends { load.laptops } else { 0 })
+// The laptops that the needs need during one minute. All claims about demand rest on this.
+pub spec fn needed_at(needs: [Need], minute: Int) -> Int {
+  needs.sum(need => if need.span.starts <= minute < need.span.ends { need.laptops } else { 0 })
 }
 
-// Returns the laptops that the loads need in each minute of the window.
-pub fn by_minute(loads: [Load], window: Span) -> List<Int> {
+// Returns the laptops that the needs need in each minute of the window.
+pub fn by_minute(needs: [Need], window: Span) -> List<Int> {
   claim result.size == window.ends - window.starts
   claim every minute in window.starts..window.ends {
-    result[minute - window.starts] == needed_at(loads, minute)
+    result[minute - window.starts] == needed_at(needs, minute)
   }
 
   var needed = List.filled(window.ends - window.starts, 0)
-  for done, load in loads {
+  for done, need in needs {
     invariant every minute in window.starts..window.ends {
-      needed[minute - window.starts] == needed_at(loads[..done], minute)
+      needed[minute - window.starts] == needed_at(needs[..done], minute)
     }
 
-    for minute in max(load.span.starts, window.starts)..min(load.span.ends, window.ends) {
-      needed[minute - window.starts] += load.laptops
+    for minute in max(need.span.starts, window.starts)..min(need.span.ends, window.ends) {
+      needed[minute - window.starts] += need.laptops
     }
   }
 
   needed
 }
 
-// Returns the most laptops that the loads need at once, inside the window.
-pub fn peak(loads: [Load], window: Span) -> Int {
+// Returns the most laptops that the needs need at once, inside the window.
+pub fn peak(needs: [Need], window: Span) -> Int {
   claim result >= 0
-  claim every minute in window.starts..window.ends { needed_at(loads, minute) <= result }
-  claim any minute in window.starts..window.ends { needed_at(loads, minute) == result }
+  claim every minute in window.starts..window.ends { needed_at(needs, minute) <= result }
+  claim any minute in window.starts..window.ends { needed_at(needs, minute) == result }
 
-  by_minute(loads, window).max() else panic("a span has at least one minute")
+  by_minute(needs, window).max() else panic("a span has at least one minute")
 }
 
 // Lessons that follow one another can use the same laptops, however many lessons there are.
-pub proof fn back_to_back_never_overlap(earlier: [Load], later: [Load], bell: Int) {
-  require every load in earlier { load.span.ends <= bell }
-  require every load in later { load.span.starts >= bell }
+pub proof fn back_to_back_never_overlap(earlier: [Need], later: [Need], bell: Int) {
+  require every need in earlier { need.span.ends <= bell }
+  require every need in later { need.span.starts >= bell }
   claim every minute: Int {
     needed_at(earlier + later, minute)
       == needed_at(if minute < bell { earlier } else { later }, minute)
@@ -62,14 +62,14 @@ pub fn Peaks.zero(floor_count: Size) -> Peaks {
   Peaks { floors: List.filled(floor_count, 0), building: 0 }
 }
 
-pub spec fn needed_in_building(floors: [List<Load>], minute: Int) -> Int {
-  floors.sum(loads => needed_at(loads, minute))
+pub spec fn needed_in_building(floors: [List<Need>], minute: Int) -> Int {
+  floors.sum(needs => needed_at(needs, minute))
 }
 
-// `floors` has each floor's loads on one date.
-pub fn Peaks.of(floors: [List<Load>], window: Span) -> Peaks {
+// `floors` has each floor's needs on one date.
+pub fn Peaks.of(floors: [List<Need>], window: Span) -> Peaks {
   claim result.floors.size == floors.size
-  claim every floor, loads in floors { result.floors[floor] == peak(loads, window) }
+  claim every floor, needs in floors { result.floors[floor] == peak(needs, window) }
   claim every minute in window.starts..window.ends {
     needed_in_building(floors, minute) <= result.building
   }
@@ -78,14 +78,14 @@ pub fn Peaks.of(floors: [List<Load>], window: Span) -> Peaks {
     needed_in_building(floors, minute) == result.building
   }
 
-  var all = List<Load>(), floor_peaks = List<Int>()
-  for done, loads in floors {
+  var all = List<Need>(), floor_peaks = List<Int>()
+  for done, needs in floors {
     invariant every minute: Int {
       needed_at(all, minute) == needed_in_building(floors[..done], minute)
     }
 
-    all.extend(loads)
-    floor_peaks.push(peak(loads, window))
+    all.extend(needs)
+    floor_peaks.push(peak(needs, window))
   }
 
   Peaks { floors: floor_peaks, building: peak(all, window) }

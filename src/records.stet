@@ -4,7 +4,7 @@ import time { Date }
 import server/db { Tx }
 import server/http
 import ./access { Principal }
-import ./building { BuildingRecords, DayGroup, FloorStock, Loan, Logged }
+import ./building { BuildingRecords, DayGroup, FloorStock, LoanRow, LessonRow }
 import ./cart_report { CartDay, CartRecords }
 import ./carts { Cart }
 import ./fields { Name, SchoolDate }
@@ -93,11 +93,11 @@ pub fn of_building(
 
   // The records are made of just the rows that the database returned.
   claim if succeeds {
-    any Tx.all<Logged>(_, _) returned rows { rows == result.lessons }
+    any Tx.all<LessonRow>(_, _) returned rows { rows == result.lessons }
   }
 
   claim if succeeds {
-    any Tx.all<Loan>(_, _) returned rows { rows == result.loans }
+    any Tx.all<LoanRow>(_, _) returned rows { rows == result.loans }
   }
 
   claim if succeeds {
@@ -109,12 +109,12 @@ pub fn of_building(
   groups = day_groups(edit tx, range)
   dates = groups.flat_map(group => group.dates)
 
-  lessons = tx.all<Logged>("""
+  lessons = tx.all<LessonRow>("""
     select * from {access.all_lessons(principal)}
     where date = any({dates}::date[]) and floor_id = any({floor_ids})
     """)
   var records = BuildingRecords(floors, groups, lessons)
-  records.add_loans(tx.all<Loan>("""
+  records.add_loans(tx.all<LoanRow>("""
     select lesson.date, lender.floor_id, lender.id as cart_id, starts, ends, got
     from {access.all_lessons(principal)}
     join {carts.stock(dates)} lender on lender.id = lesson.cart_id and lender.date = lesson.date
@@ -146,7 +146,7 @@ data CartStock is Row { id: Int, date: Date, laptops: Size, working: Size }
 // Returns every cart, with the dates on which a lesson anywhere in the school was logged.
 pub fn of_carts(edit tx: Tx, principal: Principal, range: Range) -> List<CartRecords> {
   dates = day_groups(edit tx, range).flat_map(group => group.dates)
-  lessons = tx.all<Logged>(
+  lessons = tx.all<LessonRow>(
     "select * from {access.all_lessons(principal)} where date = any({dates}::date[])"
   )
 

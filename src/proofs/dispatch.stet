@@ -27,7 +27,7 @@ spec fn sends_only(to: [Int], set: CartSet, floor_count: Int) -> Bool {
 
 spec fn Plan.is_true(self, set: CartSet, carts: [Size], floors: [Shortfalls]) -> Bool {
   @prevents == score(@to, carts, floors) and every cart in 0..most_carts {
-    @to[cart] == stays
+    @to[cart] == not_sent
       or (has(set, cart) and 0 <= @to[cart] < floors.size and not floors[@to[cart]].is_empty())
   }
 }
@@ -82,7 +82,7 @@ spec fn are_trips_of(trips: [Trip], to: [Int]) -> Bool {
   is_way(trips, to.size, trips.size)
     and (every trip in trips { to[trip.cart] == trip.to })
     and every cart, floor in to {
-      floor == stays or any trip in trips { trip.cart == cart }
+      floor == not_sent or any trip in trips { trip.cart == cart }
     }
 }
 
@@ -254,7 +254,7 @@ proof fn same_as_its_trips(
   claim every trip in trips { trip.to < floors.size and not floors[trip.to].is_empty() }
   claim plan.prevents == prevented_by(trips, carts, floors)
 
-  prove every cart in largest.size..most_carts { plan.to[cart] == stays }
+  prove every cart in largest.size..most_carts { plan.to[cart] == not_sent }
 
   positions_rise(trips, largest.size, most_carts)
   prove every floor in 0..floors.size {
@@ -298,7 +298,7 @@ proof fn largest_do_as_well(
   claim prevented_by(trips, carts, floors) <= plan.prevents
 
   positions_rise(trips, carts.size, most_carts)
-  to = range_list(0, most_carts).map(i => if i < trips.size { Int(trips[i].to) } else { stays })
+  to = range_list(0, most_carts).map(i => if i < trips.size { Int(trips[i].to) } else { not_sent })
   prove every floor in 0..floors.size {
     arriving(trips, carts, floor) <= brought(to, largest, floor)
   } by {
