@@ -6,6 +6,7 @@ import ./clock { ClockTime, Span, minutes_per_day, whole_day }
 import ./history { Day, FloorDay, History, Loan, Lesson, Parked }
 import ./peaks { Laptops, Need }
 import ./places { Floor }
+import ./spare
 import ./timetable { Periods, cover_the_day }
 
 // One day of one term's rotation, and its dates in the range. The dates that aren't school days
@@ -432,7 +433,7 @@ pub fn BuildingRecords.whole_history(self) -> History {
   // A floor has the same laptops to spare there as it has by the rows.
   claim every position, floor in @floors {
     every fewer: Int {
-      result.could_do_without(position, fewer, whole_day)
+      spare.could_do_without(result, position, fewer, whole_day)
         == @could_do_without(floor.id.value, fewer)
     }
   }
@@ -440,7 +441,7 @@ pub fn BuildingRecords.whole_history(self) -> History {
   history = @history(@groups)
   prove every position, floor in @floors {
     every fewer: Int {
-      history.could_do_without(position, fewer, whole_day)
+      spare.could_do_without(history, position, fewer, whole_day)
         == @could_do_without(floor.id.value, fewer)
     }
   } by {

@@ -4,13 +4,17 @@ part proofs/demand_report
 import format
 import json { Json }
 import ./clock { ClockTime, Span, minutes_per_day, whole_day }
-import ./history {
-  History, Shortage, enough_if_never_short, helped_by_sharing, missing_more, missing_on,
-}
+import ./history { History }
+import ./history_peaks { peak_demand, peak_use }
 import ./places { Floor }
 import ./building {
   BuildingRecords, DayGroup, lends_the_same, lent_in, wanted_in, wants_the_same, working_in,
 }
+import ./shortages {
+  Shortage, counts_for, enough_if_never_short, helped_by_sharing, is_short_that_day, missing_more,
+  missing_on, shortages_in, times_sharing_helps, times_short, times_short_that_day,
+}
+import ./spare { spare_on }
 import ./timetable { Slot }
 
 pub data DemandReport is Json { overall: Summary, periods: List<PeriodSummary> }
@@ -74,7 +78,7 @@ pub fn report(records: BuildingRecords) -> DemandReport {
   for group in records.groups {
     history = records.history([group])
     for slot in timetable.slots(group.periods) {
-      if not history.days.any(day => day.floors.any(floor => floor.counts(slot))) { continue }
+      if not history.days.any(day => day.floors.any(floor => counts_for(floor, slot))) { continue }
 
       periods.push(PeriodSummary {
         term_id: group.term_id,
@@ -148,16 +152,16 @@ fn overall(records: BuildingRecords) -> Summary {
   prove every position, floor in summary.floors { floor.hides_nothing(records) } by {
     // With as many more laptops as its worst shortage, the floor has no shortage left.
     prove 0 <= floor.worst_shortage
-      and history.times_short(position, floor.worst_shortage, whole_day) == 0
+      and times_short(history, position, floor.worst_shortage, whole_day) == 0
     enough_if_never_short(history, position, floor.worst_shortage)
 
     // So a floor with no shortage has no worst one either.
     prove floor.shortages > 0 or floor.worst_shortage == 0 by {
-      prove history.times_short(position, 0, whole_day) >= 0
+      prove times_short(history, position, 0, whole_day) >= 0
     }
 
     // What holds for each minute of the history holds for each minute of the rows.
-    prove floor.peak_demand == history.peak_demand(whole_day).floors[position]
+    prove floor.peak_demand == peak_demand(history, whole_day).floors[position]
       and floor.floor_id == records.floors[position].id.value
     prove stayed_within(records, floor.floor_id, floor.peak_demand, floor.worst_shortage) by {
       rows_want_no_more(records, history, position, floor.peak_demand, floor.worst_shortage)
@@ -172,16 +176,16 @@ fn overall(records: BuildingRecords) -> Summary {
 // Whether these are the floor's shortages, and the fewest laptops that would have prevented them
 // all.
 spec fn FloorSummary.has_shortages_of(self, history: History, floor: Int, window: Span) -> Bool {
-  @shortages == history.times_short(floor, 0, window) and every extra: Size {
-    (history.times_short(floor, extra, window) == 0) == (extra >= @worst_shortage)
+  @shortages == times_short(history, floor, 0, window) and every extra: Size {
+    (times_short(history, floor, extra, window) == 0) == (extra >= @worst_shortage)
   }
 }
 
 fn summarize(floors: [Floor], history: History, window: Span) -> Summary {
   require floors.size == history.floor_count
-  claim result.peak_demand == history.peak_demand(window).building
-  claim result.floors.map(floor => floor.peak_demand) == history.peak_demand(window).floors
-  claim result.floors.map(floor => floor.peak_use) == history.peak_use(window).floors
+  claim result.peak_demand == peak_demand(history, window).building
+  claim result.floors.map(floor => floor.peak_demand) == peak_demand(history, window).floors
+  claim result.floors.map(floor => floor.peak_use) == peak_use(history, window).floors
   claim result.peak_demand <= result.floors.sum(floor => floor.peak_demand)
   claim result.peak_use <= result.floors.sum(floor => floor.peak_use)
   claim result.sharing.sum_of_floor_peaks == result.floors.sum(floor => floor.peak_demand)
@@ -190,15 +194,15 @@ fn summarize(floors: [Floor], history: History, window: Span) -> Summary {
   claim every position, floor in result.floors {
     floor.floor_id == floors[position].id.value
       and floor.has_shortages_of(history, position, window)
-      and floor.spare == history.spare(position, window)
+      and floor.spare == spare_on(history, position, window)
   }
 
   claim result.shortages == result.floors.sum(floor => floor.shortages)
   claim result.sharing.shortages_prevented
-    == range_list(0, floors.size).sum(floor => history.times_sharing_helps(floor, window))
+    == range_list(0, floors.size).sum(floor => times_sharing_helps(history, floor, window))
 
-  (demand, use) = (history.peak_demand(window), history.peak_use(window))
-  shortages = history.shortages(window)
+  (demand, use) = (peak_demand(history, window), peak_use(history, window))
+  shortages = shortages_in(history, window)
   var summaries = List<FloorSummary>()
   for position, floor in floors {
     invariant summaries.sum(each => each.peak_use) == use.floors[..position].sum()
@@ -206,7 +210,7 @@ fn summarize(floors: [Floor], history: History, window: Span) -> Summary {
 
     invariant every i, each in summaries { each.floor_id == floors[i].id.value }
     invariant every i, each in summaries { each.has_shortages_of(history, i, window) }
-    invariant every i, each in summaries { each.spare == history.spare(i, window) }
+    invariant every i, each in summaries { each.spare == spare_on(history, i, window) }
     invariant summaries.sum(each => each.shortages)
       == shortages.count(shortage => shortage.floor < position)
 
@@ -219,7 +223,7 @@ fn summarize(floors: [Floor], history: History, window: Span) -> Summary {
       peak_use: use.floors[position],
       shortages: count,
       worst_shortage: worst,
-      spare: history.spare(position, window),
+      spare: spare_on(history, position, window),
       lessons: lessons.size,
       lessons_turned_away: lessons.count(lesson => lesson.got < lesson.wanted),
       laptops_turned_away: lessons.sum(lesson => lesson.wanted - lesson.got),

@@ -1,4 +1,7 @@
-import ./clock { ClockTime }
+import ./clock { ClockTime, whole_day }
+import ./history_peaks { peak_demand, peak_use }
+import ./shortages { Shortage, shortages_in }
+import ./spare { spare_on }
 import ./timetable { Period }
 
 const first = Span { starts: 540, ends: 600 }
@@ -27,29 +30,29 @@ test "a request that was turned away is demand, and isn't use" {
     Lesson { span: first, wanted: 15, got: 0 },
   ]
   history = History { floor_count: 1, days: [day_of([FloorDay { working: 20, lessons }])] }
-  expect history.peak_demand(first).floors == [45] and history.peak_use(first).floors == [20]
-  expect history.shortages(first)
+  expect peak_demand(history, first).floors == [45] and peak_use(history, first).floors == [20]
+  expect shortages_in(history, first)
     == [Shortage { floor: 0, missing: 25, building_had_enough: false }]
-  expect history.shortages(second).is_empty() and history.lessons(0, second).is_empty()
+  expect shortages_in(history, second).is_empty() and history.lessons(0, second).is_empty()
 }
 
 test "spare laptops are those that weren't needed on the tightest date" {
   days = [floor_of(30, [(first, 20)]), floor_of(12, [(second, 5)])].map(floor => day_of([floor]))
   history = History { floor_count: 1, days }
-  expect history.spare(0, whole_day) == 7 and history.spare(0, first) == 10
-  expect History { floor_count: 1, days: [] }.spare(0, whole_day) == 0
+  expect spare_on(history, 0, whole_day) == 7 and spare_on(history, 0, first) == 10
+  expect spare_on(History { floor_count: 1, days: [] }, 0, whole_day) == 0
 }
 
 test "sharing helps a shortage only if the building had enough at that time" {
   day = day_of([floor_of(10, [(first, 20), (second, 20)]), floor_of(10, [(second, 1)])])
-  shortages = History { floor_count: 2, days: [day] }.shortages(whole_day)
+  shortages = shortages_in(History { floor_count: 2, days: [day] }, whole_day)
   expect shortages.map(shortage => shortage.building_had_enough) == [true, false]
 }
 
 test "a double lesson isn't short again in its break, and a club after school can be short" {
   (double, club) = (Span { starts: 540, ends: 665 }, Span { starts: 900, ends: 960 })
   day = day_of([floor_of(10, [(double, 11), (club, 15)])])
-  shortages = History { floor_count: 1, days: [day] }.shortages(whole_day)
+  shortages = shortages_in(History { floor_count: 1, days: [day] }, whole_day)
   expect shortages.map(shortage => shortage.missing) == [1, 1, 5]
 }
 
@@ -58,7 +61,7 @@ test "a loan makes no time outside the periods count, but adds to a shortage in 
   loans: List<Loan> = [Loan { cart_id: 1, need: Need { span: in_break, laptops: 8 } }]
   missing = [floor_of(10, [(double, 5)]), floor_of(10, [(double, 5), (in_break, 1)])].map(floor => {
     history = History { floor_count: 1, days: [day_of([FloorDay { ..floor, loans }])] }
-    history.shortages(whole_day).map(shortage => shortage.missing)
+    shortages_in(history, whole_day).map(shortage => shortage.missing)
   })
 
   expect missing == [[], [4]]

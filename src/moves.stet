@@ -5,7 +5,9 @@ import ./allocation {
   Share, Shortfalls, are_true, is_within, none_prevents_more, prevented, prevented_in_all,
 }
 import ./clock { Span, whole_day }
-import ./history { History, missing_more }
+import ./history { History }
+import ./shortages { missing_more, shortages_in, times_short }
+import ./spare { could_do_without, spare_on }
 
 pub const most_moves = 5
 
@@ -24,7 +26,7 @@ pub spec fn given_up(moves: [Move], floor: Int) -> Int {
 
 // How many of the floor's shortages in the window wouldn't have happened with `extra` more laptops.
 pub spec fn prevented_on(history: History, floor: Int, extra: Int, window: Span) -> Int {
-  history.times_short(floor, 0, window) - history.times_short(floor, extra, window)
+  times_short(history, floor, 0, window) - times_short(history, floor, extra, window)
 }
 
 // `changes` has the laptops that each floor gains, which is negative if it gives some up.
@@ -33,7 +35,7 @@ spec fn is_short_and_safe(changes: [Int], history: History) -> Bool {
     and changes.sum() == 0
     and changes.count(change => change > 0) <= 5
     and every floor, change in changes {
-      change >= 0 or history.could_do_without(floor, -change, whole_day)
+      change >= 0 or could_do_without(history, floor, -change, whole_day)
     }
 }
 
@@ -53,11 +55,11 @@ pub fn suggest(history: History) -> List<Move> {
   // With every move made, a floor that gave up laptops has enough at each minute of each date.
   claim every floor in 0..history.floor_count {
     given_up(result, floor) == 0
-      or history.could_do_without(floor, given_up(result, floor), whole_day)
+      or could_do_without(history, floor, given_up(result, floor), whole_day)
   }
 
   claim every floor in 0..history.floor_count {
-    0 <= given_up(result, floor) <= history.spare(floor, whole_day)
+    0 <= given_up(result, floor) <= spare_on(history, floor, whole_day)
   }
 
   // Every laptop that a floor gets comes from a floor of this building.
@@ -98,7 +100,7 @@ pub fn suggest(history: History) -> List<Move> {
 
 spec fn are_spares(spare: [Size], history: History) -> Bool {
   spare.size == history.floor_count and every floor, laptops in spare {
-    history.days.is_empty() or not history.could_do_without(floor, laptops + 1, whole_day)
+    history.days.is_empty() or not could_do_without(history, floor, laptops + 1, whole_day)
   }
 }
 
@@ -112,15 +114,15 @@ pub spec fn are_shortfalls(floors: [Shortfalls], history: History, window: Span)
 
 pub fn spares(history: History) -> List<Size> {
   claim are_spares(result, history)
-  claim every floor, laptops in result { laptops == history.spare(floor, whole_day) }
+  claim every floor, laptops in result { laptops == spare_on(history, floor, whole_day) }
 
-  List.filled_by(history.floor_count, floor => history.spare(floor, whole_day))
+  List.filled_by(history.floor_count, floor => spare_on(history, floor, whole_day))
 }
 
 pub fn shortfalls(history: History, window: Span) -> List<Shortfalls> {
   claim are_shortfalls(result, history, window)
 
-  shortages = history.shortages(window)
+  shortages = shortages_in(history, window)
   var floors = List.filled(history.floor_count, Shortfalls())
   for done, shortage in shortages {
     invariant every floor, missing in floors {

@@ -3,6 +3,7 @@ import json { Json }
 import ./clock { whole_day }
 import ./moves { Move, cant_be_beaten, given_up, prevented_on, taken_from }
 import ./places { Floor }
+import ./shortages { shortages_in, times_any_floor_was_short }
 import ./building { BuildingRecords, have_own_ids }
 
 pub data MovesReport is Json {
@@ -71,14 +72,14 @@ pub fn report(records: BuildingRecords) -> MovesReport {
   claim result.shortages_prevented == result.moves.sum(move => move.shortages_prevented)
   claim cant_be_beaten(records.whole_history(), result.shortages_prevented)
 
-  claim result.shortages == records.whole_history().times_any_floor_was_short(whole_day)
+  claim result.shortages == times_any_floor_was_short(records.whole_history(), whole_day)
   claim result.spare == moves.spares(records.whole_history()).sum()
 
   history = records.whole_history()
   suggested = moves.suggest(history)
   MovesReport {
     dates: history.days.size,
-    shortages: history.shortages(whole_day).size,
+    shortages: shortages_in(history, whole_day).size,
     spare: moves.spares(history).sum(),
     shortages_prevented: suggested.sum(move => move.to.prevents),
     moves: all_named(suggested, records.floors),

@@ -17,6 +17,7 @@ import ./offers {
   leave_large_enough,
 }
 import ./places { Floor }
+import ./shortages { lacks, shortages_in, times_any_floor_was_short, times_short_that_day }
 import ./timetable { Slot, are_apart }
 
 pub data RotaRecords { building: BuildingRecords, cart_names: Map<Int, Text> }
@@ -241,7 +242,7 @@ pub fn report(rota: RotaRecords, limit: Limit) -> RotaReport {
   claim result.periods
     == rota.building.groups.flat_map(group => rows_of(rota.building, group, rota.cart_names, limit))
   claim result.shortages_prevented == result.periods.sum(row => row.shortages_prevented)
-  claim result.shortages == rota.building.whole_history().times_any_floor_was_short(whole_day)
+  claim result.shortages == times_any_floor_was_short(rota.building.whole_history(), whole_day)
 
   var periods = List<RotaRow>()
   for group in rota.building.groups {
@@ -251,7 +252,7 @@ pub fn report(rota: RotaRecords, limit: Limit) -> RotaReport {
   history = rota.building.whole_history()
   RotaReport {
     dates: history.days.size,
-    shortages: history.shortages(whole_day).size,
+    shortages: shortages_in(history, whole_day).size,
     shortages_prevented: periods.sum(row => row.shortages_prevented),
     trips: periods.sum(row => row.carts.count(cart => not cart.stays) * row.dates),
     periods,

@@ -10,11 +10,11 @@ proof fn one_more_floor(shortages: [Shortage], floor: Int) {
 proof fn sharing_adds_up(history: History, window: Span, shortages: [Shortage], floor_count: Int) {
   require floor_count >= 0
   require every floor in 0..floor_count {
-    helped_by_sharing(shortages, floor) == history.times_sharing_helps(floor, window)
+    helped_by_sharing(shortages, floor) == times_sharing_helps(history, floor, window)
   }
 
   claim shortages.count(shortage => shortage.floor < floor_count and shortage.building_had_enough)
-    == range_list(0, floor_count).sum(floor => history.times_sharing_helps(floor, window))
+    == range_list(0, floor_count).sum(floor => times_sharing_helps(history, floor, window))
 
   if floor_count > 0 { sharing_adds_up(history, window, shortages, floor_count - 1) }
 }
@@ -52,7 +52,7 @@ proof fn loans_hide_nothing(records: BuildingRecords, history: History, position
     }
   }
 
-  require history.times_short(position, extra, whole_day) == 0
+  require times_short(history, position, extra, whole_day) == 0
   claim made_up_for_loans(records, records.floors[position].id.value, extra)
 
   floor_id = records.floors[position].id.value
@@ -74,8 +74,8 @@ proof fn loans_hide_nothing(records: BuildingRecords, history: History, position
       }
     }
   } by {
-    prove day.times_short(position, extra, whole_day) == 0
-    prove every slot in day.slots { not day.is_short(position, slot, extra) }
+    prove times_short_that_day(day, position, extra, whole_day) == 0
+    prove every slot in day.slots { not is_short_that_day(day, position, slot, extra) }
     wants_the_same(day.floors[position], records.lessons, date, floor_id)
     lends_the_same(day.floors[position], records.loans, date, floor_id)
   }

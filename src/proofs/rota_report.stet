@@ -61,9 +61,9 @@ proof fn goes_elsewhere(
     prove prevented(shortfalls[trip.to], shortfalls[trip.to][0]) >= 1
     if offered[trip.cart].floor == trip.to {
       prove carts_leaving(offered, trip.to) >= 1
-      prove every day in history.days { day.times_short(trip.to, 0, period) == 0 } by {
+      prove every day in history.days { times_short_that_day(day, trip.to, 0, period) == 0 } by {
         floor_day = day.floors[trip.to]
-        prove every minute in period.starts..period.ends { not floor_day.lacks(minute, 0) }
+        prove every minute in period.starts..period.ends { not lacks(floor_day, minute, 0) }
       }
     }
   }
