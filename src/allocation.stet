@@ -4,16 +4,10 @@
 // doesn't grow with the number of laptops.
 part proofs/allocation
 
-// How many laptops were missing in each of one floor's shortages.
-pub type Missing = Size where it >= 1
-pub type Shortfalls = List<Missing>
+import ./shortfalls { Missing, Shortfalls, prevented }
 
 // More laptops for one floor, and how many of its shortages they'd have prevented.
 pub data Share { floor: Size, laptops: Missing, prevents: Size }
-
-pub spec fn prevented(shortfalls: [Missing], extra: Int) -> Int {
-  shortfalls.count(missing => missing <= extra)
-}
 
 // `extras` has each floor's extra laptops.
 pub spec fn prevented_in_all(floors: [Shortfalls], extras: [Int]) -> Int {

@@ -6,7 +6,7 @@
 // time, keeping the best plan for each set of carts.
 part proofs/dispatch
 
-import ./allocation { Missing, Shortfalls, prevented }
+import ./shortfalls { Missing, Shortfalls, prevented }
 
 const most_carts = 6
 

@@ -1,12 +1,10 @@
 // Suggests moves of laptops between a building's floors.
 part proofs/moves
 
-import ./allocation {
-  Share, Shortfalls, are_true, is_within, none_prevents_more, prevented, prevented_in_all,
-}
-import ./clock { Span, whole_day }
+import ./allocation { Share, are_true, is_within, none_prevents_more, prevented_in_all }
+import ./clock { whole_day }
 import ./history { History }
-import ./shortages { missing_more, shortages_in, times_short }
+import ./shortfalls { Shortfalls, are_shortfalls, prevented, prevented_on, shortfalls_in }
 import ./spare { could_do_without, spare_on }
 
 pub const most_moves = 5
@@ -22,11 +20,6 @@ pub spec fn taken_from(sources: [Source], floor: Int) -> Int {
 
 pub spec fn given_up(moves: [Move], floor: Int) -> Int {
   moves.sum(move => taken_from(move.from, floor))
-}
-
-// How many of the floor's shortages in the window wouldn't have happened with `extra` more laptops.
-pub spec fn prevented_on(history: History, floor: Int, extra: Int, window: Span) -> Int {
-  times_short(history, floor, 0, window) - times_short(history, floor, extra, window)
 }
 
 // `changes` has the laptops that each floor gains, which is negative if it gives some up.
@@ -71,9 +64,9 @@ pub fn suggest(history: History) -> List<Move> {
   // No floor's shortages are counted twice, and no other short list would have prevented more.
   claim result.size <= 5
   claim every floor: Int { result.count(move => move.to.floor == floor) <= 1 }
-  claim every move in result { are_true([move.to], shortfalls(history, whole_day)) }
+  claim every move in result { are_true([move.to], shortfalls_in(history, whole_day)) }
   claim none_prevents_more(
-    shortfalls(history, whole_day),
+    shortfalls_in(history, whole_day),
     most_moves,
     spares(history).sum(),
     result.sum(move => move.to.prevents),
@@ -87,7 +80,7 @@ pub fn suggest(history: History) -> List<Move> {
 
   claim cant_be_beaten(history, result.sum(move => move.to.prevents))
 
-  (spare, floors) = (spares(history), shortfalls(history, whole_day))
+  (spare, floors) = (spares(history), shortfalls_in(history, whole_day))
   shares = allocation.allocate(floors, most_moves, spare.sum())
   proof best_for_the_lessons(history, floors, spare, shares.sum(share => share.prevents))
   moves = find_sources(shares, spare)
@@ -104,39 +97,11 @@ spec fn are_spares(spare: [Size], history: History) -> Bool {
   }
 }
 
-pub spec fn are_shortfalls(floors: [Shortfalls], history: History, window: Span) -> Bool {
-  floors.size == history.floor_count and every floor, missing in floors {
-    every extra: Size {
-      prevented(missing, extra) == prevented_on(history, floor, extra, window)
-    }
-  }
-}
-
 pub fn spares(history: History) -> List<Size> {
   claim are_spares(result, history)
   claim every floor, laptops in result { laptops == spare_on(history, floor, whole_day) }
 
   List.filled_by(history.floor_count, floor => spare_on(history, floor, whole_day))
-}
-
-pub fn shortfalls(history: History, window: Span) -> List<Shortfalls> {
-  claim are_shortfalls(result, history, window)
-
-  shortages = shortages_in(history, window)
-  var floors = List.filled(history.floor_count, Shortfalls())
-  for done, shortage in shortages {
-    invariant every floor, missing in floors {
-      every extra: Size {
-        prevented(missing, extra)
-          == missing_more(shortages[..done], floor, 0)
-            - missing_more(shortages[..done], floor, extra)
-      }
-    }
-
-    floors[shortage.floor].push(shortage.missing)
-  }
-
-  floors
 }
 
 fn find_sources(shares: [Share], spare: [Size]) -> List<Move> {

@@ -1,9 +1,10 @@
 // The suggested moves, with the floors' names.
 import json { Json }
 import ./clock { whole_day }
-import ./moves { Move, cant_be_beaten, given_up, prevented_on, taken_from }
+import ./moves { Move, cant_be_beaten, given_up, taken_from }
 import ./places { Floor }
 import ./shortages { shortages_in, times_any_floor_was_short }
+import ./shortfalls { prevented_on }
 import ./building { BuildingRecords, have_own_ids }
 
 pub data MovesReport is Json {

@@ -3,7 +3,6 @@ part proofs/rota_report
 
 import json { Json }
 import time { Date }
-import ./allocation { Shortfalls, prevented }
 import ./building {
   BuildingRecords, DayGroup, could_send_as_large, could_send_the_same, has_the_same_carts,
   have_own_ids,
@@ -11,13 +10,13 @@ import ./building {
 import ./clock { ClockTime, Span, whole_day }
 import ./dispatch { Limit, Trip, arriving, is_way, prevented_by }
 import ./history { Day, FloorDay, History }
-import ./moves { are_shortfalls, prevented_on }
 import ./offers {
   Offer, are_in_order, can_all_leave, carts_leaving, laptops_leaving, large_carts_leaving,
   leave_large_enough,
 }
 import ./places { Floor }
 import ./shortages { lacks, shortages_in, times_any_floor_was_short, times_short_that_day }
+import ./shortfalls { Shortfalls, are_shortfalls, prevented, prevented_on, shortfalls_in }
 import ./timetable { Slot, are_apart }
 
 pub data RotaRecords { building: BuildingRecords, cart_names: Map<Int, Text> }
@@ -327,7 +326,7 @@ fn rows_of(
     }
 
     if slot.period is none { continue }
-    shortfalls = moves.shortfalls(history, slot.span)
+    shortfalls = shortfalls_in(history, slot.span)
     shortages = shortfalls.sum(missing => missing.size)
     if shortages == 0 { continue }
 
