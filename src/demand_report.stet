@@ -7,9 +7,8 @@ import ./clock { ClockTime, Span, minutes_per_day, whole_day }
 import ./history { History }
 import ./history_peaks { peak_demand, peak_use }
 import ./places { Floor }
-import ./building {
-  BuildingRecords, DayGroup, lends_the_same, lent_in, wanted_in, wants_the_same, working_in,
-}
+import ./building { BuildingRecords, DayGroup, lends_the_same, wants_the_same }
+import ./rows { lent_in, wanted_in, working_in }
 import ./shortages {
   Shortage, counts_for, enough_if_never_short, helped_by_sharing, is_short_that_day, missing_more,
   missing_on, shortages_in, times_sharing_helps, times_short, times_short_that_day,

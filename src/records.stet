@@ -4,13 +4,14 @@ import time { Date }
 import server/db { Tx }
 import server/http
 import ./access { Principal }
-import ./building { BuildingRecords, DayGroup, FloorStock, LoanRow, LessonRow }
+import ./building { BuildingRecords, DayGroup }
 import ./cart_report { CartDay, CartRecords }
 import ./carts { Cart }
 import ./fields { Name, SchoolDate }
 import ./history { Lesson }
 import ./places
 import ./rota_report { RotaRecords }
+import ./rows { FloorStock, LessonRow, LoanRow }
 import ./terms { Term }
 
 // The dates that a report is about. Both ends are included, and `day` keeps only the dates that
