@@ -38,6 +38,8 @@ test "it prevents as many as trying every way does, with as few laptops" (
   expect (shares.sum(share => share.prevents), -shares.sum(share => share.laptops)) == best
 }
 
+const largest_size = 1 << 56
+
 // The work mustn't grow with the number of laptops, whether they're spare or missing.
 test "it gives the same shares at any scale, and however many laptops are idle" (
   floors: List<List<Few>>,
@@ -48,7 +50,7 @@ test "it gives the same shares at any scale, and however many laptops are idle" 
   small = floors.map(floor => floor.map(n => Missing(n)))
   times = Int(unit) + 1
   large = floors.map(floor => floor.map(n => Missing(n * times)))
-  for (few, many) in [(spare, spare * times), (6 * most_floors, 1 << 56)] {
+  for (few, many) in [(spare, spare * times), (6 * most_floors, largest_size)] {
     expect allocate(large, most_floors, many)
       == allocate(small, most_floors, few)
         .map(share => Share { ..share, laptops: share.laptops * times })

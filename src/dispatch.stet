@@ -8,7 +8,7 @@ part proofs/dispatch
 
 import ./shortfalls { Missing, Shortfalls, prevented }
 
-const most_carts = 6
+pub const most_carts = 6
 
 pub type Limit = Int where 1 <= it <= most_carts
 
@@ -87,7 +87,9 @@ fn with_fewest_carts(plans: [Plan], cart_count: Size) -> Plan {
 }
 
 // A set of the largest carts, with a bit for each.
-type CartSet = Int where 0 <= it < 1 << most_carts
+type CartSet = Int where 0 <= it < most_sets
+
+const most_sets = 1 << most_carts
 
 fn first_carts(count: Int) -> CartSet { (1 << count) - 1 }
 fn has(set: CartSet, cart: Int) -> Bool { ((set >> cart) & 1) == 1 }

@@ -92,8 +92,8 @@ pub fn take_one(edit counts: List<LargeCarts>, laptops: Size) {
 
 // `next` is the first size from `size` up that's counted.
 proof fn next_size_settles(
-  next: Int,
-  size: Int,
+  next: Size,
+  size: Size,
   classes: [Need],
   carts: [Size],
   day: FloorDay,
@@ -106,7 +106,7 @@ proof fn next_size_settles(
     }
   }
 
-  require 1 <= size <= next <= 1 << 56
+  require 1 <= size <= next
   require carts.is_sorted() and is_permutation(carts, day.carts.map(cart => cart.working))
   require every class in classes { not (size <= class.laptops < next) }
   require every at in max(carts.size - classes.size, 0)..carts.size {

@@ -1,7 +1,7 @@
 // Suggests moves of laptops between a building's floors.
 part proofs/moves
 
-import ./allocation { Share, are_true, is_within, none_prevents_more, prevented_in_all }
+import ./allocation { Share, is_within, none_prevents_more, prevented_in_all }
 import ./clock { whole_day }
 import ./history { History }
 import ./shortfalls { Shortfalls, are_shortfalls, prevented, prevented_on, shortfalls_in }
@@ -64,15 +64,6 @@ pub fn suggest(history: History) -> List<Move> {
   // No floor's shortages are counted twice, and no other short list would have prevented more.
   claim result.size <= 5
   claim every floor: Int { result.count(move => move.to.floor == floor) <= 1 }
-  claim every move in result { are_true([move.to], shortfalls_in(history, whole_day)) }
-  claim none_prevents_more(
-    shortfalls_in(history, whole_day),
-    most_moves,
-    spares(history).sum(),
-    result.sum(move => move.to.prevents),
-  )
-
-  // The same again, in terms of the lessons and not of the shortages that the code found.
   claim every move in result {
     move.to.floor < history.floor_count
       and move.to.prevents == prevented_on(history, move.to.floor, move.to.laptops, whole_day)
@@ -81,8 +72,9 @@ pub fn suggest(history: History) -> List<Move> {
   claim cant_be_beaten(history, result.sum(move => move.to.prevents))
 
   (spare, floors) = (spares(history), shortfalls_in(history, whole_day))
-  shares = allocation.allocate(floors, most_moves, spare.sum())
-  proof best_for_the_lessons(history, floors, spare, shares.sum(share => share.prevents))
+  all_spare: Size = spare.sum()
+  shares = allocation.allocate(floors, most_moves, all_spare)
+  proof best_for_the_lessons(history, floors, spare, all_spare, shares.sum(share => share.prevents))
   moves = find_sources(shares, spare)
   prove every floor: Int { moves.count(move => move.to.floor == floor) <= 1 } by {
     one_move_each(moves, floor)

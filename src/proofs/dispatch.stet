@@ -41,14 +41,14 @@ spec fn Plan.is_best(self, set: CartSet, carts: [Size], floors: [Shortfalls]) ->
 spec fn are_best(plans: [Plan], carts: [Size], floors: [Shortfalls]) -> Bool {
   carts.size <= most_carts
     and plans.size == 1 << carts.size
-    and plans.size <= 64
+    and plans.size <= most_sets
     and every set, plan in plans { plan.is_best(set, carts, floors) }
 }
 
 spec fn are_gains(gains: [Int], shortfalls: [Missing], carts: [Size]) -> Bool {
   carts.size <= most_carts
     and gains.size == 1 << carts.size
-    and gains.size <= 64
+    and gains.size <= most_sets
     and every set, gain in gains { gain == prevented(shortfalls, laptops_in(set, carts)) }
 }
 
@@ -86,7 +86,7 @@ spec fn are_trips_of(trips: [Trip], to: [Int]) -> Bool {
     }
 }
 
-// The carts that go to one floor.
+// The carts that go to one floor. The sum has a term for each of the `most_carts` bits.
 spec fn set_for(to: [Int], floor: Int) -> CartSet {
   require to.size == most_carts
   claim every cart in 0..most_carts { has(result, cart) == (to[cart] == floor) }
@@ -100,9 +100,10 @@ spec fn set_for(to: [Int], floor: Int) -> CartSet {
 }
 
 proof fn parts(sent: CartSet, set: CartSet) {
-  claim is_part_of(sent, set) == every cart in 0..6 { not has(sent, cart) or has(set, cart) }
+  claim is_part_of(sent, set)
+    == every cart in 0..most_carts { not has(sent, cart) or has(set, cart) }
   claim if is_part_of(sent, set) {
-    sent <= set and every cart in 0..6 {
+    sent <= set and every cart in 0..most_carts {
       has(set - sent, cart) == (has(set, cart) and not has(sent, cart))
     }
   }
@@ -246,7 +247,7 @@ proof fn same_as_its_trips(
     and largest.size <= carts.size
     and largest == carts[..largest.size]
     and are_trips_of(trips, plan.to)
-  require any set in 0..64 {
+  require any set in 0..most_sets {
     set < 1 << largest.size and plan.is_true(set, largest, floors)
   }
 

@@ -13,11 +13,17 @@ proof fn one_move_each(moves: [Move], floor: Int) {
 
 // A safe list takes no more from a floor than it has spare, so it's one of the ways that `allocate`
 // has weighed.
-proof fn best_for_the_lessons(history: History, floors: [Shortfalls], spare: [Size], count: Int) {
+proof fn best_for_the_lessons(
+  history: History,
+  floors: [Shortfalls],
+  spare: [Size],
+  all_spare: Size,
+  count: Int,
+) {
   require are_shortfalls(floors, history, whole_day) and are_spares(spare, history)
-  require none_prevents_more(floors, 5, spare.sum(), count)
+  require all_spare == spare.sum()
+    and none_prevents_more(floors, 5, all_spare, count)
     and count >= 0
-    and spare.sum() <= 1 << 56
   claim cant_be_beaten(history, count)
 
   prove every changes: [Int] {
@@ -31,8 +37,8 @@ proof fn best_for_the_lessons(history: History, floors: [Shortfalls], spare: [Si
     if not history.days.is_empty() {
       extras = changes.map(change => max(change, 0))
       sums_add(extras, changes, spare)
-      prove is_within(extras, 5, spare.sum())
-      prove every extra in extras { 0 <= extra <= spare.sum() }
+      prove is_within(extras, 5, all_spare)
+      prove every extra in extras { 0 <= extra <= all_spare }
       prevented_adds_up(history, floors, extras, floors.size)
     }
   }

@@ -260,6 +260,8 @@ proof fn row_waits_safely(
   }
 }
 
+// `are_shortfalls` only speaks of numbers that fit in a Size. What arrives does, since a cart has
+// at most 1,000 laptops.
 proof fn little_arrives(trips: [Trip], carts: [Size], floor: Int) {
   require every laptops in carts { laptops <= 1000 }
   claim 0 <= arriving(trips, carts, floor) <= 1000 * trips.size
@@ -273,7 +275,7 @@ proof fn prevents_the_same(
   period: Span,
 ) {
   require are_shortfalls(shortfalls, history, period)
-    and trips.size <= 6
+    and trips.size <= dispatch.most_carts
     and every laptops in carts { laptops <= 1000 }
   claim prevented_by(trips, carts, shortfalls) == range_list(0, shortfalls.size)
     .sum(floor => prevented_on(history, floor, arriving(trips, carts, floor), period))
