@@ -68,6 +68,12 @@ pub spec fn leave_large_enough(carts: [Offer], history: History, period: Span) -
   }
 }
 
+pub spec fn can_be_away(carts: [Offer], history: History, window: Span) -> Bool {
+  can_all_leave(carts, history, window)
+    and leave_large_enough(carts, history, window)
+    and every cart in carts { cart.was_free(history, window) }
+}
+
 spec fn at_least(sizes: [Size], size: Int) -> Int { sizes.count(each => each >= size) }
 
 // Counting by size is enough. When one minute's classes are paired with the carts that are kept,

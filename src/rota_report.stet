@@ -8,16 +8,16 @@ import ./building {
   have_own_ids,
 }
 import ./clock { ClockTime, Span, whole_day }
-import ./dispatch { Limit, Trip, arriving, is_way, prevented_by }
+import ./dispatch { Limit, Trip, arriving }
 import ./history { Day, FloorDay, History }
 import ./offers {
-  Offer, are_in_order, can_all_leave, carts_leaving, laptops_leaving, large_carts_leaving,
-  leave_large_enough,
+  Offer, can_be_away, carts_leaving, laptops_leaving, large_carts_leaving, leave_large_enough,
 }
 import ./places { Floor }
-import ./shortages { lacks, shortages_in, times_any_floor_was_short, times_short_that_day }
-import ./shortfalls { Shortfalls, are_shortfalls, prevented, prevented_on, shortfalls_in }
-import ./timetable { Slot, are_apart }
+import ./rota_plan { PeriodPlan, are_planned, cant_be_beaten }
+import ./shortages { shortages_in, times_any_floor_was_short }
+import ./shortfalls { prevented_on }
+import ./timetable { Slot }
 
 pub data RotaRecords { building: BuildingRecords, cart_names: Map<Int, Text> }
 
@@ -223,18 +223,7 @@ spec fn RotaRow.is_best(
     })
     and @shortages_prevented == range_list(0, floors.size)
       .sum(floor => prevented_on(history, floor, @laptops_to(floors[floor].id.value), period))
-    and every trips: [Trip] {
-      if is_way(trips, offered.size, limit) {
-        range_list(0, floors.size).sum(
-          floor => prevented_on(
-            history,
-            floor,
-            arriving(trips, offered.map(cart => Size(cart.laptops)), floor),
-            period,
-          )
-        ) <= @shortages_prevented
-      }
-    }
+    and cant_be_beaten(@shortages_prevented, offered, history, period, limit)
 }
 
 pub fn report(rota: RotaRecords, limit: Limit) -> RotaReport {
@@ -295,137 +284,46 @@ fn rows_of(
   }
 
   (history, slots) = (records.history([group]), timetable.slots(group.periods))
-  var rows = List<RotaRow>()
-
-  // Which carts stay depends on the next row, so the last is worked out first.
-  for at, slot in reverse slots {
-    invariant every row in rows {
-      any later in slots[at..] {
-        row.is_about(group, later)
-          and row.is_safe(records, group, later.span)
-          and row.is_best(
-            offers.offered(history, later.span),
-            records.floors,
-            history,
-            later.span,
-            limit,
-          )
-      }
-    }
-
-    invariant every row in rows {
-      every earlier in slots[..at] { earlier.span.ends <= row.starts.minute }
-    }
-
-    invariant every i in 1..rows.size {
-      rows[i - 1].leaves_for(rows[i]) and rows[i - 1].waits_safely(rows[i], records, group)
-    }
-
-    invariant if rows.last() is some(last) {
-      every cart in last.carts { not cart.stays }
-    }
-
-    if slot.period is none { continue }
-    shortfalls = shortfalls_in(history, slot.span)
-    shortages = shortfalls.sum(missing => missing.size)
-    if shortages == 0 { continue }
-
-    offered = offers.offered(history, slot.span)
-    chosen = dispatch.choose(offered.map(cart => Size(cart.laptops)), shortfalls, limit)
-    staying = if rows.first() is some(next) {
-      carts_staying(chosen.trips, offered, records.floors, history, slot.span, next)
-    } else {
-      []
-    }
-
-    row = RotaRow {
-      term_id: group.term_id,
-      day: group.name,
-      period: slot.period,
-      starts: ClockTime { minute: slot.span.starts },
-      ends: ClockTime { minute: slot.span.ends },
-      dates: history.days.size,
-      shortages,
-      shortages_prevented: chosen.prevents,
-      carts_offered: offered.size,
-      carts: all_sent(chosen.trips, offered, staying, records.floors, cart_names),
-    }
-
-    proof goes_elsewhere(chosen.trips, offered, shortfalls, history, slots, at)
-    proof is_sent_once(row, chosen.trips, offered, records.floors)
-    proof row_is_safe(row, offered, records, group, history, slot.span)
-    proof row_is_best(
-      row, chosen.trips, offered, shortfalls, records.floors, history, slot.span, limit,
-    )
-    if rows.first() is some(next) {
-      proof row_waits_safely(row, next, chosen.trips, offered, staying, records, group, history)
-    }
-
-    rows.insert(0, row)
-  }
-
+  plans = rota_plan.for_day(history, slots, limit)
+  rows = plans.map(plan => row_of(plan, group, history.days.size, records.floors, cart_names))
+  proof rows_keep_their_rules(rows, plans, records, group, history, slots, limit)
   rows
 }
 
-// Returns the carts that the next row sends to the same floor, and that can wait there. One that
-// waits is away from its own floor, which may need it before that row starts.
-fn carts_staying(
-  trips: [Trip],
-  offered: [Offer],
-  floors: [Floor],
-  history: History,
-  period: Span,
-  next: RotaRow,
-) -> List<Offer> {
-  proved require is_way(trips, offered.size, trips.size)
-  proved require are_in_order(offered) and every cart in offered { cart.stood_there(history) }
-  proved require every trip in trips { trip.to < floors.size }
-  proved require period.ends <= next.starts.minute
-  claim every trip in trips {
-    if next.sends(offered[trip.cart].cart_id, floors[trip.to].id.value) {
-      result.has(offered[trip.cart]) or period.ends < next.starts.minute
-    } else {
-      not result.has(offered[trip.cart])
-    }
-  }
-
-  claim if period.ends < next.starts.minute {
-    can_be_away(result, history, Span { starts: period.ends, ends: next.starts.minute })
-  }
-
-  wanted_next = trips
-    .filter(trip => next.sends(offered[trip.cart].cart_id, floors[trip.to].id.value))
-    .map(trip => offered[trip.cart])
-  if wanted_next.is_empty() or period.ends == next.starts.minute { return wanted_next }
-
-  offers.still_offered(wanted_next, history, Span { starts: period.ends, ends: next.starts.minute })
-}
-
-fn RotaRow.sends(self, cart_id: Int, floor_id: Int) -> Bool {
-  @carts.any(cart => cart.cart_id == cart_id and cart.to.floor_id == floor_id)
-}
-
-fn all_sent(
-  trips: [Trip],
-  offered: [Offer],
-  staying: [Offer],
+fn row_of(
+  plan: PeriodPlan,
+  group: DayGroup,
+  dates: Int,
   floors: [Floor],
   cart_names: Map<Int, Text>,
-) -> List<SentCart> {
-  claim are_sent(result, trips, offered, floors)
-  claim every i, cart in result { cart.stays == staying.has(offered[trips[i].cart]) }
+) -> RotaRow {
+  proved require plan.slot.period is not none
+  claim result.shows(plan, group, floors)
 
-  trips.map(trip => {
-    cart = offered[trip.cart]
+  carts = plan.chosen.trips.map(trip => {
+    cart = plan.offered[trip.cart]
     SentCart {
       cart_id: cart.cart_id,
       name: cart_names[cart.cart_id],
       laptops: cart.laptops,
       from: named(floors[cart.floor]),
       to: named(floors[trip.to]),
-      stays: staying.has(cart),
+      stays: plan.staying.has(cart),
     }
   })
+
+  RotaRow {
+    term_id: group.term_id,
+    day: group.name,
+    period: plan.slot.period,
+    starts: ClockTime { minute: plan.slot.span.starts },
+    ends: ClockTime { minute: plan.slot.span.ends },
+    dates,
+    shortages: plan.shortages,
+    shortages_prevented: plan.chosen.prevents,
+    carts_offered: plan.offered.size,
+    carts,
+  }
 }
 
 fn named(floor: Floor) -> NamedFloor { NamedFloor { floor_id: floor.id.value, name: floor.name } }

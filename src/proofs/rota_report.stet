@@ -15,6 +15,17 @@ spec fn are_sent(carts: [SentCart], trips: [Trip], offered: [Offer], floors: [Fl
   carts.size == trips.size and every i, cart in carts { cart.is_of(trips[i], offered, floors) }
 }
 
+// Whether the row is the plan, with the group's and the floors' names.
+spec fn RotaRow.shows(self, plan: PeriodPlan, group: DayGroup, floors: [Floor]) -> Bool {
+  @is_about(group, plan.slot)
+    and @shortages_prevented == plan.chosen.prevents
+    and @carts_offered == plan.offered.size
+    and are_sent(@carts, plan.chosen.trips, plan.offered, floors)
+    and every i, cart in @carts {
+      cart.stays == plan.staying.has(plan.offered[plan.chosen.trips[i].cart])
+    }
+}
+
 spec fn SentCart.is_from(self, offer: Offer, floors: [Floor]) -> Bool {
   offer.floor < floors.size
     and @cart_id == offer.cart_id
@@ -30,43 +41,6 @@ spec fn are_among(carts: [SentCart], offered: [Offer], floors: [Floor]) -> Bool 
     and every cart in carts {
       any offer in offered { cart.is_from(offer, floors) }
     }
-}
-
-spec fn can_be_away(carts: [Offer], history: History, window: Span) -> Bool {
-  can_all_leave(carts, history, window)
-    and leave_large_enough(carts, history, window)
-    and every cart in carts { cart.was_free(history, window) }
-}
-
-// A floor that offers a cart wasn't short in the period, and only one that was receives any.
-proof fn goes_elsewhere(
-  trips: [Trip],
-  offered: [Offer],
-  shortfalls: [Shortfalls],
-  history: History,
-  slots: [Slot],
-  at: Int,
-) {
-  require 0 <= at < slots.size
-    and are_apart(slots)
-    and every day in history.days { day.slots == slots }
-  require are_shortfalls(shortfalls, history, slots[at].span)
-    and can_all_leave(offered, history, slots[at].span)
-  require every trip in trips {
-    trip.cart < offered.size and trip.to < shortfalls.size and not shortfalls[trip.to].is_empty()
-  }
-
-  claim every trip in trips { offered[trip.cart].floor != trip.to } by {
-    period = slots[at].span
-    prove prevented(shortfalls[trip.to], shortfalls[trip.to][0]) >= 1
-    if offered[trip.cart].floor == trip.to {
-      prove carts_leaving(offered, trip.to) >= 1
-      prove every day in history.days { times_short_that_day(day, trip.to, 0, period) == 0 } by {
-        floor_day = day.floors[trip.to]
-        prove every minute in period.starts..period.ends { not lacks(floor_day, minute, 0) }
-      }
-    }
-  }
 }
 
 // The carts that are sent take no more from a floor than all of the offered ones would.
@@ -227,67 +201,6 @@ proof fn row_is_safe(
   }
 }
 
-proof fn is_sent_once(row: RotaRow, trips: [Trip], offered: [Offer], floors: [Floor]) {
-  require is_way(trips, offered.size, trips.size) and are_sent(row.carts, trips, offered, floors)
-  require are_in_order(offered) and every trip in trips { offered[trip.cart].floor != trip.to }
-  require have_own_ids(floors)
-  claim row.sends_each_once(floors) and are_among(row.carts, offered, floors)
-}
-
-proof fn row_waits_safely(
-  row: RotaRow,
-  next: RotaRow,
-  trips: [Trip],
-  offered: [Offer],
-  staying: [Offer],
-  records: BuildingRecords,
-  group: DayGroup,
-  history: History,
-) {
-  require row.sends_each_once(records.floors)
-    and are_sent(row.carts, trips, offered, records.floors)
-  require every i, cart in row.carts { cart.stays == staying.has(offered[trips[i].cart]) }
-  require is_history_of(history, records, group)
-  require if row.ends.minute < next.starts.minute {
-    can_be_away(staying, history, Span { starts: row.ends.minute, ends: next.starts.minute })
-  }
-
-  claim row.waits_safely(next, records, group)
-
-  if row.ends.minute < next.starts.minute {
-    wait = Span { starts: row.ends.minute, ends: next.starts.minute }
-    row_is_safe(row.waiting(), staying, records, group, history, wait)
-  }
-}
-
-// `are_shortfalls` only speaks of numbers that fit in a Size. What arrives does, since a cart has
-// at most 1,000 laptops.
-proof fn little_arrives(trips: [Trip], carts: [Size], floor: Int) {
-  require every laptops in carts { laptops <= 1000 }
-  claim 0 <= arriving(trips, carts, floor) <= 1000 * trips.size
-}
-
-proof fn prevents_the_same(
-  trips: [Trip],
-  carts: [Size],
-  shortfalls: [Shortfalls],
-  history: History,
-  period: Span,
-) {
-  require are_shortfalls(shortfalls, history, period)
-    and trips.size <= dispatch.most_carts
-    and every laptops in carts { laptops <= 1000 }
-  claim prevented_by(trips, carts, shortfalls) == range_list(0, shortfalls.size)
-    .sum(floor => prevented_on(history, floor, arriving(trips, carts, floor), period))
-
-  prove every floor in 0..shortfalls.size {
-    prevented(shortfalls[floor], arriving(trips, carts, floor))
-      == prevented_on(history, floor, arriving(trips, carts, floor), period)
-  } by {
-    little_arrives(trips, carts, floor)
-  }
-}
-
 proof fn arrive_the_same(
   carts: [SentCart],
   trips: [Trip],
@@ -307,47 +220,78 @@ proof fn arrive_the_same(
   }
 }
 
-proof fn row_is_best(
+proof fn row_keeps_its_rules(
   row: RotaRow,
-  trips: [Trip],
-  offered: [Offer],
-  shortfalls: [Shortfalls],
-  floors: [Floor],
+  plan: PeriodPlan,
+  records: BuildingRecords,
+  group: DayGroup,
   history: History,
-  period: Span,
-  limit: Limit,
+  limit: Int,
 ) {
-  require are_shortfalls(shortfalls, history, period)
-    and floors.size == history.floor_count
-    and have_own_ids(floors)
-  require is_way(trips, offered.size, limit) and are_sent(row.carts, trips, offered, floors)
-  require row.carts_offered == offered.size
-  require row.shortages_prevented
-    == prevented_by(trips, offered.map(cart => Size(cart.laptops)), shortfalls)
-  require every other: [Trip] {
-    if is_way(other, offered.size, limit) {
-      prevented_by(other, offered.map(cart => Size(cart.laptops)), shortfalls)
-        <= row.shortages_prevented
-    }
-  }
+  require row.shows(plan, group, records.floors) and plan.is_sound(history, limit)
+  require is_history_of(history, records, group)
+  claim row.sends_each_once(records.floors) and row.is_safe(records, group, plan.slot.span)
+  claim row.is_best(plan.offered, records.floors, history, plan.slot.span, limit)
 
-  claim row.is_best(offered, floors, history, period, limit)
+  (trips, offered, floors) = (plan.chosen.trips, plan.offered, records.floors)
+  prove row.sends_each_once(floors) and are_among(row.carts, offered, floors)
+  row_is_safe(row, offered, records, group, history, plan.slot.span)
 
-  carts = offered.map(cart => Size(cart.laptops))
-  prevents_the_same(trips, carts, shortfalls, history, period)
   prove every floor in 0..floors.size {
-    row.laptops_to(floors[floor].id.value) == arriving(trips, carts, floor)
+    row.laptops_to(floors[floor].id.value)
+      == arriving(trips, offered.map(cart => Size(cart.laptops)), floor)
   } by {
     arrive_the_same(row.carts, trips, offered, floors, floor)
   }
+}
 
-  prove every other: [Trip] {
-    if is_way(other, offered.size, limit) {
-      range_list(0, floors.size)
-          .sum(floor => prevented_on(history, floor, arriving(other, carts, floor), period))
-        <= row.shortages_prevented
-    }
+proof fn row_leaves_safely(
+  row: RotaRow,
+  next: RotaRow,
+  plan: PeriodPlan,
+  next_plan: PeriodPlan,
+  records: BuildingRecords,
+  group: DayGroup,
+  history: History,
+) {
+  require row.shows(plan, group, records.floors) and next.shows(next_plan, group, records.floors)
+  require plan.can_leave(plan.staying, next_plan, history)
+  require row.sends_each_once(records.floors) and is_history_of(history, records, group)
+  claim row.leaves_for(next) and row.waits_safely(next, records, group)
+
+  prove every i, cart in row.carts {
+    next.has_there(cart) == next_plan.has_trip(cart.cart_id, plan.chosen.trips[i].to)
+  }
+
+  if row.ends.minute < next.starts.minute {
+    wait = Span { starts: row.ends.minute, ends: next.starts.minute }
+    row_is_safe(row.waiting(), plan.staying, records, group, history, wait)
+  }
+}
+
+proof fn rows_keep_their_rules(
+  rows: [RotaRow],
+  plans: [PeriodPlan],
+  records: BuildingRecords,
+  group: DayGroup,
+  history: History,
+  slots: [Slot],
+  limit: Int,
+) {
+  require are_planned(plans, history, slots, limit) and is_history_of(history, records, group)
+  require rows.size == plans.size
+    and every i, row in rows { row.shows(plans[i], group, records.floors) }
+  claim every i, row in rows {
+    row.is_safe(records, group, plans[i].slot.span)
+      and row.is_best(plans[i].offered, records.floors, history, plans[i].slot.span, limit)
   } by {
-    prevents_the_same(other, carts, shortfalls, history, period)
+    row_keeps_its_rules(row, plans[i], records, group, history, limit)
+  }
+
+  claim every i in 1..rows.size {
+    rows[i - 1].leaves_for(rows[i]) and rows[i - 1].waits_safely(rows[i], records, group)
+  } by {
+    row_keeps_its_rules(rows[i - 1], plans[i - 1], records, group, history, limit)
+    row_leaves_safely(rows[i - 1], rows[i], plans[i - 1], plans[i], records, group, history)
   }
 }

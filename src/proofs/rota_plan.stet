@@ -1,0 +1,90 @@
+// The lemmas behind the claims of `for_period`.
+part of rota_plan
+
+// A floor that offers a cart wasn't short in the period, and only one that was receives any.
+proof fn goes_elsewhere(
+  trips: [Trip],
+  offered: [Offer],
+  shortfalls: [Shortfalls],
+  history: History,
+  slot: Slot,
+) {
+  require every day in history.days { are_apart(day.slots) and day.slots.has(slot) }
+  require are_shortfalls(shortfalls, history, slot.span)
+    and can_be_away(offered, history, slot.span)
+  require every trip in trips {
+    trip.cart < offered.size and trip.to < shortfalls.size and not shortfalls[trip.to].is_empty()
+  }
+
+  claim every trip in trips { offered[trip.cart].floor != trip.to } by {
+    period = slot.span
+    prove prevented(shortfalls[trip.to], shortfalls[trip.to][0]) >= 1
+    if offered[trip.cart].floor == trip.to {
+      prove carts_leaving(offered, trip.to) >= 1
+      prove every day in history.days { times_short_that_day(day, trip.to, 0, period) == 0 } by {
+        floor_day = day.floors[trip.to]
+        prove every minute in period.starts..period.ends { not lacks(floor_day, minute, 0) }
+      }
+    }
+  }
+}
+
+// `are_shortfalls` only speaks of numbers that fit in a Size. What arrives does, since a cart has
+// at most 1,000 laptops.
+proof fn little_arrives(trips: [Trip], carts: [Size], floor: Int) {
+  require every laptops in carts { laptops <= 1000 }
+  claim 0 <= arriving(trips, carts, floor) <= 1000 * trips.size
+}
+
+proof fn prevents_the_same(
+  trips: [Trip],
+  carts: [Size],
+  shortfalls: [Shortfalls],
+  history: History,
+  period: Span,
+) {
+  require are_shortfalls(shortfalls, history, period)
+    and trips.size <= most_carts
+    and every laptops in carts { laptops <= 1000 }
+  claim prevented_by(trips, carts, shortfalls) == range_list(0, shortfalls.size)
+    .sum(floor => prevented_on(history, floor, arriving(trips, carts, floor), period))
+
+  prove every floor in 0..shortfalls.size {
+    prevented(shortfalls[floor], arriving(trips, carts, floor))
+      == prevented_on(history, floor, arriving(trips, carts, floor), period)
+  } by {
+    little_arrives(trips, carts, floor)
+  }
+}
+
+// What `choose` claims of the shortfalls holds of the lessons too.
+proof fn best_for_the_lessons(
+  chosen: Dispatch,
+  offered: [Offer],
+  shortfalls: [Shortfalls],
+  history: History,
+  period: Span,
+  limit: Limit,
+) {
+  require are_shortfalls(shortfalls, history, period) and is_way(chosen.trips, offered.size, limit)
+  require chosen.prevents
+    == prevented_by(chosen.trips, offered.map(cart => Size(cart.laptops)), shortfalls)
+  require every other: [Trip] {
+    if is_way(other, offered.size, limit) {
+      prevented_by(other, offered.map(cart => Size(cart.laptops)), shortfalls) <= chosen.prevents
+    }
+  }
+
+  claim chosen.prevents == prevented_with(chosen.trips, offered, history, period)
+  claim cant_be_beaten(chosen.prevents, offered, history, period, limit)
+
+  carts = offered.map(cart => Size(cart.laptops))
+  prevents_the_same(chosen.trips, carts, shortfalls, history, period)
+  prove every other: [Trip] {
+    if is_way(other, offered.size, limit) {
+      prevented_with(other, offered, history, period) <= chosen.prevents
+    }
+  } by {
+    prevents_the_same(other, carts, shortfalls, history, period)
+  }
+}

@@ -1,0 +1,167 @@
+// Plans one day of the rota: which carts to send in each period that had a shortage, and which of
+// them stay for the next. A floor goes by its position, and rota_report.stet adds the names.
+part proofs/rota_plan
+
+import ./clock { Span }
+import ./dispatch { Dispatch, Limit, Trip, arriving, is_way, most_carts, prevented_by }
+import ./history { History }
+import ./offers { Offer, are_in_order, can_be_away, carts_leaving }
+import ./shortages { lacks, times_short_that_day }
+import ./shortfalls { Shortfalls, are_shortfalls, prevented, prevented_on, shortfalls_in }
+import ./timetable { Slot, are_apart }
+
+// A trip's cart is a position in `offered`. The carts in `staying` aren't brought back afterwards.
+pub data PeriodPlan {
+  slot: Slot,
+  shortages: Int,
+  offered: List<Offer>,
+  chosen: Dispatch,
+  staying: List<Offer> = [],
+}
+
+// How many shortages wouldn't have happened with those trips made.
+pub spec fn prevented_with(trips: [Trip], offered: [Offer], history: History, period: Span) -> Int {
+  range_list(0, history.floor_count).sum(
+    floor => prevented_on(
+      history,
+      floor,
+      arriving(trips, offered.map(cart => Size(cart.laptops)), floor),
+      period,
+    )
+  )
+}
+
+// Whether no way to send the offered carts within the limit prevents more than `count` shortages.
+pub spec fn cant_be_beaten(
+  count: Int,
+  offered: [Offer],
+  history: History,
+  period: Span,
+  limit: Int,
+) -> Bool {
+  every trips: [Trip] {
+    if is_way(trips, offered.size, limit) {
+      prevented_with(trips, offered, history, period) <= count
+    }
+  }
+}
+
+// Whether the plan sends carts that can be away, each to another floor, in the best way.
+pub spec fn PeriodPlan.is_sound(self, history: History, limit: Int) -> Bool {
+  @slot.period is not none
+    and are_in_order(@offered)
+    and can_be_away(@offered, history, @slot.span)
+    and is_way(@chosen.trips, @offered.size, limit)
+    and (every trip in @chosen.trips {
+      trip.to < history.floor_count and trip.to != @offered[trip.cart].floor
+    })
+    and @chosen.prevents == prevented_with(@chosen.trips, @offered, history, @slot.span)
+    and cant_be_beaten(@chosen.prevents, @offered, history, @slot.span, limit)
+}
+
+pub spec fn PeriodPlan.has_trip(self, cart_id: Int, to: Int) -> Bool {
+  any trip in @chosen.trips {
+    trip.cart < @offered.size and @offered[trip.cart].cart_id == cart_id and trip.to == to
+  }
+}
+
+// Whether only carts that the next plan wants there stay. With no time in between they all do, and
+// otherwise they can be away for that time.
+pub spec fn PeriodPlan.can_leave(
+  self,
+  staying: [Offer],
+  next: PeriodPlan,
+  history: History,
+) -> Bool {
+  (ends, starts) = (@slot.span.ends, next.slot.span.starts)
+  (every trip in @chosen.trips {
+    trip.cart < @offered.size
+      and if next.has_trip(@offered[trip.cart].cart_id, trip.to) {
+        staying.has(@offered[trip.cart]) or ends < starts
+      } else {
+        not staying.has(@offered[trip.cart])
+      }
+  })
+    and if ends < starts {
+      can_be_away(staying, history, Span { starts: ends, ends: starts })
+    }
+}
+
+pub spec fn are_planned(plans: [PeriodPlan], history: History, slots: [Slot], limit: Int) -> Bool {
+  (every plan in plans { slots.has(plan.slot) and plan.is_sound(history, limit) })
+    and (every i in 0..plans.size {
+      every j in i + 1..plans.size { plans[i].slot.span.ends <= plans[j].slot.span.starts }
+    })
+    and (every i in 1..plans.size {
+      plans[i - 1].can_leave(plans[i - 1].staying, plans[i], history)
+    })
+    and if plans.last() is some(last) { last.staying.is_empty() }
+}
+
+// Returns a plan for each of the day's periods that had a shortage, in order.
+pub fn for_day(history: History, slots: [Slot], limit: Limit) -> List<PeriodPlan> {
+  proved require are_apart(slots) and every day in history.days { day.slots == slots }
+  claim are_planned(result, history, slots, limit)
+  claim every plan in result { plan.offered == offers.offered(history, plan.slot.span) }
+
+  var plans = List<PeriodPlan>()
+  for done, slot in slots {
+    invariant are_planned(plans, history, slots[..done], limit)
+    invariant every plan in plans { plan.offered == offers.offered(history, plan.slot.span) }
+
+    plan = for_period(history, slot, limit) else continue
+    if edit plans.last() is some(earlier) {
+      earlier.staying = carts_staying(earlier, plan, history)
+    }
+
+    plans.push(plan)
+  }
+
+  plans
+}
+
+// Returns none if the slot isn't a period, or had no shortage.
+fn for_period(history: History, slot: Slot, limit: Limit) -> PeriodPlan? {
+  proved require every day in history.days { are_apart(day.slots) and day.slots.has(slot) }
+  claim if result is some(plan) {
+    plan.slot == slot
+      and plan.is_sound(history, limit)
+      and plan.offered == offers.offered(history, slot.span)
+      and plan.staying.is_empty()
+  }
+
+  if slot.period is none { return none }
+  shortfalls = shortfalls_in(history, slot.span)
+  shortages = shortfalls.sum(missing => missing.size)
+  if shortages == 0 { return none }
+
+  offered = offers.offered(history, slot.span)
+  chosen = dispatch.choose(offered.map(cart => Size(cart.laptops)), shortfalls, limit)
+  proof goes_elsewhere(chosen.trips, offered, shortfalls, history, slot)
+  proof best_for_the_lessons(chosen, offered, shortfalls, history, slot.span, limit)
+  PeriodPlan { slot, shortages, offered, chosen }
+}
+
+// Returns the carts that the next plan sends to the same floor, and that can wait there. One that
+// waits is away from its own floor, which may need it before the next period starts.
+fn carts_staying(plan: PeriodPlan, next: PeriodPlan, history: History) -> List<Offer> {
+  proved require is_way(plan.chosen.trips, plan.offered.size, plan.chosen.trips.size)
+  proved require are_in_order(plan.offered)
+    and every cart in plan.offered { cart.stood_there(history) }
+  proved require plan.slot.span.ends <= next.slot.span.starts
+  claim plan.can_leave(result, next, history)
+
+  wanted_next = plan.chosen.trips
+    .filter(trip => next.sends(plan.offered[trip.cart].cart_id, trip.to))
+    .map(trip => plan.offered[trip.cart])
+  (ends, starts) = (plan.slot.span.ends, next.slot.span.starts)
+  if wanted_next.is_empty() or ends == starts { return wanted_next }
+
+  offers.still_offered(wanted_next, history, Span { starts: ends, ends: starts })
+}
+
+fn PeriodPlan.sends(self, cart_id: Int, to: Size) -> Bool {
+  claim result == @has_trip(cart_id, to)
+
+  @chosen.trips.any(trip => @offered[trip.cart].cart_id == cart_id and trip.to == to)
+}
