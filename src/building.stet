@@ -3,7 +3,7 @@
 part proofs/building
 
 import time { Date }
-import ./clock { Span, minutes_per_day, whole_day }
+import ./clock { minutes_per_day, whole_day }
 import ./history { Day, FloorDay, History }
 import ./places { Floor }
 import ./rows {
@@ -194,114 +194,6 @@ pub spec fn BuildingRecords.could_do_without(self, floor_id: Int, fewer: Int) ->
     every date in group.dates {
       not @has_date(date) or @could_do_without_on(floor_id, date, fewer)
     }
-  }
-}
-
-pub spec fn BuildingRecords.working_in_cart(self, cart_id: Int, floor_id: Int, date: Date) -> Int {
-  @stock.sum(row => if row.date == date and row.floor_id == floor_id and row.cart_id == cart_id {
-    row.working
-  } else {
-    0
-  })
-}
-
-pub spec fn BuildingRecords.was_on_loan(
-  self,
-  cart_id: Int,
-  floor_id: Int,
-  date: Date,
-  window: Span,
-) -> Bool {
-  any row in @loans {
-    row.date == date
-      and row.floor_id == floor_id
-      and row.cart_id == cart_id
-      and row.starts.minute < window.ends
-      and window.starts < row.ends.minute
-  }
-}
-
-// How many lessons and loans one floor had going on in one minute of one date.
-pub spec fn BuildingRecords.classes_in(self, floor_id: Int, date: Date, minute: Int) -> Int {
-  @lessons.count(
-    row => row.date == date
-      and row.floor_id == floor_id
-      and row.starts.minute <= minute < row.ends.minute
-  )
-    + @loans.count(
-      row => row.date == date
-        and row.floor_id == floor_id
-        and row.starts.minute <= minute < row.ends.minute
-    )
-}
-
-// Whether the floor would have had enough laptops, and a cart for each class, all through the
-// window, with that many laptops gone in that many working carts.
-pub spec fn BuildingRecords.could_send(
-  self,
-  floor_id: Int,
-  date: Date,
-  laptops: Int,
-  carts: Int,
-  window: Span,
-) -> Bool {
-  every minute in window.starts..window.ends {
-    wanted_in(@lessons, date, floor_id, minute) + lent_in(@loans, date, floor_id, minute)
-        <= working_in(@stock, date, floor_id) - laptops
-      and @classes_in(floor_id, date, minute)
-        <= @stock.count(
-          row => row.date == date
-            and row.floor_id == floor_id
-            and row.cart_id is not none
-            and row.working >= 1
-        ) - carts
-  }
-}
-
-// The same as `classes_in`, for those that need at least `size` laptops.
-pub spec fn BuildingRecords.large_classes_in(
-  self,
-  floor_id: Int,
-  date: Date,
-  size: Int,
-  minute: Int,
-) -> Int {
-  @lessons.count(
-    row => row.date == date
-      and row.floor_id == floor_id
-      and row.wanted >= size
-      and row.starts.minute <= minute < row.ends.minute
-  )
-    + @loans.count(
-      row => row.date == date
-        and row.floor_id == floor_id
-        and row.got >= size
-        and row.starts.minute <= minute < row.ends.minute
-    )
-}
-
-spec fn large_carts_in(stock: [FloorStock], date: Date, floor_id: Int, size: Int) -> Int {
-  stock.count(
-    row => row.date == date
-      and row.floor_id == floor_id
-      and row.cart_id is not none
-      and row.working >= size
-  )
-}
-
-// Whether each class of at least `size` would have had a cart that large all through the window,
-// with that many such carts gone.
-pub spec fn BuildingRecords.could_send_large(
-  self,
-  floor_id: Int,
-  date: Date,
-  size: Int,
-  carts: Int,
-  window: Span,
-) -> Bool {
-  every minute in window.starts..window.ends {
-    @large_classes_in(floor_id, date, size, minute)
-      <= max(large_carts_in(@stock, date, floor_id, size) - carts, 0)
   }
 }
 

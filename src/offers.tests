@@ -1,5 +1,6 @@
 import random
-import ./history { Day, Loan, Lesson, Parked }
+import ./floor_carts { FloorCarts, Parked }
+import ./history { Lesson, Loan }
 import ./peaks { Need }
 
 const period = Span { starts: 540, ends: 600 }
@@ -9,22 +10,24 @@ const before = Span { starts: 480, ends: 540 }
 const after = Span { starts: 600, ends: 660 }
 
 // The carts' ids count from 1.
-fn floor_of(working: [Size], wanted: [(Span, Laptops)] = []) -> FloorDay {
-  FloorDay {
-    working: working.sum(),
+fn floor_of(working: [Size], wanted: [(Span, Laptops)] = []) -> FloorCarts {
+  FloorCarts {
     carts: List.filled_by(working.size, i => Parked { cart_id: i + 1, working: working[i] }),
     lessons: wanted.map(((span, laptops)) => Lesson { span, wanted: laptops, got: 0 }),
   }
 }
 
-fn FloorDay.lending(self, cart_id: Int, span: Span, laptops: Laptops) -> FloorDay {
-  FloorDay { ..self, loans: @loans + [Loan { cart_id, need: Need { span, laptops } }] }
+fn FloorCarts.lending(self, cart_id: Int, span: Span, laptops: Laptops) -> FloorCarts {
+  FloorCarts { ..self, loans: @loans + [Loan { cart_id, need: Need { span, laptops } }] }
+}
+
+fn all_offered(floors: [FloorDates], window: Span) -> List<Offer> {
+  offered(considered(floors), floors, window)
 }
 
 // The id and laptops of each cart that a floor offers, given how it was on each date.
-fn offered_by(dates: [FloorDay]) -> List<(Int, Int)> {
-  days = dates.map(floor => Day { slots: [], floors: [floor] })
-  offered(History { floor_count: 1, days }, period).map(cart => (cart.cart_id, cart.laptops))
+fn offered_by(dates: [FloorCarts]) -> List<(Int, Int)> {
+  all_offered([dates], period).map(cart => (cart.cart_id, cart.laptops))
 }
 
 test "carts are in order of their fewest working laptops, and then of id" {
@@ -35,9 +38,8 @@ test "carts are in order of their fewest working laptops, and then of id" {
 
 test "a cart has to have stood on one floor on every date" {
   (both, one) = (floor_of([30, 20]), floor_of([30]))
-  other = FloorDay { working: 20, lessons: [], carts: [Parked { cart_id: 2, working: 20 }] }
-  days = [Day { slots: [], floors: [floor_of([]), both] }, Day { slots: [], floors: [other, one] }]
-  expect offered(History { floor_count: 2, days }, period)
+  other = FloorCarts { carts: [Parked { cart_id: 2, working: 20 }] }
+  expect all_offered([[floor_of([]), other], [both, one]], period)
     == [Offer { cart_id: 1, floor: 1, laptops: 30 }]
   expect offered_by([one, both]) == [(1, 30)]
 }
@@ -74,11 +76,11 @@ test "a loan in the period holds back its own cart, and needs laptops and a cart
 
 test "only the carts that are asked about use up what a floor can spare in another window" {
   floor = floor_of([30, 20, 10], [(after, 20)])
-  history = History { floor_count: 1, days: [Day { slots: [], floors: [floor] }] }
-  carts = offered(history, period)
-  expect carts.size == 3 and still_offered(carts, history, before) == carts
-  expect still_offered(carts, history, after) == [carts[0], carts[2]]
-  expect still_offered(carts[1..], history, after) == carts[1..]
+  floors: List<FloorDates> = [[floor]]
+  carts = all_offered(floors, period)
+  expect carts.size == 3 and offered(carts, floors, before) == carts
+  expect offered(carts, floors, after) == [carts[0], carts[2]]
+  expect offered(carts[1..], floors, after) == carts[1..]
 }
 
 // The proofs would allow offering nothing, so this model checks that no cart is held back. It tries
@@ -91,13 +93,19 @@ fn drawn_span(edit rng: random.Rng) -> Span {
   Span { starts, ends: starts + 1 + rng.below(3) }
 }
 
+// Both floors, on one date.
+data Day { floors: List<FloorCarts> }
+
+fn by_floor(days: [Day]) -> List<FloorDates> {
+  List.filled_by(2, floor => days.map(day => day.floors[floor]))
+}
+
 // Odd carts mostly stand on one floor, and even carts on the other.
 fn drawn_day(edit rng: random.Rng) -> Day {
   var floors = List.filled(2, floor_of([]))
   for cart_id in 0..cart_count {
     edit floor = floors[if rng.below(12) == 0 { 1 - cart_id % 2 } else { cart_id % 2 }]
     working = rng.below(7)
-    floor.working += working
     floor.carts.push(Parked { cart_id, working })
 
     if rng.below(8) == 0 {
@@ -109,10 +117,10 @@ fn drawn_day(edit rng: random.Rng) -> Day {
     }
   }
 
-  Day { slots: [], floors }
+  Day { floors }
 }
 
-fn gets_by(floor: FloorDay, gone: [Int], minute: Int) -> Bool {
+fn gets_by(floor: FloorCarts, gone: [Int], minute: Int) -> Bool {
   kept = floor.carts.filter(cart => cart.working > 0 and not gone.has(cart.cart_id))
   classes = floor.lessons.filter(lesson => lesson.span.has(minute)).map(lesson => lesson.wanted)
     + floor.loans.filter(loan => loan.need.span.has(minute)).map(loan => loan.need.laptops)
@@ -157,7 +165,7 @@ fn plainly_offered(days: [Day], among: fn(Offer) -> Bool) -> List<Offer> {
 test "it offers just the carts that a plain model does" (seed: u64) {
   var rng = random.new(seed)
   days = List.filled_by(1 + rng.below(3), _ => drawn_day(edit rng))
-  expect offered(History { floor_count: 2, days }, short_period) == plainly_offered(days, _ => true)
+  expect all_offered(by_floor(days), short_period) == plainly_offered(days, _ => true)
 }
 
 // Here the carts' sizes decide more often.
@@ -174,17 +182,16 @@ test "it offers what the model does from a floor with many classes and carts" (s
       }
     }
 
-    Day { slots: [], floors: [floor, floor_of([])] }
+    Day { floors: [floor, floor_of([])] }
   })
 
-  expect offered(History { floor_count: 2, days }, short_period) == plainly_offered(days, _ => true)
+  expect all_offered(by_floor(days), short_period) == plainly_offered(days, _ => true)
 }
 
 test "it still offers just the carts that the plain model does" (seed: u64) {
   var rng = random.new(seed)
   days = List.filled_by(1 + rng.below(3), _ => drawn_day(edit rng))
-  history = History { floor_count: 2, days }
-  carts = offered(history, Span { starts: 0, ends: 2 }).filter(_ => rng.below(4) > 0)
-  expect still_offered(carts, history, short_period)
-    == plainly_offered(days, cart => carts.has(cart))
+  floors = by_floor(days)
+  carts = all_offered(floors, Span { starts: 0, ends: 2 }).filter(_ => rng.below(4) > 0)
+  expect offered(carts, floors, short_period) == plainly_offered(days, cart => carts.has(cart))
 }

@@ -10,7 +10,7 @@ import ./carts { Cart }
 import ./fields { Name, SchoolDate }
 import ./history { Lesson }
 import ./places
-import ./rota_report { RotaRecords }
+import ./rota_records { RotaRecords }
 import ./rows { FloorStock, LessonRow, LoanRow }
 import ./terms { Term }
 

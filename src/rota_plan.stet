@@ -4,8 +4,9 @@ part proofs/rota_plan
 
 import ./clock { Span }
 import ./dispatch { Dispatch, Limit, Trip, arriving, is_way, most_carts, prevented_by }
+import ./floor_carts { FloorDates, are_the_same_days }
 import ./history { History }
-import ./offers { Offer, are_in_order, can_be_away, carts_leaving }
+import ./offers { Offer, are_in_order, can_be_away, ids_from }
 import ./shortages { lacks, times_short_that_day }
 import ./shortfalls { Shortfalls, are_shortfalls, prevented, prevented_on, shortfalls_in }
 import ./timetable { Slot, are_apart }
@@ -47,10 +48,10 @@ pub spec fn cant_be_beaten(
 }
 
 // Whether the plan sends carts that can be away, each to another floor, in the best way.
-pub spec fn PeriodPlan.is_sound(self, history: History, limit: Int) -> Bool {
+pub spec fn PeriodPlan.is_sound(self, history: History, floors: [FloorDates], limit: Int) -> Bool {
   @slot.period is not none
     and are_in_order(@offered)
-    and can_be_away(@offered, history, @slot.span)
+    and can_be_away(@offered, floors, @slot.span)
     and is_way(@chosen.trips, @offered.size, limit)
     and (every trip in @chosen.trips {
       trip.to < history.floor_count and trip.to != @offered[trip.cart].floor
@@ -71,7 +72,7 @@ pub spec fn PeriodPlan.can_leave(
   self,
   staying: [Offer],
   next: PeriodPlan,
-  history: History,
+  floors: [FloorDates],
 ) -> Bool {
   (ends, starts) = (@slot.span.ends, next.slot.span.starts)
   (every trip in @chosen.trips {
@@ -83,36 +84,53 @@ pub spec fn PeriodPlan.can_leave(
       }
   })
     and if ends < starts {
-      can_be_away(staying, history, Span { starts: ends, ends: starts })
+      can_be_away(staying, floors, Span { starts: ends, ends: starts })
     }
 }
 
-pub spec fn are_planned(plans: [PeriodPlan], history: History, slots: [Slot], limit: Int) -> Bool {
-  (every plan in plans { slots.has(plan.slot) and plan.is_sound(history, limit) })
+pub spec fn are_planned(
+  plans: [PeriodPlan],
+  history: History,
+  floors: [FloorDates],
+  slots: [Slot],
+  limit: Int,
+) -> Bool {
+  (every plan in plans {
+    slots.has(plan.slot) and plan.is_sound(history, floors, limit)
+  })
     and (every i in 0..plans.size {
       every j in i + 1..plans.size { plans[i].slot.span.ends <= plans[j].slot.span.starts }
     })
     and (every i in 1..plans.size {
-      plans[i - 1].can_leave(plans[i - 1].staying, plans[i], history)
+      plans[i - 1].can_leave(plans[i - 1].staying, plans[i], floors)
     })
     and if plans.last() is some(last) { last.staying.is_empty() }
 }
 
 // Returns a plan for each of the day's periods that had a shortage, in order.
-pub fn for_day(history: History, slots: [Slot], limit: Limit) -> List<PeriodPlan> {
+pub fn for_day(
+  history: History,
+  floors: [FloorDates],
+  slots: [Slot],
+  limit: Limit,
+) -> List<PeriodPlan> {
   proved require are_apart(slots) and every day in history.days { day.slots == slots }
-  claim are_planned(result, history, slots, limit)
-  claim every plan in result { plan.offered == offers.offered(history, plan.slot.span) }
+  proved require are_the_same_days(history, floors)
+  claim are_planned(result, history, floors, slots, limit)
+  claim every plan in result {
+    plan.offered == offers.offered(offers.considered(floors), floors, plan.slot.span)
+  }
 
+  carts = offers.considered(floors)
   var plans = List<PeriodPlan>()
   for done, slot in slots {
-    invariant are_planned(plans, history, slots[..done], limit)
-    invariant every plan in plans { plan.offered == offers.offered(history, plan.slot.span) }
-
-    plan = for_period(history, slot, limit) else continue
-    if edit plans.last() is some(earlier) {
-      earlier.staying = carts_staying(earlier, plan, history)
+    invariant are_planned(plans, history, floors, slots[..done], limit)
+    invariant every plan in plans {
+      plan.offered == offers.offered(offers.considered(floors), floors, plan.slot.span)
     }
+
+    plan = for_period(carts, history, floors, slot, limit) else continue
+    if edit plans.last() is some(earlier) { earlier.staying = carts_staying(earlier, plan, floors) }
 
     plans.push(plan)
   }
@@ -121,12 +139,20 @@ pub fn for_day(history: History, slots: [Slot], limit: Limit) -> List<PeriodPlan
 }
 
 // Returns none if the slot isn't a period, or had no shortage.
-fn for_period(history: History, slot: Slot, limit: Limit) -> PeriodPlan? {
+fn for_period(
+  carts: [Offer],
+  history: History,
+  floors: [FloorDates],
+  slot: Slot,
+  limit: Limit,
+) -> PeriodPlan? {
   proved require every day in history.days { are_apart(day.slots) and day.slots.has(slot) }
+  proved require are_the_same_days(history, floors)
+  proved require are_in_order(carts) and every cart in carts { cart.stood_there(floors) }
   claim if result is some(plan) {
     plan.slot == slot
-      and plan.is_sound(history, limit)
-      and plan.offered == offers.offered(history, slot.span)
+      and plan.is_sound(history, floors, limit)
+      and plan.offered == offers.offered(carts, floors, slot.span)
       and plan.staying.is_empty()
   }
 
@@ -135,21 +161,21 @@ fn for_period(history: History, slot: Slot, limit: Limit) -> PeriodPlan? {
   shortages = shortfalls.sum(missing => missing.size)
   if shortages == 0 { return none }
 
-  offered = offers.offered(history, slot.span)
+  offered = offers.offered(carts, floors, slot.span)
   chosen = dispatch.choose(offered.map(cart => Size(cart.laptops)), shortfalls, limit)
-  proof goes_elsewhere(chosen.trips, offered, shortfalls, history, slot)
+  proof goes_elsewhere(chosen.trips, offered, shortfalls, history, floors, slot)
   proof best_for_the_lessons(chosen, offered, shortfalls, history, slot.span, limit)
   PeriodPlan { slot, shortages, offered, chosen }
 }
 
 // Returns the carts that the next plan sends to the same floor, and that can wait there. One that
 // waits is away from its own floor, which may need it before the next period starts.
-fn carts_staying(plan: PeriodPlan, next: PeriodPlan, history: History) -> List<Offer> {
+fn carts_staying(plan: PeriodPlan, next: PeriodPlan, floors: [FloorDates]) -> List<Offer> {
   proved require is_way(plan.chosen.trips, plan.offered.size, plan.chosen.trips.size)
   proved require are_in_order(plan.offered)
-    and every cart in plan.offered { cart.stood_there(history) }
+    and every cart in plan.offered { cart.stood_there(floors) }
   proved require plan.slot.span.ends <= next.slot.span.starts
-  claim plan.can_leave(result, next, history)
+  claim plan.can_leave(result, next, floors)
 
   wanted_next = plan.chosen.trips
     .filter(trip => next.sends(plan.offered[trip.cart].cart_id, trip.to))
@@ -157,7 +183,7 @@ fn carts_staying(plan: PeriodPlan, next: PeriodPlan, history: History) -> List<O
   (ends, starts) = (plan.slot.span.ends, next.slot.span.starts)
   if wanted_next.is_empty() or ends == starts { return wanted_next }
 
-  offers.still_offered(wanted_next, history, Span { starts: ends, ends: starts })
+  offers.offered(wanted_next, floors, Span { starts: ends, ends: starts })
 }
 
 fn PeriodPlan.sends(self, cart_id: Int, to: Size) -> Bool {

@@ -3,23 +3,18 @@ part proofs/rota_report
 
 import json { Json }
 import time { Date }
-import ./building {
-  BuildingRecords, DayGroup, could_send_as_large, could_send_the_same, has_the_same_carts,
-  have_own_ids,
-}
+import ./building { DayGroup, have_own_ids }
 import ./clock { ClockTime, Span, whole_day }
 import ./dispatch { Limit, Trip, arriving }
-import ./history { Day, FloorDay, History }
-import ./offers {
-  Offer, can_be_away, carts_leaving, laptops_leaving, large_carts_leaving, leave_large_enough,
-}
+import ./floor_carts { FloorDates, can_do_without_fewer }
+import ./history { History }
+import ./offers { Offer, can_be_away, ids_from }
 import ./places { Floor }
 import ./rota_plan { PeriodPlan, are_planned, cant_be_beaten }
+import ./rota_records { RotaRecords }
 import ./shortages { shortages_in, times_any_floor_was_short }
 import ./shortfalls { prevented_on }
 import ./timetable { Slot }
-
-pub data RotaRecords { building: BuildingRecords, cart_names: Map<Int, Text> }
 
 pub data RotaReport is Json {
   dates: Int,
@@ -80,86 +75,26 @@ spec fn RotaRow.sends_each_once(self, floors: [Floor]) -> Bool {
     }
 }
 
+spec fn RotaRow.ids_from(self, floor_id: Int) -> [Int] {
+  @carts.filter(cart => cart.from.floor_id == floor_id).map(cart => cart.cart_id)
+}
+
 // Whether each cart was where the row takes it from, with those laptops working, and wasn't on
-// loan.
-spec fn RotaRow.sends_free_carts(self, records: BuildingRecords, date: Date, period: Span) -> Bool {
+// loan, and its floor could have done without all that the row takes from it.
+spec fn RotaRow.is_safe_on(self, date: Date, rota: RotaRecords, period: Span) -> Bool {
   every cart in @carts {
-    records.working_in_cart(cart.cart_id, cart.from.floor_id, date) >= cart.laptops >= 1
-      and not records.was_on_loan(cart.cart_id, cart.from.floor_id, date, period)
+    floor = rota.floor_on(cart.from.floor_id, date)
+    floor.working_in(cart.cart_id) >= cart.laptops >= 1
+      and not floor.had_on_loan(cart.cart_id, period)
+      and floor.can_do_without(@ids_from(cart.from.floor_id), period)
   }
 }
 
-spec fn RotaRow.carts_from(self, floor_id: Int) -> Int {
-  @carts.count(cart => cart.from.floor_id == floor_id)
-}
-
-// A cart takes with it all the laptops that it had working on that date.
-spec fn RotaRow.laptops_from(self, floor_id: Int, records: BuildingRecords, date: Date) -> Int {
-  @carts.sum(cart => if cart.from.floor_id == floor_id {
-    records.working_in_cart(cart.cart_id, floor_id, date)
-  } else {
-    0
-  })
-}
-
-// Whether each floor that sent carts kept enough laptops, and a cart, for each lesson and loan.
-spec fn RotaRow.leaves_enough(self, records: BuildingRecords, date: Date, period: Span) -> Bool {
-  every floor in records.floors {
-    @carts_from(floor.id.value) == 0
-      or records.could_send(
-        floor.id.value,
-        date,
-        @laptops_from(floor.id.value, records, date),
-        @carts_from(floor.id.value),
-        period,
-      )
-  }
-}
-
-spec fn RotaRow.large_carts_from(
-  self,
-  floor_id: Int,
-  size: Int,
-  records: BuildingRecords,
-  date: Date,
-) -> Int {
-  @carts.count(
-    cart => cart.from.floor_id == floor_id
-      and records.working_in_cart(cart.cart_id, floor_id, date) >= size
-  )
-}
-
-// Whether a floor that sent a cart of some size or more kept one for each lesson and loan of that
-// size or more, whatever the size.
-spec fn RotaRow.leaves_large_enough(
-  self,
-  records: BuildingRecords,
-  date: Date,
-  period: Span,
-) -> Bool {
-  every floor in records.floors {
-    every size: Size {
-      size == 0
-        or @large_carts_from(floor.id.value, size, records, date) == 0
-        or records.could_send_large(
-          floor.id.value,
-          date,
-          size,
-          @large_carts_from(floor.id.value, size, records, date),
-          period,
-        )
-    }
-  }
-}
-
-spec fn RotaRow.is_safe(self, records: BuildingRecords, group: DayGroup, period: Span) -> Bool {
+spec fn RotaRow.is_safe(self, rota: RotaRecords, group: DayGroup, period: Span) -> Bool {
   opaque
 
-  @sends_each_once(records.floors) and every date in group.dates {
-    not records.has_date(date)
-      or (@sends_free_carts(records, date, period)
-        and @leaves_enough(records, date, period)
-        and @leaves_large_enough(records, date, period))
+  @sends_each_once(rota.building.floors) and every date in group.dates {
+    not rota.building.has_date(date) or @is_safe_on(date, rota, period)
   }
 }
 
@@ -186,16 +121,11 @@ spec fn RotaRow.waiting(self) -> RotaRow {
 }
 
 // Whether the carts that stay would be safe to send for all of the time until the next row.
-spec fn RotaRow.waits_safely(
-  self,
-  next: RotaRow,
-  records: BuildingRecords,
-  group: DayGroup,
-) -> Bool {
+spec fn RotaRow.waits_safely(self, next: RotaRow, rota: RotaRecords, group: DayGroup) -> Bool {
   opaque
 
   @ends.minute >= next.starts.minute
-    or @waiting().is_safe(records, group, Span { starts: @ends.minute, ends: next.starts.minute })
+    or @waiting().is_safe(rota, group, Span { starts: @ends.minute, ends: next.starts.minute })
 }
 
 spec fn RotaRow.laptops_to(self, floor_id: Int) -> Int {
@@ -227,15 +157,12 @@ spec fn RotaRow.is_best(
 }
 
 pub fn report(rota: RotaRecords, limit: Limit) -> RotaReport {
-  claim result.periods
-    == rota.building.groups.flat_map(group => rows_of(rota.building, group, rota.cart_names, limit))
+  claim result.periods == rota.building.groups.flat_map(group => rows_of(rota, group, limit))
   claim result.shortages_prevented == result.periods.sum(row => row.shortages_prevented)
   claim result.shortages == times_any_floor_was_short(rota.building.whole_history(), whole_day)
 
   var periods = List<RotaRow>()
-  for group in rota.building.groups {
-    periods.append(rows_of(rota.building, group, rota.cart_names, limit))
-  }
+  for group in rota.building.groups { periods.append(rows_of(rota, group, limit)) }
 
   history = rota.building.whole_history()
   RotaReport {
@@ -248,20 +175,19 @@ pub fn report(rota: RotaRecords, limit: Limit) -> RotaReport {
 }
 
 // Returns the rows for one day of one term's rotation.
-fn rows_of(
-  records: BuildingRecords,
-  group: DayGroup,
-  cart_names: Map<Int, Text>,
-  limit: Limit,
-) -> List<RotaRow> {
+fn rows_of(rota: RotaRecords, group: DayGroup, limit: Limit) -> List<RotaRow> {
   claim every row in result {
     any slot in timetable.slots(group.periods) {
       row.is_about(group, slot)
-        and row.is_safe(records, group, slot.span)
+        and row.is_safe(rota, group, slot.span)
         and row.is_best(
-          offers.offered(records.history([group]), slot.span),
-          records.floors,
-          records.history([group]),
+          offers.offered(
+            offers.considered(rota.floors_in(group)),
+            rota.floors_in(group),
+            slot.span,
+          ),
+          rota.building.floors,
+          rota.building.history([group]),
           slot.span,
           limit,
         )
@@ -276,17 +202,19 @@ fn rows_of(
 
   // A cart is only left where the next row has it, and its own floor doesn't miss it meanwhile.
   claim every i in 1..result.size {
-    result[i - 1].leaves_for(result[i]) and result[i - 1].waits_safely(result[i], records, group)
+    result[i - 1].leaves_for(result[i]) and result[i - 1].waits_safely(result[i], rota, group)
   }
 
   claim if result.last() is some(last) {
     every cart in last.carts { not cart.stays }
   }
 
-  (history, slots) = (records.history([group]), timetable.slots(group.periods))
-  plans = rota_plan.for_day(history, slots, limit)
-  rows = plans.map(plan => row_of(plan, group, history.days.size, records.floors, cart_names))
-  proof rows_keep_their_rules(rows, plans, records, group, history, slots, limit)
+  (history, floors) = (rota.building.history([group]), rota.floors_in(group))
+  slots = timetable.slots(group.periods)
+  plans = rota_plan.for_day(history, floors, slots, limit)
+  rows =
+    plans.map(plan => row_of(plan, group, history.days.size, rota.building.floors, rota.cart_names))
+  proof rows_keep_their_rules(rows, plans, rota, group, history, floors, slots, limit)
   rows
 }
 

@@ -3,7 +3,8 @@
 import sql { Row }
 import time { Date }
 import ./clock { ClockTime, Span }
-import ./history { Lesson, Loan, Parked }
+import ./floor_carts { Parked }
+import ./history { Lesson, Loan }
 import ./peaks { Laptops, Need }
 
 pub data LessonRow is Row {

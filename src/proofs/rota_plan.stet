@@ -7,11 +7,12 @@ proof fn goes_elsewhere(
   offered: [Offer],
   shortfalls: [Shortfalls],
   history: History,
+  floors: [FloorDates],
   slot: Slot,
 ) {
   require every day in history.days { are_apart(day.slots) and day.slots.has(slot) }
-  require are_shortfalls(shortfalls, history, slot.span)
-    and can_be_away(offered, history, slot.span)
+  require are_shortfalls(shortfalls, history, slot.span) and can_be_away(offered, floors, slot.span)
+  require are_the_same_days(history, floors)
   require every trip in trips {
     trip.cart < offered.size and trip.to < shortfalls.size and not shortfalls[trip.to].is_empty()
   }
@@ -20,7 +21,10 @@ proof fn goes_elsewhere(
     period = slot.span
     prove prevented(shortfalls[trip.to], shortfalls[trip.to][0]) >= 1
     if offered[trip.cart].floor == trip.to {
-      prove carts_leaving(offered, trip.to) >= 1
+      prove every floor in floors[trip.to] {
+        floor.laptops_kept(ids_from(offered, trip.to)) <= floor.carts.sum(cart => cart.working)
+      }
+
       prove every day in history.days { times_short_that_day(day, trip.to, 0, period) == 0 } by {
         floor_day = day.floors[trip.to]
         prove every minute in period.starts..period.ends { not lacks(floor_day, minute, 0) }
