@@ -7,8 +7,7 @@ import ./clock { minutes_per_day, whole_day }
 import ./history { Day, FloorDay, History }
 import ./places { Floor }
 import ./rows {
-  FloorStock, LessonRow, LoanRow, carts_in, has_row_on, lent_in, lessons_in, loans_in, wanted_in,
-  working_in,
+  FloorStock, LessonRow, LoanRow, has_row_on, lent_in, lessons_in, loans_in, wanted_in, working_in,
 }
 import ./spare
 import ./timetable { Periods, cover_the_day }
@@ -36,7 +35,6 @@ pub spec fn is_arranged(
     floor_day.working == working_in(stock, date, floors[position].id.value)
       and floor_day.lessons == lessons_in(lessons, date, floors[position].id.value)
       and floor_day.loans == loans_in(loans, date, floors[position].id.value)
-      and floor_day.carts == carts_in(stock, date, floors[position].id.value)
   }
 }
 
@@ -52,6 +50,7 @@ pub type BuildingRecords {
   by_date: Map<Date, List<FloorDay>>,
 }
   claim have_own_ids(@floors)
+  claim @lessons.size <= Size.max_items() and @loans.size <= Size.max_items()
   claim every row in @lessons { @by_date.has(row.date) }
   claim every row in @loans { @by_date.has(row.date) }
   claim every date, _ in @by_date { has_row_on(@lessons, @loans, date) }
@@ -162,8 +161,6 @@ pub fn BuildingRecords.add_stock(edit self, stock: [FloorStock]) {
     edit day = @by_date[held.date]
     prove is_arranged(day, held.date, @floors, @lessons, @loans, @stock + stock[..done])
     day[position].working += held.working
-    if held.parked() is some(cart) { day[position].carts.push(cart) }
-
     prove is_arranged(day, held.date, @floors, @lessons, @loans, @stock + stock[..done + 1])
   }
 
@@ -172,6 +169,14 @@ pub fn BuildingRecords.add_stock(edit self, stock: [FloorStock]) {
 
 pub spec fn BuildingRecords.has_date(self, date: Date) -> Bool {
   has_row_on(@lessons, @loans, date)
+}
+
+// Whether the two differ only in their working laptops.
+pub spec fn BuildingRecords.has_lessons_of(self, other: BuildingRecords) -> Bool {
+  @floors == other.floors
+    and @groups == other.groups
+    and @lessons == other.lessons
+    and @loans == other.loans
 }
 
 // Whether the floor would have had enough for its lessons and its loans, in every minute of the
@@ -199,6 +204,14 @@ pub spec fn BuildingRecords.could_do_without(self, floor_id: Int, fewer: Int) ->
 
 pub spec fn BuildingRecords.is_day(self, day: Day, date: Date) -> Bool {
   is_arranged(day.floors, date, @floors, @lessons, @loans, @stock)
+}
+
+// Returns none if the date has no lesson or loan.
+pub fn BuildingRecords.floors_on(self, date: Date) -> read List<FloorDay>? {
+  claim (result is not none) == @has_date(date)
+  claim if result is some(day) { is_arranged(day, date, @floors, @lessons, @loans, @stock) }
+
+  @by_date.get(date)
 }
 
 pub fn BuildingRecords.history(self, groups: [DayGroup]) -> History {

@@ -1,7 +1,6 @@
 // What happened in one building on some dates, and how many laptops that took in each minute. A
 // floor goes by its position in the building's list.
 import ./clock { Span }
-import ./floor_carts { Parked }
 import ./peaks { Laptops, Need, needed_at }
 import ./timetable { Slot }
 
@@ -10,13 +9,8 @@ pub data Lesson { span: Span, wanted: Laptops, got: Laptops }
 // What a lesson in another building got from one of a floor's carts.
 pub data Loan { cart_id: Int, need: Need }
 
-// `working` counts the laptops of all of the floor's carts, which are only listed for the rota.
-pub data FloorDay {
-  working: Size,
-  lessons: List<Lesson>,
-  loans: List<Loan> = [],
-  carts: List<Parked> = [],
-}
+// `working` counts the laptops of all of the floor's carts.
+pub data FloorDay { working: Size, lessons: List<Lesson>, loans: List<Loan> = [] }
 
 pub data Day { slots: List<Slot>, floors: List<FloorDay> }
 

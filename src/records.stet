@@ -11,7 +11,7 @@ import ./fields { Name, SchoolDate }
 import ./history { Lesson }
 import ./places
 import ./rota_records { RotaRecords }
-import ./rows { FloorStock, LessonRow, LoanRow }
+import ./rows { FloorStock, LessonRow, LoanRow, ParkedRow }
 import ./terms { Term }
 
 // The dates that a report is about. Both ends are included, and `day` keeps only the dates that
@@ -82,15 +82,14 @@ fn groups_of(term: Term, range: Range) -> List<DayGroup> {
   groups
 }
 
-// Listing the carts takes much more memory than each floor's total, so it has to be asked for.
-pub fn of_building(
+// Returns the building's lessons and loans. It has no working laptops yet.
+fn lessons_and_loans(
   edit tx: Tx,
   principal: Principal,
   building_id: Int,
   range: Range,
-  lists_carts: Bool = false,
 ) -> BuildingRecords {
-  claim if succeeds { covers(result.groups, range) }
+  claim if succeeds { covers(result.groups, range) and result.stock.is_empty() }
 
   // The records are made of just the rows that the database returned.
   claim if succeeds {
@@ -99,10 +98,6 @@ pub fn of_building(
 
   claim if succeeds {
     any Tx.all<LoanRow>(_, _) returned rows { rows == result.loans }
-  }
-
-  claim if succeeds {
-    any Tx.all<FloorStock>(_, _) returned rows { rows == result.stock }
   }
 
   floors = places.floors_of(edit tx, building_id)
@@ -121,25 +116,59 @@ pub fn of_building(
     join {carts.stock(dates)} lender on lender.id = lesson.cart_id and lender.date = lesson.date
     where got > 0 and lender.floor_id = any({floor_ids}) and lesson.floor_id <> all({floor_ids})
     """))
+  records
+}
+
+// Has each cart that stood in the building, on each of its dates with a lesson or a loan.
+fn parked_in(records: BuildingRecords) -> sql.Rows<ParkedRow> {
+  floor_ids = records.floors.map(floor => floor.id.value)
+  """
+    select date, floor_id, id as cart_id, working from {carts.stock(records.logged_dates())}
+    where floor_id = any({floor_ids})
+    """
+}
+
+pub fn of_building(
+  edit tx: Tx,
+  principal: Principal,
+  building_id: Int,
+  range: Range,
+) -> BuildingRecords {
+  claim if succeeds { covers(result.groups, range) }
+  claim if succeeds {
+    any lessons_and_loans(_, _, id, dates) returned found {
+      id == building_id and dates == range and result.has_lessons_of(found)
+    }
+  }
+
+  claim if succeeds {
+    any Tx.all<FloorStock>(_, _) returned rows { rows == result.stock }
+  }
+
+  var records = lessons_and_loans(edit tx, principal, building_id, range)
   records.add_stock(tx.all<FloorStock>("""
-    select date, floor_id, case when {lists_carts} then id end as cart_id,
-      sum(working)::bigint as working
-    from {carts.stock(records.logged_dates())}
-    where floor_id = any({floor_ids}) group by date, floor_id, cart_id
+    select date, floor_id, sum(working)::bigint as working from {parked_in(records)}
+    group by date, floor_id
     """))
   records
 }
 
 pub fn of_rota(edit tx: Tx, principal: Principal, building_id: Int, range: Range) -> RotaRecords {
+  claim if succeeds { covers(result.building.groups, range) }
   claim if succeeds {
-    any of_building(_, _, id, dates, _) returned found {
-      id == building_id and dates == range and identical(found, result.building)
+    any lessons_and_loans(_, _, id, dates) returned found {
+      id == building_id and dates == range and result.building.has_lessons_of(found)
     }
   }
 
-  building = of_building(edit tx, principal, building_id, range, lists_carts: true)
+  claim if succeeds {
+    any Tx.all<ParkedRow>(_, _) returned rows { rows == result.carts }
+  }
+
+  building = lessons_and_loans(edit tx, principal, building_id, range)
+  parked = tx.all<ParkedRow>("select * from {parked_in(building)}")
   all = tx.all<Cart>("select * from {access.carts()}")
-  RotaRecords { building, cart_names: Map.of(all, cart => (cart.id.value, cart.name)) }
+  RotaRecords(building, parked, Map.of(all, cart => (cart.id.value, cart.name)))
 }
 
 data CartStock is Row { id: Int, date: Date, laptops: Size, working: Size }

@@ -23,7 +23,7 @@ pub fn add_routes(edit router: http.Router<User>) {
 
 fn show_demand(principal: Principal, request: http.Request, id: Int, range: Range) -> DemandReport {
   claim if succeeds {
-    any records.of_building(_, _, building_id, dates, _) returned found {
+    any records.of_building(_, _, building_id, dates) returned found {
       building_id == id and dates == range and result == demand_report.report(found)
     }
   }
@@ -38,7 +38,7 @@ fn show_moves(principal: Principal, request: http.Request, id: Int, range: Range
   // The reply is safe for the building and the dates that were asked for. An empty list would be
   // safe too, so it also has to be their whole report.
   claim if succeeds {
-    any records.of_building(_, _, building_id, dates, _) returned found {
+    any records.of_building(_, _, building_id, dates) returned found {
       building_id == id
         and dates == range
         and result.is_safe(found)

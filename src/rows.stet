@@ -15,7 +15,7 @@ pub data LessonRow is Row {
   ends: ClockTime,
   wanted: Laptops,
   got: Laptops,
-} where starts.minute < ends.minute
+} where starts.minute < ends.minute and wanted >= 1
 
 pub fn LessonRow.lesson(self) -> Lesson {
   claim result.span.starts == @starts.minute and result.span.ends == @ends.minute
@@ -32,7 +32,7 @@ pub data LoanRow is Row {
   starts: ClockTime,
   ends: ClockTime,
   got: Laptops,
-} where starts.minute < ends.minute
+} where starts.minute < ends.minute and got >= 1
 
 pub fn LoanRow.loan(self) -> Loan {
   claim result.need.span.starts == @starts.minute and result.need.span.ends == @ends.minute
@@ -42,10 +42,17 @@ pub fn LoanRow.loan(self) -> Loan {
   Loan { cart_id: @cart_id, need: Need { span, laptops: @got } }
 }
 
-// The working laptops on a floor on one date: those of one cart, or with no cart, all of them.
-pub data FloorStock is Row { date: Date, floor_id: Int, cart_id: Int?, working: Size }
+// All of the working laptops on a floor on one date.
+pub data FloorStock is Row { date: Date, floor_id: Int, working: Size }
 
-pub fn FloorStock.parked(self) -> Parked? { Parked { cart_id: try @cart_id, working: @working } }
+// One cart on one date, with the floor where it stood and its working laptops.
+pub data ParkedRow is Row { date: Date, floor_id: Int, cart_id: Int, working: Size }
+
+pub fn ParkedRow.parked(self) -> Parked {
+  claim result.cart_id == @cart_id and result.working == @working
+
+  Parked { cart_id: @cart_id, working: @working }
+}
 
 // What the lessons on one floor wanted in one minute of one date.
 pub spec fn wanted_in(lessons: [LessonRow], date: Date, floor_id: Int, minute: Int) -> Int {
@@ -78,15 +85,21 @@ pub spec fn working_in(stock: [FloorStock], date: Date, floor_id: Int) -> Int {
 }
 
 pub spec fn lessons_in(lessons: [LessonRow], date: Date, floor_id: Int) -> [Lesson] {
+  claim result.size <= lessons.size
+
   lessons.filter(row => row.date == date and row.floor_id == floor_id).map(row => row.lesson())
 }
 
 pub spec fn loans_in(loans: [LoanRow], date: Date, floor_id: Int) -> [Loan] {
+  claim result.size <= loans.size
+
   loans.filter(row => row.date == date and row.floor_id == floor_id).map(row => row.loan())
 }
 
-pub spec fn carts_in(stock: [FloorStock], date: Date, floor_id: Int) -> [Parked] {
-  stock.filter(row => row.date == date and row.floor_id == floor_id).filter_map(row => row.parked())
+pub spec fn carts_in(carts: [ParkedRow], date: Date, floor_id: Int) -> [Parked] {
+  claim result.size <= carts.size
+
+  carts.filter(row => row.date == date and row.floor_id == floor_id).map(row => row.parked())
 }
 
 pub spec fn has_row_on(lessons: [LessonRow], loans: [LoanRow], date: Date) -> Bool {

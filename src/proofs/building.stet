@@ -62,17 +62,4 @@ proof fn one_more_row(earlier: [FloorStock], stock: [FloorStock], done: Int) {
           }
     }
   }
-
-  claim every date: Date {
-    every floor_id: Int {
-      carts_in(earlier + stock[..done + 1], date, floor_id)
-        == if stock[done].date == date
-            and stock[done].floor_id == floor_id
-            and stock[done].parked() is some(cart) {
-              carts_in(earlier + stock[..done], date, floor_id) + [cart]
-            } else {
-              carts_in(earlier + stock[..done], date, floor_id)
-            }
-    }
-  }
 }

@@ -39,6 +39,18 @@ spec fn are_among(carts: [SentCart], offered: [Offer], floors: [Floor]) -> Bool 
   }
 }
 
+proof fn takes_no_others(row: RotaRow, offered: [Offer], floors: [Floor], position: Int) {
+  require are_among(row.carts, offered, floors)
+    and have_own_ids(floors)
+    and 0 <= position < floors.size
+  claim every id in row.ids_from(floors[position].id.value) { ids_from(offered, position).has(id) }
+
+  prove every cart in row.carts {
+    cart.from.floor_id != floors[position].id.value
+      or any offer in offered { offer.floor == position and offer.cart_id == cart.cart_id }
+  }
+}
+
 // The carts that are sent are some of the offered ones, so they can be away too.
 proof fn row_is_safe(
   row: RotaRow,
@@ -62,12 +74,9 @@ proof fn row_is_safe(
       }
     }
   } by {
-    can_do_without_fewer(
-      floor,
-      row.ids_from(cart.from.floor_id),
-      ids_from(offered, offer.floor),
-      period,
-    )
+    takes_no_others(row, offered, rota.building.floors, offer.floor)
+    gone = ids_from(offered, offer.floor)
+    can_do_without_fewer(floor, row.ids_from(cart.from.floor_id), gone, period)
   }
 }
 
