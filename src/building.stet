@@ -50,11 +50,13 @@ pub type BuildingRecords {
   by_date: Map<Date, List<FloorDay>>,
 }
   claim have_own_ids(@floors)
-  claim @lessons.size <= Size.max_items() and @loans.size <= Size.max_items()
   claim every row in @lessons { @by_date.has(row.date) }
   claim every row in @loans { @by_date.has(row.date) }
   claim every date, _ in @by_date { has_row_on(@lessons, @loans, date) }
   claim every date, day in @by_date { is_arranged(day, date, @floors, @lessons, @loans, @stock) }
+
+  // The rows came in lists, so a floor's share of them fits in one, as the rota's claims need.
+  claim @lessons.size <= Size.max_items() and @loans.size <= Size.max_items()
 
 // Maps each floor's id to its position.
 fn positions_of(floors: [Floor]) -> Map<Int, Int> {

@@ -12,8 +12,8 @@ pub data Offer { cart_id: Int, floor: Size, laptops: Laptops }
 pub spec fn Offer.stood_there(self, floors: [FloorDates]) -> Bool {
   @floor < floors.size
     and @laptops >= 1
-    and (any floor in floors[@floor] { floor.working_in(@cart_id) == @laptops })
-    and every floor in floors[@floor] { floor.working_in(@cart_id) >= @laptops }
+    and (any on_date in floors[@floor] { on_date.working_in(@cart_id) == @laptops })
+    and every on_date in floors[@floor] { on_date.working_in(@cart_id) >= @laptops }
 }
 
 pub spec fn ids_from(carts: [Offer], floor: Int) -> [Int] {
@@ -24,9 +24,9 @@ pub spec fn ids_from(carts: [Offer], floor: Int) -> [Int] {
 // and not on loan, and its floor could have done without all of them.
 pub spec fn can_be_away(carts: [Offer], floors: [FloorDates], window: Span) -> Bool {
   every cart in carts {
-    cart.stood_there(floors) and every floor in floors[cart.floor] {
-      not floor.had_on_loan(cart.cart_id, window)
-        and floor.can_do_without(ids_from(carts, cart.floor), window)
+    cart.stood_there(floors) and every on_date in floors[cart.floor] {
+      not on_date.had_on_loan(cart.cart_id, window)
+        and on_date.can_do_without(ids_from(carts, cart.floor), window)
     }
   }
 }
@@ -75,12 +75,14 @@ pub fn offered(carts: [Offer], floors: [FloorDates], window: Span) -> List<Offer
   for cart in carts { asked[cart.floor].push(cart.cart_id) }
 
   spared = List.filled_by(floors.size, floor => slack.spared(asked[floor], floors[floor], window))
-  to_look_up = spared.map(ids => Set.of(ids))
-  offers = carts.filter(cart => to_look_up[cart.floor].has(cart.cart_id))
+  spared_sets = spared.map(ids => Set.of(ids))
+  offers = carts.filter(cart => spared_sets[cart.floor].has(cart.cart_id))
   prove every cart in offers {
-    every floor in floors[cart.floor] { floor.can_do_without(ids_from(offers, cart.floor), window) }
+    every on_date in floors[cart.floor] {
+      on_date.can_do_without(ids_from(offers, cart.floor), window)
+    }
   } by {
-    can_do_without_fewer(floor, ids_from(offers, cart.floor), spared[cart.floor], window)
+    can_do_without_fewer(on_date, ids_from(offers, cart.floor), spared[cart.floor], window)
   }
 
   offers
