@@ -34,7 +34,10 @@
 - A lesson that spans two periods is in both, and once in the overall figures.
 - A teacher who was turned away while the floor had enough is reported, but isn't a shortage, since
   no move would have helped.
-- A cart in storage that still has working laptops counts as idle.
+- Sharing only prevents a shortage if the building had enough in every minute of the period, even one
+  with only a loan.
+- A cart in storage lends from no floor, and counts as idle if it has working laptops. A cart's `spare`
+  counts only the dates on which it held any laptops, working or not, or lent any.
 
 ### The moves
 - A deeper shortage is a new one. So a floor that ran short even once in the report's dates gives up
@@ -58,6 +61,8 @@
   the same floor, in the row's order. Each stays if it wasn't on loan then, and its floor could have
   done without it and the ones already staying. So a floor that ran short in that time gets all of its
   carts back.
+- A cart can stay several times running, and each row still lists its own floor as `from`. Staying
+  never changes which carts a row sends, and nothing stays after the last row of a term's day.
 
 ### The records
 - Dates and times are the school's own, with no time zone, and a lesson can't run past midnight.
@@ -70,8 +75,9 @@
   409 if a cart would then have more laptops in repair than it holds.
 - Terms can't share a date. Replacing or deleting one changes the reports on its dates.
 - A date that's both a holiday and cancelled is a holiday.
-- A timetable is only checked for mistakes as it's sent. A stored one that would now get 400 is still
-  listed and reported on. Periods' names are compared exactly, so "P1" and "p1" differ.
+- A term gets 400 if a holiday or a cancelled date is outside it, if `weekdays` is empty, or if two
+  periods of one day have exactly the same name, so "P1" and "p1" may both be used. That's only checked
+  as it's sent, and a stored term with such a mistake is still listed and reported on.
 - Buildings, floors, carts and accounts are never renamed or deleted. A cart is retired by a
   location with no floor and no laptops, and an account by withdrawing its token.
 - A term or a report has at most 366 days, a day 48 periods, a cart or a lesson 1,000 laptops, a name
