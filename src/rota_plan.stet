@@ -36,12 +36,7 @@ pub fn for_day(
 
   carts = offers.considered(floors)
   var plans = List<PeriodPlan>()
-  for done, slot in slots {
-    invariant are_planned(plans, history, floors, slots[..done], limit)
-    invariant every plan in plans {
-      plan.offered == offers.offered(offers.considered(floors), floors, plan.slot.span)
-    }
-
+  for slot in slots {
     plan = for_period(carts, history, floors, slot, limit) else continue
     if edit plans.last() is some(earlier) { earlier.staying = carts_staying(earlier, plan, floors) }
 

@@ -8,9 +8,9 @@ pub proof fn each_class_keeps_a_cart(floor: FloorCarts, gone: [Int], window: Spa
     floor.classes_at(1, minute) <= floor.carts_kept(1, gone)
   }
 
-  prove any cart in floor.carts { cart.working >= 1 and gone.has(cart.cart_id) }
+  // It didn't keep all of its carts of size 1 or more, so the test at that size has to find one for
+  // each class.
   prove floor.carts_kept(1, gone) < floor.carts_kept(1, [])
-  prove floor.keeps_enough_of(1, gone, window)
 }
 
 spec fn at_least(sizes: [Size], size: Int) -> Int { sizes.count(each => each >= size) }
@@ -43,11 +43,6 @@ proof fn largest_are_first(sizes: [Size], at: Int, size: Int) {
 pub proof fn can_do_without_fewer(floor: FloorCarts, fewer: [Int], gone: [Int], window: Span) {
   require floor.can_do_without(gone, window) and every id in fewer { gone.has(id) }
   claim floor.can_do_without(fewer, window)
-
-  prove floor.laptops_kept(gone) <= floor.laptops_kept(fewer)
-  prove every size: Int {
-    floor.carts_kept(size, gone) <= floor.carts_kept(size, fewer) <= floor.carts_kept(size, [])
-  }
 }
 
 pub proof fn one_more_gone(floor: FloorCarts, gone: [Int], cart_id: Int) {

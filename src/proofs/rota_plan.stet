@@ -171,6 +171,8 @@ proof fn best_for_the_lessons(
 
   carts = offered.map(cart => Size(cart.laptops))
   prevents_the_same(chosen.trips, carts, shortfalls, history, period)
+
+  // The two counts agree for every other way too, so the best by one is the best by the other.
   prove every other: [Trip] {
     if is_way(other, offered.size, limit) {
       prevented_with(other, offered, history, period) <= chosen.prevents

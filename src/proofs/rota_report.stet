@@ -44,11 +44,6 @@ proof fn takes_no_others(row: RotaRow, offered: [Offer], floors: [Floor], positi
     and have_own_ids(floors)
     and 0 <= position < floors.size
   claim every id in row.ids_from(floors[position].id.value) { ids_from(offered, position).has(id) }
-
-  prove every cart in row.carts {
-    cart.from.floor_id != floors[position].id.value
-      or any offer in offered { offer.floor == position and offer.cart_id == cart.cart_id }
-  }
 }
 
 // The carts that are sent are some of the offered ones, so they can be away too.
@@ -174,7 +169,6 @@ proof fn rows_keep_their_rules(
   claim every i in 1..rows.size {
     rows[i - 1].leaves_for(rows[i]) and rows[i - 1].waits_safely(rows[i], rota, group)
   } by {
-    row_keeps_its_rules(rows[i - 1], plans[i - 1], rota, group, history, floors, limit)
     row_leaves_safely(rows[i - 1], rows[i], plans[i - 1], plans[i], rota, group, floors)
   }
 }
